@@ -1,0 +1,2 @@
+# Transaction Interleaving Table
+A full-screen terminal program that shows what each read sees when database transactions interleave.

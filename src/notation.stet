@@ -1,0 +1,70 @@
+// How steps and values are written, on the screen, at a prompt and in a file.
+import ./example { Action, Item, Row, Transaction }
+
+pub table NotationError | message: Str {
+  bad_name              | "A name is letters, digits and _, and can't begin with a digit."
+  no_value              | "Give a name and a value, as in x = 5."
+  bad_value             | "A value is a whole number that fits in 64 bits."
+  bad_action            | "A cell holds read, write, commit or abort."
+}
+
+pub fn transaction_name(transaction: Transaction) -> Text { "T{transaction + 1}" }
+pub fn row_name(row: Row) -> Text { "row {row + 1}" }
+
+pub fn action_text(action: Action) -> Text {
+  match action {
+    :read(item) => "read {item}"
+    :write(item, value) => "write {item} = {value}"
+    :commit => "commit"
+    :abort => "abort"
+  }
+}
+
+// Returns text such as "x = 1, y = 2".
+pub fn values_text(values: Map<Item, Int>) -> Text {
+  values.map((item, value) => "{item} = {value}").join(", ")
+}
+
+pub fn parse_item(text: Str) -> Item { Item.of(text.trim()) else fail NotationError.bad_name }
+
+pub fn parse_assignment(text: Str) -> (Item, Int) {
+  (name, some(digits)) = text.cut('=') else fail NotationError.no_value
+  item = parse_item(name)
+  value = digits.trim().to_int() else fail NotationError.bad_value
+  (item, value)
+}
+
+pub fn parse_action(text: Str) -> Action {
+  match text.trim().cut(' ') {
+    ("read", some(rest)) => :read(parse_item(rest))
+    ("write", some(rest)) => {
+      (item, value) = parse_assignment(rest)
+      :write(item, value)
+    }
+    ("commit", none) => :commit
+    ("abort", none) => :abort
+    else => fail NotationError.bad_action
+  }
+}
+
+// If an item is given twice, the later value counts.
+pub fn parse_values(text: Str) -> Map<Item, Int> {
+  Map.of_pairs(text.split(',').filter(part => not part.is_blank()).map(parse_assignment))
+}
+
+test "an action reads back as it was written" (value: Int) {
+  action: Action = each(:read("x"), :write("on_call_2", value), :commit, :abort)
+  expect parse_action(action_text(action)) == action
+}
+
+test "spaces around a name or a value don't matter" {
+  expect values_text(parse_values(" x=1 ,y =  -2, ")) == "x = 1, y = -2"
+  expect parse_values("").is_empty()
+}
+
+test "each mistake has its own message" {
+  expect parse_item(each("", "2x", "a b", "a|b", "é")) fails :bad_name
+  expect parse_assignment("x") fails :no_value
+  expect parse_assignment(each("x=", "x=1.5", "x=9223372036854775808")) fails :bad_value
+  expect parse_action(each("", "read", "commit x", "delete x")) fails :bad_action
+}

@@ -1,0 +1,26 @@
+// Examples for the tests of every module.
+import ./example { Action, Example, Isolation, Step }
+import ./notation
+
+pub const lost_update = "1 read x; 2 read x; 1 write x=1; 2 write x=2; 1 commit; 2 commit"
+
+// Reads steps such as "1 read x; 2 write x=5; 2 commit", where 1 stands for T1.
+pub fn steps_of(script: Str) -> List<Step> {
+  script.split(';').filter(part => not part.is_blank()).map(part => {
+    (digits, some(action)) = part.trim().cut(' ') else panic("a step has no action")
+    number = digits.to_int() else panic("a step has no transaction")
+    Step { transaction: number - 1, action: notation.parse_action(action) }
+  })
+}
+
+pub fn example_of(
+  script: Str,
+  isolation: Isolation = :latest_committed,
+  initial: Str = "",
+) -> Example {
+  var example = Example.new()
+  example.set_steps(steps_of(script))
+  example.isolation = isolation
+  example.initial_values = notation.parse_values(initial)
+  example
+}
