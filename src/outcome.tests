@@ -1,0 +1,30 @@
+import ./example { Isolation }
+import ./notation
+import ./samples { example_of }
+
+fn values_read(script: Str, isolation: Isolation) -> List<Int> {
+  run(example_of(script, isolation, initial: "x=10")).reads.map((_, seen) => seen.value)
+}
+
+test "a transaction sees its own latest write, even after another has committed one" {
+  script = "1 write x=1; 1 read x; 1 write x=2; 2 write x=3; 2 commit; 1 read x; 1 abort"
+  expect values_read(script, each(Isolation.all)) == [1, 2]
+}
+
+test "nobody sees a write that's open or aborted" {
+  expect values_read("1 write x=1; 2 read x; 1 abort; 2 read x; 3 read x", each(Isolation.all))
+    == [10, 10, 10]
+}
+
+test "a commit is seen at once, or only by the snapshots that start after it" {
+  script = "1 read y; 2 write x=1; 2 write x=2; 1 read x; 2 commit; 1 read x; 3 read x"
+  expect values_read(script, :latest_committed) == [0, 10, 2, 2]
+  expect values_read(script, :snapshot) == [0, 10, 10, 2]
+}
+
+test "the last commit wins, whoever wrote last" {
+  script = "1 write x=1; 2 write x=2; 2 commit; 1 commit; 3 read x; 3 write x=3; 3 write y=3"
+  outcome = run(example_of(script, each(Isolation.all)))
+  expect outcome.reads[4] == Seen { value: 1, source: 0 }
+  expect notation.values_text(outcome.final_values) == "x = 1, y = 0"
+}
