@@ -1,4 +1,5 @@
 import ./example { Isolation }
+import ./model
 import ./notation
 import ./samples { example_of }
 
@@ -27,4 +28,12 @@ test "the last commit wins, whoever wrote last" {
   outcome = run(example_of(script, each(Isolation.all)))
   expect outcome.reads[4] == Seen { value: 1, source: 0 }
   expect notation.values_text(outcome.final_values) == "x = 1, y = 0"
+}
+
+test "reads and final values agree with a plain database" (seed: u64) {
+  example = model.random_example(seed)
+  expected = model.run_interleaved(example)
+  outcome = run(example)
+  expect Map.of_pairs(outcome.reads.map((row, seen) => (row, seen.value))) == expected.reads
+  expect expected.values.all((item, value) => (outcome.final_values.get(item) else 0) == value)
 }

@@ -1,0 +1,95 @@
+// A slow, plain database, written from the spec's words, and random examples to try it on. It uses
+// the program's types, and none of its logic.
+import random
+import ./example { Action, Example, Isolation, Item, Row, Step, Transaction }
+
+const items: List<Item> = ["x", "y", "z"]
+
+// The values that the reads saw, by row, and the final value of each item.
+pub data Observed { reads: Map<Row, Int>, values: Map<Item, Int> }
+
+// Runs these rows of the example, in this order.
+pub fn run_rows(example: Example, rows: [Row]) -> Observed {
+  var stored = Map.of(items, item => (item, example.initial_values.get(item) else 0))
+  var snapshots = Map<Transaction, Map<Item, Int>>(), pending = Map<Transaction, Map<Item, Int>>()
+  var reads = Map<Row, Int>()
+  for row in rows {
+    step = example.steps[row]
+    snapshot = copy snapshots.get_or_insert(step.transaction, stored)
+    edit own = pending.get_or_insert(step.transaction, Map())
+    match step.action {
+      :read(item) => reads[row] = own.get(item) else {
+        if example.isolation is :snapshot { snapshot[item] } else { stored[item] }
+      }
+      :write(item, value) => own[item] = value
+      :commit => for item, value in own { stored[item] = value }
+      :abort => {}
+    }
+  }
+
+  Observed { reads, values: stored }
+}
+
+pub fn run_interleaved(example: Example) -> Observed {
+  run_rows(example, List.filled_by(example.steps.size, row => row))
+}
+
+// Every order of the committed transactions that gives the same reads and final values.
+pub fn matching_orders(example: Example) -> List<List<Transaction>> {
+  actual = run_interleaved(example)
+  committed = example.steps.filter(step => step.action is :commit).map(step => step.transaction)
+  permutations(committed).filter(order => {
+    var rows = List<Row>()
+    for transaction in order {
+      for row, step in example.steps {
+        if step.transaction == transaction { rows.push(row) }
+      }
+    }
+
+    serial = run_rows(example, rows)
+    serial.values == actual.values and serial.reads.all((row, value) => actual.reads[row] == value)
+  })
+}
+
+fn permutations(transactions: [Transaction]) -> List<List<Transaction>> {
+  if transactions.is_empty() { return [[]] }
+  var orders = List<List<Transaction>>()
+  for last in transactions {
+    for order in permutations(transactions.filter(other => other != last)) {
+      orders.push(order + [last])
+    }
+  }
+
+  orders
+}
+
+// Up to five transactions on up to three items. Most commit, and half of the examples draw on so
+// few values that they often repeat.
+pub fn random_example(seed: u64) -> Example {
+  var rng = random.new(seed)
+  item_count = 1 + rng.below(3)
+  value_count = if rng.below(2) == 0 { 2 } else { 1000 }
+  var running: List<Transaction> = List.filled_by(2 + rng.below(4), column => column)
+  var steps = List<Step>()
+  while not running.is_empty() {
+    at = rng.below(running.size)
+    transaction = running[at]
+    item = items[rng.below(item_count)]
+    action: Action? = match rng.below(30) {
+      0 => none  // It's left open.
+      1 => :abort
+      2..=8 => :commit
+      9..=18 => :read(item)
+      else => :write(item, rng.below(value_count))
+    }
+
+    if action is some(chosen) { steps.push(Step { transaction, action: chosen }) }
+    if action is none or action is some(:commit | :abort) { _ = running.remove(at) }
+  }
+
+  var example = Example.new()
+  example.set_steps(steps)
+  example.isolation = if rng.below(2) == 0 { :snapshot } else { :latest_committed }
+  if rng.below(2) == 0 { example.initial_values["x"] = rng.below(value_count) }
+  example
+}

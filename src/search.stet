@@ -1,0 +1,125 @@
+// Looks for a serial order by values alone. A cycle of dependencies doesn't rule one out, since a
+// write may be overwritten unread, or repeat a value. The problem is NP-complete, so a search of
+// many transactions may give up.
+import ./example { Item, Transaction }
+import ./outcome { Outcome }
+
+// A search of this many transactions, or fewer, never gives up.
+const always_decided = 8
+
+// Each position that's visited costs as much as the problem's size. This much takes a fraction of
+// a second, which matters because the search runs after every edit.
+const work_limit = 5_000_000
+
+pub type Finding = found(List<Transaction>) | impossible | gave_up
+
+// An item's number, and a value.
+type Fact = (Size, Int)
+
+// What a transaction has to find when it starts, and what it leaves.
+data Footprint { transaction: Transaction, needs: List<Fact>, leaves: List<Fact> }
+
+data Problem { footprints: List<Footprint>, initial_values: List<Int>, final_values: List<Int> }
+
+// The state after some of the transactions have run.
+data Position { has_run: List<Bool>, values: List<Int> }
+
+data Search { dead_ends: Set<Position> = Set(), order: List<Transaction> = [], visits_left: Int? }
+data OutOfWork {}
+
+// Orders a group of committed transactions that has no dependency to or from any other.
+pub fn find_order(outcome: Outcome, group: [Transaction]) -> Finding {
+  problem = Problem.new(outcome, group)
+  var search = Search {
+    visits_left: if group.size <= always_decided { none } else { work_limit / problem.size() },
+  }
+
+  start = Position { has_run: List.filled(group.size, false), values: problem.initial_values }
+  is_found = search.finish_from(problem, start) catch OutOfWork(_) { return :gave_up }
+  if is_found { :found(search.order) } else { :impossible }
+}
+
+fn Problem.new(outcome: Outcome, group: [Transaction]) -> Problem {
+  var numbers = Map<Item, Size>(), footprints = List<Footprint>()
+  for transaction in group {
+    var needs = List<Fact>(), written = Map<Size, Int>()
+    for row, step in outcome.example.steps {
+      if step.transaction != transaction { continue }
+      item = step.action.item() else continue
+      number = numbers.get_or_insert(item, numbers.size)
+      if step.action is :write(_, value) {
+        written[number] = value
+      } else if not written.has(number) {
+        needs.push((number, outcome.reads[row].value))
+      }
+    }
+
+    footprints.push(Footprint {
+      transaction,
+      needs,
+      leaves: written.map((number, value) => (number, value)),
+    })
+  }
+
+  Problem {
+    footprints,
+    initial_values: numbers.map((item, _) => outcome.example.initial_value(item)),
+    final_values: numbers.map((item, _) => outcome.final_values[item]),
+  }
+}
+
+fn Problem.size(self) -> Int {
+  @footprints.sum(footprint => 1 + footprint.needs.size + footprint.leaves.size)
+}
+
+// Extends `order` to a whole one, or leaves it alone and returns false.
+fn Search.finish_from(edit self, problem: Problem, position: Position) -> Bool {
+  if position.has_run.all(has_run => has_run) { return position.values == problem.final_values }
+  if edit @visits_left is some(visits) {
+    if visits == 0 { fail OutOfWork {} }
+    visits -= 1
+  }
+
+  if @dead_ends.has(position) or problem.has_lost_a_value(position) { return false }
+  for index in problem.choices(position) {
+    var next = copy position
+    next.has_run[index] = true
+    for (item, value) in problem.footprints[index].leaves { next.values[item] = value }
+
+    @order.push(problem.footprints[index].transaction)
+    if @finish_from(problem, next) { return true }
+    _ = @order.pop()
+  }
+
+  @dead_ends.add(position)
+  false
+}
+
+// The transactions that are worth running next.
+fn Problem.choices(self, position: Position) -> List<Size> {
+  var ready = List<Size>()
+  for index, footprint in @footprints {
+    if position.has_run[index] or not footprint.needs.all(fact => position.holds(fact)) { continue }
+
+    // One that only reads changes nothing for the others, so there's no point in putting it off.
+    if footprint.leaves.is_empty() { return [index] }
+    ready.push(index)
+  }
+
+  ready
+}
+
+// Whether a later read or the end needs a value that's gone, and that nobody will write again.
+fn Problem.has_lost_a_value(self, position: Position) -> Bool {
+  var needed = List<Fact>(), coming = Set<Fact>()
+  for item, value in @final_values { needed.push((item, value)) }
+  for index, footprint in @footprints {
+    if position.has_run[index] { continue }
+    needed.extend(footprint.needs)
+    coming.extend(footprint.leaves)
+  }
+
+  needed.any(fact => not position.holds(fact) and not coming.has(fact))
+}
+
+fn Position.holds(self, fact: Fact) -> Bool { @values[fact.0] == fact.1 }
