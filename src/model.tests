@@ -51,7 +51,7 @@ pub fn matching_orders(example: Example) -> List<List<Transaction>> {
   })
 }
 
-fn permutations(transactions: [Transaction]) -> List<List<Transaction>> {
+pub fn permutations(transactions: [Transaction]) -> List<List<Transaction>> {
   if transactions.is_empty() { return [[]] }
   var orders = List<List<Transaction>>()
   for last in transactions {

@@ -1,0 +1,159 @@
+// Decides whether the interleaving matches a one-at-a-time order.
+import graph { Graph }
+import ./dependency { Link }
+import ./example { Example, Transaction }
+import ./outcome { Outcome }
+import ./search
+
+pub type Order = List<Transaction>
+pub type Cycle = List<Link>
+
+pub type Verdict =
+  | serializable(Order)
+  // The values come out the same, though the order goes against a link of the cycle.
+  | serializable_despite(Order, Cycle)
+  | not_serializable(Cycle)
+  // No order follows the links, and there were too many other orders to try.
+  | undecided(Cycle)
+
+// All that the screen and the export show.
+pub type Analysis {
+  pub readonly outcome: Outcome,
+  pub readonly links: List<Link>,
+  pub readonly verdict: Verdict,
+}
+  claim every link in @links { dependency.is_actual(@outcome, link) }
+  claim if @verdict.order() is some(order) { reproduces(@outcome, order) }
+  claim if @verdict.cycle() is some(cycle) {
+    is_closed(cycle) and every link in cycle { dependency.is_actual(@outcome, link) }
+  }
+
+// Whether each link leads to the transaction that the next one leaves, and the last to the first.
+spec fn is_closed(cycle: [Link]) -> Bool {
+  cycle.size > 0
+    and cycle[cycle.size - 1].to.transaction == cycle[0].from.transaction
+    and every at in 1..cycle.size { cycle[at - 1].to.transaction == cycle[at].from.transaction }
+}
+
+pub fn Verdict.order(self) -> Order? {
+  match self {
+    :serializable(order) | :serializable_despite(order, _) => order
+    :not_serializable(_) | :undecided(_) => none
+  }
+}
+
+pub fn Verdict.cycle(self) -> Cycle? {
+  match self {
+    :serializable(_) => none
+    :serializable_despite(_, cycle) | :not_serializable(cycle) | :undecided(cycle) => cycle
+  }
+}
+
+pub fn analyze(example: Example) -> Analysis {
+  claim identical(result.outcome.example, example)
+
+  outcome = outcome.run(example)
+  links = dependency.find_links(outcome)
+  verdict = decide(outcome, links)
+  if verdict.order() is some(order) and not reproduces(outcome, order) {
+    panic("the serial order doesn't reproduce the interleaving")
+  }
+
+  Analysis { outcome, links, verdict }
+}
+
+// Whether `order` has each committed transaction once, and running them one at a time in that
+// order gives each of their reads the same value, and leaves the same final values.
+fn reproduces(outcome: Outcome, order: [Transaction]) -> Bool {
+  example = outcome.example
+  if order.sorted() != example.committed().sorted() { return false }
+
+  var values = Map.of(example.items(), item => (item, example.initial_value(item)))
+  for transaction in order {
+    for row, step in example.steps {
+      if step.transaction != transaction { continue }
+      match step.action {
+        :read(item) => if values[item] != outcome.reads[row].value { return false }
+        :write(item, value) => values[item] = value
+        :commit | :abort => {}
+      }
+    }
+  }
+
+  values == outcome.final_values
+}
+
+fn decide(outcome: Outcome, links: [Link]) -> Verdict {
+  claim if result.cycle() is some(cycle) {
+    is_closed(cycle) and every link in cycle { links.has(link) }
+  }
+
+  edges: List<(Int, Int)> = links.map(link => (link.from.transaction, link.to.transaction))
+  precedes = Graph.from_edges(outcome.example.transaction_count(), edges) else {
+    panic("a link names a transaction that has no step")
+  }
+
+  committed = outcome.example.committed()
+  if order_by_links(precedes, committed) is some(order) { return :serializable(order) }
+
+  // Groups with no link between them are judged apart. That keeps each search small, and the cycle
+  // that's blamed then comes from a group that really has no order.
+  groups = precedes.connected_components()
+  var order = Order(), harmless: Cycle? = none, undecided: Cycle? = none
+  for _, group in committed.group_by(transaction => groups.labels[transaction]) {
+    if order_by_links(precedes, group) is some(part) {
+      order.extend(part)
+      continue
+    }
+
+    cycle = links_around(links, shortest_loop(precedes, group))
+    match search.find_order(outcome, group) {
+      :found(part) => {
+        order.extend(part)
+        harmless = harmless else cycle
+      }
+      :impossible => return :not_serializable(cycle)
+      :gave_up => undecided = undecided else cycle
+    }
+  }
+
+  if undecided is some(cycle) { return :undecided(cycle) }
+  :serializable_despite(order, harmless else panic("some group has a cycle"))
+}
+
+// Returns an order that follows every link, or none if there's a cycle. Where the links leave a
+// choice, it keeps to the order of `group`.
+fn order_by_links(precedes: Graph, group: [Transaction]) -> Order? {
+  var waits_for = List.filled(precedes.node_count, 0)
+  for transaction in group {
+    for later in precedes.successors(transaction) { waits_for[later] += 1 }
+  }
+
+  var left = copy group, order = Order()
+  while not left.is_empty() {
+    next = left.remove(try left.find_where(transaction => waits_for[transaction] == 0))
+    for later in precedes.successors(next) { waits_for[later] -= 1 }
+    order.push(next)
+  }
+
+  order
+}
+
+// Returns the transactions of a shortest cycle in the group, beginning with the leftmost.
+fn shortest_loop(precedes: Graph, group: [Transaction]) -> List<Int> {
+  loops = group.sorted().filter_map(start => precedes.shortest_path(start, node => node == start))
+  shortest = loops.min_by(path => path.size) else panic("a group with no order has a cycle")
+  copy shortest[..shortest.size - 1]
+}
+
+fn links_around(links: [Link], transactions: [Int]) -> Cycle {
+  require not transactions.is_empty()
+  claim is_closed(result) and every link in result { links.has(link) }
+
+  List.filled_by(transactions.size, at => {
+    next = if at + 1 < transactions.size { at + 1 } else { 0 }
+    links.first_where(link => {
+      link.from.transaction == transactions[at] and link.to.transaction == transactions[next]
+    }) else panic("each edge of the graph comes from a link")
+  })
+}

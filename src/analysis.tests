@@ -1,0 +1,95 @@
+import ./example { Isolation }
+import ./model
+import ./samples { example_of, lost_update }
+
+fn verdict_for(script: Str, isolation: Isolation = :latest_committed) -> Verdict {
+  analyze(example_of(script, isolation)).verdict
+}
+
+// Lists the offending cycle with its rows counted from 1, as in "1 rw 4".
+fn offending_cycle(script: Str, isolation: Isolation) -> Text {
+  :not_serializable(cycle) = verdict_for(script, isolation) else return "none"
+  cycle.map(link => "{link.from.row + 1} {link.kind.label} {link.to.row + 1}").join(", ")
+}
+
+test "an order is offered exactly when trying every order finds one" {
+  var kinds = Map<Text, Int>()
+  for seed in 0..5000 {
+    example = model.random_example(u64(seed))
+    orders = model.matching_orders(example)
+    analysis = analyze(example)
+    match analysis.verdict {
+      :serializable(order) => {
+        expect orders.has(order)
+        expect analysis.links.all(link => {
+          (order.find(link.from.transaction) else 9) < (order.find(link.to.transaction) else -1)
+        })
+
+        kinds.increment("plain")
+      }
+      :serializable_despite(order, _) => {
+        expect orders.has(order)
+        kinds.increment("despite")
+      }
+      :not_serializable(_) => {
+        expect orders.is_empty()
+        kinds.increment("none")
+      }
+      :undecided(_) => panic("it gave up on a small example")
+    }
+  }
+
+  expect kinds.size == 3 and kinds.all((_, count) => count >= 100)
+}
+
+test "the check accepts just the orders that the model does" (seed: u64) {
+  example = model.random_example(seed)
+  matching = model.matching_orders(example)
+  for order in model.permutations(example.committed()) {
+    expect reproduces(outcome.run(example), order) == matching.has(order)
+  }
+}
+
+test "the check refuses an order that drops, repeats or adds a transaction" {
+  outcome = outcome.run(example_of("1 commit; 2 commit; 3 abort"))
+  expect reproduces(outcome, [1, 0])
+  expect not reproduces(outcome, [0]) and not reproduces(outcome, [0, 0])
+  expect not reproduces(outcome, [0, 1, 2])
+}
+
+test "lost updates and write skew have a cycle, whatever reads see" {
+  isolation = each(Isolation.all)
+  expect offending_cycle(lost_update, isolation) == "3 ww 4, 2 rw 3"
+  skew = "1 read x; 2 read y; 1 write y=1; 2 write x=1; 1 commit; 2 commit"
+  expect offending_cycle(skew, isolation) == "1 rw 4, 2 rw 3"
+}
+
+test "a snapshot cures read skew" {
+  skew = "1 read x; 2 write x=1; 2 write y=1; 2 commit; 1 read y; 1 commit"
+  expect offending_cycle(skew, :latest_committed) == "1 rw 2, 3 wr 5"
+  expect verdict_for(skew, :snapshot) == :serializable([0, 1])
+}
+
+test "a read-only transaction can close a cycle of three" {
+  start = "2 read x; 2 read y; 1 write y=20; 1 commit; 3 read x; 3 read y"
+  end = "2 write x=-11; 2 commit"
+  expect offending_cycle("{start}; 3 commit; {end}", :snapshot) == "3 wr 6, 5 rw 8, 2 rw 3"
+  expect verdict_for("{start}; 3 abort; {end}", :snapshot) == :serializable([1, 0])
+}
+
+test "transactions with no links are ordered by commit" {
+  expect verdict_for("1 read x; 2 read x; 3 commit; 2 commit; 1 commit") == :serializable([2, 1, 0])
+  expect verdict_for(each("", "1 read x", "1 abort")) == :serializable([])
+}
+
+test "a harmless cycle isn't blamed for another group's anomaly" {
+  harmless = "3 read y; 4 write y=0; 4 commit; 3 write y=1; 3 commit"
+  expect verdict_for(harmless) is :serializable_despite([3, 2], _)
+  expect offending_cycle("{harmless}; {lost_update}", :snapshot) == "8 ww 9, 7 rw 8"
+}
+
+test "a search that gives up claims neither answer, unless another group settles it" {
+  expect verdict_for(samples.hard_search(30)) is :undecided(_)
+  anomaly = "31 read y; 32 write y=1; 32 commit; 31 read y; 31 commit"
+  expect verdict_for("{samples.hard_search(30)}; {anomaly}") is :not_serializable(_)
+}
