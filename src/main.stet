@@ -6,6 +6,7 @@ import io
 import screen_io { ScreenIo }
 import terminal
 import extra/term_ui as ui
+import ./app { App }
 import ./example { Example }
 import ./view
 
@@ -16,9 +17,11 @@ data Options is cli.Cli {}
 const time_to_stop = 5s
 
 // Takes over the terminal, runs the view until it ends, and then puts the terminal back.
-fn run_on_screen(edit example: Example) -> ui.Ending {
+fn run_on_screen(edit app: App) -> ui.Ending {
+  // With the mouse left alone, text on the screen can be selected and copied.
+  options = ui.Options { uses_mouse: false, uses_alt: false }
   (ending, received) = terminal.full_screen(time_to_stop, screen => with ScreenIo = screen.io() {
-    ui.run(edit example, (edit draft, edit provider) => with ui.View = edit provider {
+    ui.run(edit app, options, (edit draft, edit provider) => with ui.View = edit provider {
       view.show(edit draft)
     })
   })
@@ -30,8 +33,8 @@ fn run_on_screen(edit example: Example) -> ui.Ending {
 
 fn main() -> u8 {
   _ = cli.read<Options>("interleave") catch e { return cli.report(e) }
-  var example = Example.new()
-  ending = run_on_screen(edit example) catch e {
+  var app = App.new(Example.new())
+  ending = run_on_screen(edit app) catch e {
     return io.report(1, "interleave: can't use the terminal: {e}")
   }
 

@@ -1,10 +1,80 @@
 // What the screen shows, and what each key does.
 import extra/term_ui as ui
-import ./example { Example }
+import extra/tui { Key, Run, Style }
+import ./app { App, Prompt }
+import ./grid
+import ./notation
 
-pub fn show(edit example: Example) {
-  ui.label("Reads see {example.isolation.title}")
-  ui.spacer()
-  if ui.is_pressed(:char('q'), help: "quit") { ui.quit() }
-  ui.key_help()
+const page_rows = 10
+const muted = Style { dim: true }
+const strong = Style { bold: true }
+
+pub fn show(edit app: App) {
+  ui.styled_text(
+    [
+      Run { text: " Reads see ", style: muted },
+      Run { text: app.example().isolation.title, style: strong },
+    ],
+    wraps: false,
+  )
+  ui.canvas((edit frame) => grid.draw(edit frame, app))
+  ui.separator()
+  status_line(app)
+
+  // A notice lasts until the next key.
+  ui.intercept_keys(_ => {
+    app.notice = none
+    false
+  })
+
+  if app.prompt is some(prompt) { return prompt_line(edit app, prompt) }
+  ui.label(" r read  w write  c commit  a abort  m mode  q quit", style: muted)
+  ui.on_event(event => event is :key(key, :plain) and handle_key(edit app, key))
+}
+
+// Returns false for a key that does nothing.
+fn handle_key(edit app: App, key: Key) -> Bool {
+  match key {
+    :up | :char('k') => app.move_to(app.row - 1, app.column)
+    :down | :char('j') => app.move_to(app.row + 1, app.column)
+    :left | :char('h') => app.move_to(app.row, app.column - 1)
+    :right | :char('l') => app.move_to(app.row, app.column + 1)
+    :page_up => app.move_to(app.row - page_rows, app.column)
+    :page_down => app.move_to(app.row + page_rows, app.column)
+    :home | :char('g') => app.move_to(0, app.column)
+    :end | :char('G') => app.move_to(app.example().steps.size, app.column)
+    :char('r') => app.begin_step(:read)
+    :char('w') => app.begin_step(:write)
+    :char('c') => app.end_transaction(:commit)
+    :char('a') => app.end_transaction(:abort)
+    :char('m') => app.toggle_isolation()
+    :char('q') => ui.quit()
+    else => return false
+  }
+
+  true
+}
+
+fn status_line(app: App) {
+  match app.notice {
+    some(:refused(text)) => ui.text(" {text}", style: Style { color: :red, bold: true })
+    some(:done(text)) => ui.text(" {text}", style: Style { color: :green })
+    none => ui.label("")
+  }
+}
+
+fn prompt_line(edit app: App, prompt: Prompt) {
+  name = notation.transaction_name(app.column)
+  (question, sample) = match prompt {
+    :read => ("{name} reads:", "a name, such as x")
+    :write => ("{name} writes:", "a name and a value, such as x = 5")
+  }
+
+  ui.row(gap: 1, () => {
+    ui.label(" {question}", style: strong)
+    if ui.text_input("prompt", edit app.typed, placeholder: sample) { app.submit_prompt() }
+    ui.label("Esc cancels ", style: muted)
+  })
+
+  if ui.is_pressed(:escape) { app.cancel_prompt() }
 }
