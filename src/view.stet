@@ -1,23 +1,24 @@
 // What the screen shows, and what each key does.
 import extra/term_ui as ui
-import extra/tui { Key, Run, Style }
+import extra/tui { Color, Key, Run, Style }
+import ./analysis { Analysis, Verdict }
 import ./app { App, Prompt }
 import ./grid
 import ./notation
+import ./wording
 
 const page_rows = 10
+const max_cycle_rows = 4
 const muted = Style { dim: true }
 const strong = Style { bold: true }
 
 pub fn show(edit app: App) {
-  ui.styled_text(
-    [
-      Run { text: " Reads see ", style: muted },
-      Run { text: app.example().isolation.title, style: strong },
-    ],
-    wraps: false,
-  )
+  field("Reads see", app.example().isolation.title)
+  field("Initial", wording.initial_values_text(app.example()))
   ui.canvas((edit frame) => grid.draw(edit frame, app))
+  field("Final", notation.values_text(app.analysis.outcome.final_values))
+  ui.separator()
+  verdict_panel(app.analysis)
   ui.separator()
   status_line(app)
 
@@ -55,11 +56,37 @@ fn handle_key(edit app: App, key: Key) -> Bool {
   true
 }
 
+fn field(name: Str, value: Str) {
+  ui.styled_text(
+    [Run { text: " {name.pad_end(10)}", style: muted }, Run { text: value }],
+    wraps: false,
+  )
+}
+
+table verdict_color(verdict: Verdict) -> Color {
+  :serializable([])                               => :usual
+  :serializable(_) or :serializable_despite(_, _) => :green
+  :not_serializable(_)                            => :red
+  :undecided(_)                                   => :yellow
+}
+
+fn verdict_panel(analysis: Analysis) {
+  style = Style { color: verdict_color(analysis.verdict), bold: true }
+  ui.label(" {wording.headline(analysis.verdict)}", style: style)
+  ui.label(" {wording.explanation(analysis.verdict)}")
+  cycle = analysis.verdict.cycle() else return
+  shown = if cycle.size <= max_cycle_rows { cycle.size } else { max_cycle_rows - 1 }
+  for link in cycle[..shown] { ui.label("   {wording.link_text(analysis.outcome, link)}") }
+  if shown < cycle.size {
+    ui.label("   and {cycle.size - shown} more links", style: muted)
+  }
+}
+
 fn status_line(app: App) {
   match app.notice {
     some(:refused(text)) => ui.text(" {text}", style: Style { color: :red, bold: true })
     some(:done(text)) => ui.text(" {text}", style: Style { color: :green })
-    none => ui.label("")
+    none => ui.label(" {wording.origin(app.analysis.outcome, app.row) else ""}")
   }
 }
 

@@ -62,3 +62,29 @@ test "the cursor stays in view in a tall, wide grid" {
   expect ui.highlighted_text(frame_after(script, "g")).trim() == "write x = 0"
   expect ui.highlighted_text(frame_after(script, "k" + "l".repeat(19))).trim() == "write x = 59"
 }
+
+test "the verdict follows each edit" {
+  script = "1 read x; 2 write x=1; 2 commit; 1 read x"
+  expect screen_after("", "").contains("Nothing has committed yet.")
+  expect screen_after(script, "").contains("Serializable, in the order T2.")
+  expect screen_after(script, "cm").contains("Serializable, in the order T1, T2.")
+
+  screen = screen_after(script, "c")
+  expect screen.contains("Not serializable") and screen.contains("cycle is T1 → T2 → T1:")
+  expect screen.contains("T1 -rw→ T2: row 1 reads x = 0, and row 2 replaces it with 1")
+  expect screen.contains("T2 -wr→ T1: row 2 writes x = 1, and row 4 reads it")
+  expect screen.contains("Initial   x = 0") and screen.contains("Final     x = 1")
+}
+
+test "a cycle that does no harm, or that can't be judged, isn't called offending" {
+  harmless = screen_after("1 read x; 2 write x=0; 2 commit; 1 read x; 1 commit", "")
+  expect harmless.contains("Serializable, in the order") and harmless.contains("despite the cycle")
+  expect screen_after(samples.hard_search(30), "").contains("Undecided")
+}
+
+test "a read says where its value came from" {
+  script = "1 read x; 2 write x=1; 2 read x; 2 commit; 1 read x"
+  expect screen_after(script, "g").contains("Row 1 sees the initial value.")
+  expect screen_after(script, "gjj").contains("Row 3 sees its transaction's own write in row 2.")
+  expect screen_after(script, "k").contains("Row 5 sees T2's committed write in row 2.")
+}

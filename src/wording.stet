@@ -1,6 +1,8 @@
 // The words that the screen and the export share.
-import ./example { Row, Status, Transaction }
-import ./notation { transaction_name }
+import ./analysis { Cycle, Verdict }
+import ./dependency { Link }
+import ./example { Example, Row, Status, Transaction }
+import ./notation { row_name, transaction_name }
 import ./outcome { Outcome }
 
 pub fn column_title(transaction: Transaction, status: Status?) -> Text {
@@ -16,4 +18,68 @@ pub fn column_title(transaction: Transaction, status: Status?) -> Text {
 pub fn cell_text(outcome: Outcome, row: Row) -> Text {
   text = notation.action_text(outcome.example.steps[row].action)
   if outcome.reads.get(row) is some(seen) { "{text} → {seen.value}" } else { text }
+}
+
+// Says where the value of a read came from. Returns none for any other row.
+pub fn origin(outcome: Outcome, row: Row) -> Text? {
+  seen = try outcome.reads.get(row)
+  source = seen.source else return "Row {row + 1} sees the initial value."
+  writer = outcome.example.steps[source].transaction
+  is_own = writer == outcome.example.steps[row].transaction
+  owner = if is_own { "its transaction's own" } else { "{transaction_name(writer)}'s committed" }
+  "Row {row + 1} sees {owner} write in {row_name(source)}."
+}
+
+pub fn headline(verdict: Verdict) -> Text {
+  match verdict {
+    :serializable([]) => "Nothing has committed yet."
+    :serializable(order) | :serializable_despite(order, _) => {
+      "Serializable, in the order {order.map(transaction_name).join(", ")}."
+    }
+    :not_serializable(_) => "Not serializable: no one-at-a-time order matches."
+    :undecided(_) => "Undecided: there are too many orders to try."
+  }
+}
+
+// The sentence below the headline. If there's a cycle, its links follow.
+pub fn explanation(verdict: Verdict) -> Text {
+  match verdict {
+    :serializable([]) => "Only committed transactions are put in order."
+    :serializable(_) => "That order gives every committed read and the final values."
+    :serializable_despite(_, cycle) =>
+      "The values match in that order, despite the cycle {path(cycle)}:"
+    :not_serializable(cycle) => "The offending cycle is {path(cycle)}:"
+    :undecided(cycle) => "An order could only match despite the cycle {path(cycle)}:"
+  }
+}
+
+fn path(cycle: Cycle) -> Text {
+  names = cycle.map(link => transaction_name(link.from.transaction))
+  "{names.join(" → ")} → {names[0]}"
+}
+
+// Returns text such as "T2 -rw→ T1: row 2 reads x = 0, and row 3 replaces it with 1".
+pub fn link_text(outcome: Outcome, link: Link) -> Text {
+  from = transaction_name(link.from.transaction)
+  to = transaction_name(link.to.transaction)
+  verb = if link.kind is :read_write { "reads" } else { "writes" }
+  cause = "{row_name(link.from.row)} {verb} {link.item} = {value_at(outcome, link.from.row)}"
+  effect = match link.kind {
+    :write_read => "reads it"
+    :write_write | :read_write => "replaces it with {value_at(outcome, link.to.row)}"
+  }
+
+  "{from} -{link.kind.label}→ {to}: {cause}, and {row_name(link.to.row)} {effect}"
+}
+
+fn value_at(outcome: Outcome, row: Row) -> Int {
+  if outcome.example.steps[row].action is :write(_, value) {
+    value
+  } else {
+    outcome.reads[row].value
+  }
+}
+
+pub fn initial_values_text(example: Example) -> Text {
+  notation.values_text(Map.of(example.items(), item => (item, example.initial_value(item))))
 }
