@@ -1,25 +1,38 @@
 // The state of the interface, and what the user can do to it.
 import ./analysis { Analysis }
+import ./arrows { Arrow }
 import ./example { Action, Example, Row, Step, StepAfterEnd, Transaction }
 import ./notation { NotationError }
+import ./wording
 
 // What the line of text that's being typed is for.
-pub type Prompt = read | write
+pub type Prompt = read | write | change_step | initial_values
 
 pub type Notice = done(Text) | refused(Text)
 
+// An example, and where the cursor was in it.
+data Version { example: Example, row: Row, column: Transaction }
+
 pub type App {
   pub readonly analysis: Frozen<Analysis>,
+  pub readonly arrows: Frozen<List<Arrow>>,
   // The cursor. The grid has one spare row and one spare column, which is how it grows.
   pub readonly row: Row = 0,
   pub readonly column: Transaction = 0,
   pub readonly prompt: Prompt? = none,
   pub typed: Text = "",
   pub notice: Notice? = none,
+  undoable: List<Frozen<Version>> = [],
+  redoable: List<Frozen<Version>> = [],
 }
 
 pub fn App.new(example: Example) -> App {
-  App { analysis: Frozen.of(analysis.analyze(example)), row: example.steps.size }
+  analysis = analysis.analyze(example)
+  App {
+    arrows: Frozen.of(arrows.lay_out(analysis)),
+    analysis: Frozen.of(analysis),
+    row: example.steps.size,
+  }
 }
 
 pub fn App.example(self) -> read Example { @analysis.outcome.example }
@@ -62,6 +75,16 @@ pub fn App.begin_step(edit self, prompt: Prompt) {
   @ask(prompt, "")
 }
 
+pub fn App.begin_change(edit self) {
+  step = @example().steps.get(@row) else return
+  @column = step.transaction
+  @ask(:change_step, notation.action_text(@example().steps[@row].action))
+}
+
+pub fn App.begin_initial_values(edit self) {
+  @ask(:initial_values, wording.initial_values_text(@example()))
+}
+
 fn App.ask(edit self, prompt: Prompt, text: Str) {
   @prompt = prompt
   @typed = text
@@ -72,11 +95,7 @@ pub fn App.cancel_prompt(edit self) { @prompt = none }
 // After a mistake the prompt stays open, so that it can be corrected.
 pub fn App.submit_prompt(edit self) {
   prompt = @prompt else return
-  @act_on(prompt, @typed) catch problem {
-    @notice = :refused(problem.message)
-    return
-  }
-
+  @act_on(prompt, @typed) catch problem { return @refuse(problem.message) }
   @prompt = none
 }
 
@@ -87,7 +106,56 @@ fn App.act_on(edit self, prompt: Prompt, text: Str) fails NotationError {
       (item, value) = notation.parse_assignment(text)
       @insert_into(@example().steps, :write(item, value))
     }
+    :change_step => {
+      var steps = copy @example().steps
+      steps[@row].action = notation.parse_action(text)
+      @change_steps(steps, @row, @column)
+    }
+    :initial_values => {
+      var changed = copy @example()
+      changed.set_initial_values(notation.parse_values(text))
+      @change_to(changed)
+    }
   }
+}
+
+pub fn App.delete_step(edit self) {
+  var steps = copy @example().steps
+  if @row >= steps.size { return }
+  _ = steps.remove(@row)
+  @change_steps(steps, @row, @column)
+}
+
+// Swaps the cursor's step with the one `down` rows away, and moves it `right` columns.
+pub fn App.shift_step(edit self, down: Int, right: Int) {
+  var steps = copy @example().steps
+  if @row >= steps.size { return }
+  row = Row.of(@row + down) else return
+  column = Transaction.of(steps[@row].transaction + right) else return
+  if row >= steps.size { return }
+
+  steps[@row].transaction = column
+  steps.swap(@row, row)
+  @change_steps(steps, row, column)
+}
+
+pub fn App.clear(edit self) {
+  var empty = Example.new()
+  empty.isolation = @example().isolation
+  @change_to(empty)
+  @move_to(0, 0)
+}
+
+pub fn App.undo(edit self) {
+  version = @undoable.pop() else return @refuse("There's nothing to undo.")
+  @redoable.push(@version())
+  @restore(version)
+}
+
+pub fn App.redo(edit self) {
+  version = @redoable.pop() else return @refuse("There's nothing to redo.")
+  @undoable.push(@version())
+  @restore(version)
 }
 
 // Puts a step at the cursor, pushing the rows from there down, and moves below it.
@@ -106,7 +174,29 @@ fn App.change_steps(edit self, take steps: List<Step>, row: Row, column: Transac
 
 fn App.refuse_step(edit self, transaction: Transaction) {
   name = notation.transaction_name(transaction)
-  @notice = :refused("{name} can't have a step below its commit or abort.")
+  @refuse("{name} can't have a step below its commit or abort.")
 }
 
-fn App.change_to(edit self, example: Example) { @analysis = Frozen.of(analysis.analyze(example)) }
+fn App.refuse(edit self, reason: Str) { @notice = :refused(reason) }
+
+// Every edit comes through here, so that it can be undone.
+fn App.change_to(edit self, example: Example) {
+  if example == @example() { return }
+  @undoable.push(@version())
+  @redoable.clear()
+  @display(example)
+}
+
+fn App.version(self) -> Frozen<Version> {
+  Frozen.of(Version { example: @example(), row: @row, column: @column })
+}
+
+fn App.restore(edit self, version: Version) {
+  @display(version.example)
+  @move_to(version.row, version.column)
+}
+
+fn App.display(edit self, example: Example) {
+  @analysis = Frozen.of(analysis.analyze(example))
+  @arrows = Frozen.of(arrows.lay_out(@analysis))
+}

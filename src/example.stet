@@ -26,7 +26,7 @@ pub type Example {
   pub readonly steps: List<Step> = [],
   pub isolation: Isolation = :latest_committed,
   // An item that isn't here starts at 0.
-  pub initial_values: Map<Item, Int> = Map(),
+  pub readonly initial_values: Map<Item, Int> = Map(),
 }
   // A transaction does nothing after its commit or abort.
   claim stops_at_ends(@steps)
@@ -72,6 +72,12 @@ pub fn Example.set_steps(edit self, take steps: List<Step>) {
   }
 
   @steps = steps
+}
+
+// Zeros aren't stored, so an item is forgotten once no step names it.
+pub fn Example.set_initial_values(edit self, take values: Map<Item, Int>) {
+  values.retain((_, value) => value != 0)
+  @initial_values = values
 }
 
 // The number of columns up to the last one that has a step.

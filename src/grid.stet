@@ -1,6 +1,7 @@
-// Draws the grid, scrolled so that the cursor is in view.
+// Draws the grid and its arrows, scrolled so that the cursor is in view.
 import extra/tui { Frame, Style }
 import ./app { App }
+import ./arrows
 import ./example { Row, Transaction }
 import ./notation
 import ./wording
@@ -21,13 +22,15 @@ pub fn draw(edit frame: Frame, app: App) {
   // The row numbers stay put while the rest scrolls sideways.
   var body = Frame.new((max(frame.columns - margin, 0), frame.rows))
   var columns = lay_out(app)
-  scroll_sideways(edit columns, app.column, body.columns)
+  scroll_sideways(edit columns, app.column, arrows.width(app.arrows), body.columns)
   for transaction, column in columns {
     if column.left < body.columns and column.left + column.width >= 0 {
       draw_column(edit body, app, transaction, column, top, shown_rows)
     }
   }
 
+  draw_arrows(edit body, app, columns, top, shown_rows)
+  if shown_rows > 0 { draw_cursor(edit body, app, columns[app.column], top) }
   frame.put_frame(margin, 0, body)
   draw_margin(edit frame, app, margin, top, shown_rows)
 }
@@ -55,10 +58,14 @@ fn lay_out(app: App) -> List<Column> {
   columns
 }
 
-fn scroll_sideways(edit columns: List<Column>, cursor: Transaction, shown: Int) {
-  focus = columns[cursor]
+fn right_edge(columns: [Column]) -> Int {
   last = columns[columns.size - 1]
-  total = last.left + last.width + 1
+  last.left + last.width + 1
+}
+
+fn scroll_sideways(edit columns: List<Column>, cursor: Transaction, arrows_width: Int, shown: Int) {
+  focus = columns[cursor]
+  total = right_edge(columns) + arrows_width
   scroll = min(first_shown(focus.left + focus.width / 2, shown, total), focus.left)
   for edit column in columns { column.left -= scroll }
 }
@@ -80,15 +87,39 @@ fn draw_column(
   for row in top..top + shown_rows {
     line = header_rows + row - top
     frame.put(column.left + column.width, line, "│", rule_style)
-    has_step = app.example().steps.get(row)?.transaction == transaction
-    text = if has_step { wording.cell_text(app.analysis.outcome, row) } else { "" }
-    style = Style { dim: has_step and status is some(:aborted) }
-    if (row, transaction) == (app.row, app.column) {
-      frame.put(column.left, line, " {text}".pad_end(column.width), Style { reverse: true })
-    } else {
-      frame.put(column.left + 1, line, text, style)
-    }
+    style = Style { dim: status is some(:aborted) }
+    frame.put(column.left + 1, line, text_in(app, row, transaction), style)
   }
+}
+
+fn draw_arrows(edit frame: Frame, app: App, columns: [Column], top: Row, shown_rows: Int) {
+  steps = app.example().steps
+  is_offending = app.analysis.verdict is :not_serializable(_)
+  cycle_style = Style { color: if is_offending { :red } else { :yellow }, bold: true }
+  lanes_left = right_edge(columns)
+  for row in top..min(top + shown_rows, steps.size) {
+    text = wording.cell_text(app.analysis.outcome, row)
+    text_end = columns[steps[row].transaction].left + 1 + text.char_count()
+    place = arrows.Place { line: header_rows + row - top, text_end, lanes_left }
+    arrows.draw_row(edit frame, app.arrows, row, place, app.row, cycle_style)
+  }
+
+  if lanes_left + arrows.width(app.arrows) > frame.columns {
+    frame.put(frame.columns - 7, 1, " more ▶", rule_style)
+  }
+}
+
+// This comes last, since an arrow may pass through the cursor's cell.
+fn draw_cursor(edit frame: Frame, app: App, column: Column, top: Row) {
+  text = text_in(app, app.row, app.column)
+  frame.put(column.left, header_rows + app.row - top, " {text}".pad_end(column.width), Style {
+    reverse: true,
+  })
+}
+
+fn text_in(app: App, row: Row, transaction: Transaction) -> Text {
+  has_step = app.example().steps.get(row)?.transaction == transaction
+  if has_step { wording.cell_text(app.analysis.outcome, row) } else { "" }
 }
 
 fn draw_margin(edit frame: Frame, app: App, margin: Int, top: Row, shown_rows: Int) {

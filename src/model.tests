@@ -90,6 +90,9 @@ pub fn random_example(seed: u64) -> Example {
   var example = Example.new()
   example.set_steps(steps)
   example.isolation = if rng.below(2) == 0 { :snapshot } else { :latest_committed }
-  if rng.below(2) == 0 { example.initial_values["x"] = rng.below(value_count) }
+  if rng.below(2) == 0 {
+    example.set_initial_values(Map.of_pairs([(items[0], rng.below(value_count))]))
+  }
+
   example
 }

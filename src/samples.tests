@@ -21,7 +21,7 @@ pub fn example_of(
   var example = Example.new()
   example.set_steps(steps_of(script))
   example.isolation = isolation
-  example.initial_values = notation.parse_values(initial)
+  example.set_initial_values(notation.parse_values(initial))
   example
 }
 

@@ -29,7 +29,7 @@ pub fn show(edit app: App) {
   })
 
   if app.prompt is some(prompt) { return prompt_line(edit app, prompt) }
-  ui.label(" r read  w write  c commit  a abort  m mode  q quit", style: muted)
+  ui.label(" r read  w write  c commit  a abort  d delete  u undo  m mode  q quit", style: muted)
   ui.on_event(event => event is :key(key, :plain) and handle_key(edit app, key))
 }
 
@@ -48,6 +48,16 @@ fn handle_key(edit app: App, key: Key) -> Bool {
     :char('w') => app.begin_step(:write)
     :char('c') => app.end_transaction(:commit)
     :char('a') => app.end_transaction(:abort)
+    :enter => app.begin_change()
+    :delete | :char('d') => app.delete_step()
+    :char('K') => app.shift_step(down: -1, right: 0)
+    :char('J') => app.shift_step(down: 1, right: 0)
+    :char('H') => app.shift_step(down: 0, right: -1)
+    :char('L') => app.shift_step(down: 0, right: 1)
+    :char('i') => app.begin_initial_values()
+    :char('n') => app.clear()
+    :char('u') => app.undo()
+    :char('U') => app.redo()
     :char('m') => app.toggle_isolation()
     :char('q') => ui.quit()
     else => return false
@@ -95,6 +105,9 @@ fn prompt_line(edit app: App, prompt: Prompt) {
   (question, sample) = match prompt {
     :read => ("{name} reads:", "a name, such as x")
     :write => ("{name} writes:", "a name and a value, such as x = 5")
+    :change_step =>
+      ("Change {notation.row_name(app.row)} to:", "read x, write x = 5, commit or abort")
+    :initial_values => ("Initial values:", "such as x = 10, y = 20")
   }
 
   ui.row(gap: 1, () => {

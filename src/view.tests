@@ -1,9 +1,11 @@
 // A Session runs the view with no terminal.
 import extra/tui { Frame }
+import ./arrows
 import ./example { Example }
 import ./samples { example_of, lost_update }
 
 const escape = "\x1b"
+const erase_line = "\x15"
 
 fn type_into(edit app: App, keys: Str, size: (Int, Int) = (80, 24)) -> Frame {
   var session = ui.Session.new(size)
@@ -87,4 +89,76 @@ test "a read says where its value came from" {
   expect screen_after(script, "g").contains("Row 1 sees the initial value.")
   expect screen_after(script, "gjj").contains("Row 3 sees its transaction's own write in row 2.")
   expect screen_after(script, "k").contains("Row 5 sees T2's committed write in row 2.")
+}
+
+test "each dependency is an arrow between two cells" {
+  lines = screen_after(lost_update, "").lines().map(line => line.trim_end())
+  expect lines[2..11].join("\n") == """
+        │ T1           │ T2           │ T3 │
+    ────┼──────────────┼──────────────┼────┼
+      1 │ read x → 0   │              │    │
+      2 │              │ read x → 0 ─────────rw╮
+      3 │ write x = 1 ────────────────────────◀┴─ww╮
+      4 │              │ write x = 2 ─────────────◀╯
+      5 │ commit       │              │    │
+      6 │              │ commit       │    │
+      7 │              │              │    │
+    """
+}
+
+test "arrows that don't fit are marked, and scroll into view" {
+  expect not frame_after(lost_update, "", (48, 24)).text().contains("more ▶")
+  expect frame_after(lost_update, "", (47, 24)).text().contains("more ▶")
+  expect frame_after(lost_update, "ll", (47, 24)).text().contains("◀┴─ww╮")
+}
+
+test "Enter changes the step in the cursor's row" {
+  expect example_after("2 write x=1", "k\r5\r") == example_of("2 write x=15")
+  expect example_after("2 write x=1", "k\r{erase_line}read y\r") == example_of("2 read y")
+  expect example_after(lost_update, "g\r{erase_line}commit\r") == example_of(lost_update)
+}
+
+test "a step can be moved or deleted" {
+  script = "1 read x; 2 read y"
+  expect example_after(script, each("gJ", "kK")) == example_of("2 read y; 1 read x")
+  expect example_after(script, "gLL") == example_of("3 read x; 2 read y")
+  expect example_after(script, "kH") == example_of("1 read x; 1 read y")
+  expect example_after(script, "gd") == example_of("2 read y")
+}
+
+test "a step can't be moved off the grid, or past its transaction's end" {
+  script = "1 read x; 1 commit; 2 read y"
+  expect example_after(script, each("gK", "gH", "kJ", "gJ", "kH", "d", "K", "\r"))
+    == example_of(script)
+}
+
+test "i sets the initial values" {
+  screen = screen_after("1 read x", "i{erase_line}x=100, y=-5\r")
+  expect screen.contains("read x → 100") and screen.contains("Initial   x = 100, y = -5")
+  expect example_after("1 read x", "i\r") == example_of("1 read x")
+}
+
+test "every kind of edit can be undone and redone" {
+  keys = each("gd", "gJ", "gL", "m", "n", "i5\r", "g\ry\r", "llc", "gwy=1\r")
+  expect example_after(lost_update, keys) != example_of(lost_update)
+  expect example_after(lost_update, "{keys}u") == example_of(lost_update)
+  expect example_after(lost_update, "{keys}uU") == example_after(lost_update, keys)
+  expect screen_after(lost_update, "{keys}umU").contains("nothing to redo")
+}
+
+const key_groups = "h j k l g G H J K L c a d m n u U rx\r ry\r wx=1\r wy=2\r i \r \r7\r é \x1b"
+
+test "whatever is typed, on any size of screen, the verdict is that of the grid" (
+  choices: [u8],
+  width: u8,
+  height: u8,
+) {
+  groups = key_groups.split(' ').list()
+  var app = App.new(example_of(lost_update))
+  for choice in choices.first_items(40) {
+    _ = type_into(edit app, groups[choice % groups.size], (width, height % 40))
+    expect app.row <= app.example().steps.size and app.column < app.column_count()
+    expect app.analysis.verdict == analysis.analyze(app.example()).verdict
+    expect app.arrows.value == arrows.lay_out(app.analysis)
+  }
 }
