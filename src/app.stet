@@ -8,6 +8,7 @@ import ./wording
 // What the line of text that's being typed is for.
 pub type Prompt = read | write | change_step | initial_values
 
+pub type Dialog = confirm_replace | confirm_quit
 pub type Notice = done(Text) | refused(Text)
 
 // An example, and where the cursor was in it.
@@ -21,6 +22,7 @@ pub type App {
   pub readonly column: Transaction = 0,
   pub readonly prompt: Prompt? = none,
   pub typed: Text = "",
+  pub dialog: Dialog? = none,
   pub notice: Notice? = none,
   undoable: List<Frozen<Version>> = [],
   redoable: List<Frozen<Version>> = [],

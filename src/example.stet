@@ -43,9 +43,10 @@ spec fn stops_at_ends(steps: [Step]) -> Bool {
   }
 }
 
+// A name that began with _ could be taken for emphasis in Markdown.
 fn is_item_name(name: Str) -> Bool {
   name.get(0) is some(first)
-    and not first.is_digit()
+    and first.is_letter()
     and name.bytes.all(byte => byte.is_letter() or byte.is_digit() or byte == '_')
 }
 

@@ -1,4 +1,4 @@
-// interleave
+// interleave [FILE]
 //
 // Shows a screen on the terminal until the user quits.
 import cli
@@ -7,22 +7,29 @@ import screen_io { ScreenIo }
 import terminal
 import extra/term_ui as ui
 import ./app { App }
+import ./document { Document }
 import ./example { Example }
 import ./view
 
 // Shows what each read sees when database transactions interleave.
-data Options is cli.Cli {}
+data Options {
+  file: cli.File?,  // the Markdown file to export to, which is interleaving.md by default
+}
+
+Options is cli.Cli { file as "FILE" }
+
+data State { app: App, document: Document }
 
 // How long the program has to finish after a signal such as SIGTERM.
 const time_to_stop = 5s
 
 // Takes over the terminal, runs the view until it ends, and then puts the terminal back.
-fn run_on_screen(edit app: App) -> ui.Ending {
+fn run_on_screen(edit state: State) -> ui.Ending {
   // With the mouse left alone, text on the screen can be selected and copied.
   options = ui.Options { uses_mouse: false, uses_alt: false }
   (ending, received) = terminal.full_screen(time_to_stop, screen => with ScreenIo = screen.io() {
-    ui.run(edit app, options, (edit draft, edit provider) => with ui.View = edit provider {
-      view.show(edit draft)
+    ui.run(edit state, options, (edit draft, edit provider) => with ui.View = edit provider {
+      view.show(edit draft.app, edit draft.document)
     })
   })
 
@@ -32,13 +39,18 @@ fn run_on_screen(edit app: App) -> ui.Ending {
 }
 
 fn main() -> u8 {
-  _ = cli.read<Options>("interleave") catch e { return cli.report(e) }
-  var app = App.new(Example.new())
-  ending = run_on_screen(edit app) catch e {
+  options = cli.read<Options>("interleave") catch e { return cli.report(e) }
+  document = if options.file is some(file) {
+    Document.new(file.path(), file.text())
+  } else {
+    Document.new("interleaving.md", "interleaving.md")
+  }
+
+  var state = State { app: App.new(Example.new()), document }
+  ending = run_on_screen(edit state) catch e {
     return io.report(1, "interleave: can't use the terminal: {e}")
   }
 
-  // Save the user's work however it ended, but act on what they chose only after a quit.
   match ending {
     :quit => 0
     :interrupted => 130  // as a shell reports Ctrl-C

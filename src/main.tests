@@ -1,9 +1,12 @@
 // These tests run the real main on a fake terminal. Time is simulated, so waiting takes no time.
+import io
 import sockets { FakeSignals }
-import system { FakeEnv, FakeLog, FakeStdin, FakeStdout }
+import system { FakeDisk, FakeEnv, FakeLog, FakeStdin, FakeStdout }
+import tasks
 import unix { FakeTerminal }
 
 with Env = FakeEnv.new(),
+  Fs, Disk = FakeDisk.new(),
   Log = FakeLog.new(),
   Signals = FakeSignals.new(),
   Stdin = FakeStdin { input: [], stays_open: true },
@@ -34,4 +37,47 @@ test "the terminal is put back after SIGTERM" {
 test "it says so if there's no terminal" {
   Terminal.attached = false
   expect main() == 1 and Log.lines.any(line => line.contains("can't use the terminal"))
+}
+
+// Runs main, and types each group of keys a second after the one before.
+fn run_typing(groups: [Str]) -> u8 {
+  run_as_written()
+  for at, keys in groups { Stdin.after(1s * (at + 1), keys) }
+  main()
+}
+
+fn exported() -> Text { io.read_text("interleaving.md") }
+
+test "e exports, again and again, and then q doesn't ask" {
+  expect run_typing(["wx=5\re", "ce", "q"]) == 0
+  expect exported().contains("write x = 5") and exported().contains("in the order T1.")
+}
+
+test "it exports to the file that's named" {
+  Env.arguments = ["mine.md"]
+  expect run_typing(["ceq"]) == 0 and Fs.files.keys() == ["mine.md"]
+}
+
+test "q asks about changes that haven't been exported" {
+  expect run_typing(["rx\rq", "n", "ry\rq", "y"]) == 0 and Fs.files.is_empty()
+  expect run_typing(["rz\rq", "e"]) == 0 and exported().contains("read z")
+}
+
+test "a failed export is reported, and doesn't quit" {
+  Fs.free_bytes = 0
+  expect run_typing(["cq", "e", "\x03"]) == 130
+  expect Stdout.out.contains("exported:") and Fs.files.is_empty()
+}
+
+test "what somebody else saves meanwhile is replaced only after y" {
+  (answer, is_replaced) = each(("y", true), ("n", false), ("\x1b", false), ("en", false))
+  tasks.all(
+    () => { _ = run_typing(["ce", "lce", answer, "\x03"]) },
+    () => {
+      _ = tasks.sleep(1500ms)
+      io.save("interleaving.md", "my notes")
+    },
+  )
+
+  expect if is_replaced { exported().contains("order T1, T2.") } else { exported() == "my notes" }
 }

@@ -2,7 +2,7 @@
 import ./example { Action, Item, Row, Transaction }
 
 pub table NotationError | message: Str {
-  bad_name              | "A name is letters, digits and _, and can't begin with a digit."
+  bad_name              | "A name is letters, digits and _, and begins with a letter."
   no_value              | "Give a name and a value, as in x = 5."
   bad_value             | "A value is a whole number that fits in 64 bits."
   bad_action            | "A cell holds read, write, commit or abort."
@@ -63,7 +63,7 @@ test "spaces around a name or a value don't matter" {
 }
 
 test "each mistake has its own message" {
-  expect parse_item(each("", "2x", "a b", "a|b", "é")) fails :bad_name
+  expect parse_item(each("", "2x", "_x", "a b", "a|b", "é")) fails :bad_name
   expect parse_assignment("x") fails :no_value
   expect parse_assignment(each("x=", "x=1.5", "x=9223372036854775808")) fails :bad_value
   expect parse_action(each("", "read", "commit x", "delete x")) fails :bad_action

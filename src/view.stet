@@ -1,8 +1,10 @@
 // What the screen shows, and what each key does.
+import io
 import extra/term_ui as ui
 import extra/tui { Color, Key, Run, Style }
 import ./analysis { Analysis, Verdict }
-import ./app { App, Prompt }
+import ./app { App, Dialog, Prompt }
+import ./document { Document, HasOtherWork }
 import ./grid
 import ./notation
 import ./wording
@@ -12,8 +14,16 @@ const max_cycle_rows = 4
 const muted = Style { dim: true }
 const strong = Style { bold: true }
 
-pub fn show(edit app: App) {
-  field("Reads see", app.example().isolation.title)
+pub fn show(edit app: App, edit document: Document) {
+  ui.row(gap: 2, () => {
+    field("Reads see", app.example().isolation.title)
+    ui.spacer()
+    ui.label(
+      "{document.name}{if document.is_behind(app.example()) { "*" } else { "" }} ",
+      style: muted,
+    )
+  })
+
   field("Initial", wording.initial_values_text(app.example()))
   ui.canvas((edit frame) => grid.draw(edit frame, app))
   field("Final", notation.values_text(app.analysis.outcome.final_values))
@@ -29,12 +39,16 @@ pub fn show(edit app: App) {
   })
 
   if app.prompt is some(prompt) { return prompt_line(edit app, prompt) }
-  ui.label(" r read  w write  c commit  a abort  d delete  u undo  m mode  q quit", style: muted)
-  ui.on_event(event => event is :key(key, :plain) and handle_key(edit app, key))
+  ui.label(
+    " r read  w write  c commit  a abort  d delete  u undo  m mode  e export  q quit",
+    style: muted,
+  )
+  if app.dialog is some(dialog) { return show_dialog(edit app, edit document, dialog) }
+  ui.on_event(event => event is :key(key, :plain) and handle_key(edit app, edit document, key))
 }
 
 // Returns false for a key that does nothing.
-fn handle_key(edit app: App, key: Key) -> Bool {
+fn handle_key(edit app: App, edit document: Document, key: Key) -> Bool {
   match key {
     :up | :char('k') => app.move_to(app.row - 1, app.column)
     :down | :char('j') => app.move_to(app.row + 1, app.column)
@@ -59,11 +73,55 @@ fn handle_key(edit app: App, key: Key) -> Bool {
     :char('u') => app.undo()
     :char('U') => app.redo()
     :char('m') => app.toggle_isolation()
+    :char('e') => export(edit app, edit document, may_replace: false)
+    :char('q') if document.is_behind(app.example()) => app.dialog = :confirm_quit
     :char('q') => ui.quit()
     else => return false
   }
 
   true
+}
+
+fn export(edit app: App, edit document: Document, may_replace: Bool) {
+  app.dialog = none
+  document.export(app.analysis, may_replace) catch e {
+    match e {
+      HasOtherWork(_) => app.dialog = :confirm_replace
+      io.Error(reason) => app.notice = :refused("Not exported: {reason}")
+    }
+
+    return
+  }
+
+  app.notice = :done("Exported to {document.name}.")
+}
+
+fn show_dialog(edit app: App, edit document: Document, dialog: Dialog) {
+  match dialog {
+    :confirm_replace => ui.dialog("replace", "Replace the file?", () => {
+      ui.text("{document.name} has text that exporting would lose.")
+      if ui.is_pressed(:char('y'), help: "replace it") {
+        export(edit app, edit document, may_replace: true)
+      }
+
+      closing_keys(edit app)
+    })
+    :confirm_quit => ui.dialog("quit", "Quit?", () => {
+      ui.text("Your changes haven't been exported.")
+      if ui.is_pressed(:char('e'), help: "export first") {
+        export(edit app, edit document, may_replace: false)
+        if not document.is_behind(app.example()) { ui.quit() }
+      }
+
+      if ui.is_pressed(:char('y'), help: "quit anyway") { ui.quit() }
+      closing_keys(edit app)
+    })
+  }
+}
+
+fn closing_keys(edit app: App) {
+  if ui.is_pressed(:escape, help: "go back") or ui.is_pressed(:char('n')) { app.dialog = none }
+  ui.key_help()
 }
 
 fn field(name: Str, value: Str) {

@@ -1,16 +1,20 @@
 // A Session runs the view with no terminal.
+import system { FakeDisk }
 import extra/tui { Frame }
 import ./arrows
 import ./example { Example }
 import ./samples { example_of, lost_update }
 
+with Fs, Disk = FakeDisk.new()
+
 const escape = "\x1b"
 const erase_line = "\x15"
 
 fn type_into(edit app: App, keys: Str, size: (Int, Int) = (80, 24)) -> Frame {
+  var document = Document.new("example.md", "example.md")
   var session = ui.Session.new(size)
   session.send_keys(keys, uses_alt: false)
-  session.render((edit provider) => with ui.View = edit provider { show(edit app) })
+  session.render((edit provider) => with ui.View = edit provider { show(edit app, edit document) })
 }
 
 fn frame_after(script: Str, keys: Str, size: (Int, Int) = (80, 24)) -> Frame {
