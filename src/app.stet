@@ -1,7 +1,7 @@
 // The state of the interface, and what the user can do to it.
 import ./analysis { Analysis }
 import ./arrows { Arrow }
-import ./example { Action, Example, Row, Step, StepAfterEnd, Transaction }
+import ./example { Action, Example, Row, Step, Transaction }
 import ./notation { NotationError }
 import ./wording
 
@@ -28,12 +28,11 @@ pub type App {
   redoable: List<Frozen<Version>> = [],
 }
 
-pub fn App.new(example: Example) -> App {
-  analysis = analysis.analyze(example)
+pub fn App.new(analysis: Analysis) -> App {
   App {
     arrows: Frozen.of(arrows.lay_out(analysis)),
     analysis: Frozen.of(analysis),
-    row: example.steps.size,
+    row: analysis.outcome.example.steps.size,
   }
 }
 
@@ -71,7 +70,7 @@ pub fn App.end_transaction(edit self, action: Action) {
 // Asks for the rest of a read or a write, unless there can't be one here.
 pub fn App.begin_step(edit self, prompt: Prompt) {
   if @example().steps[..@row].any(step => step.transaction == @column and step.action.is_end()) {
-    return @refuse_step(@column)
+    return @refuse(wording.refusal(@column))
   }
 
   @ask(prompt, "")
@@ -169,14 +168,9 @@ fn App.insert_into(edit self, take steps: List<Step>, action: Action) {
 // Changes the steps and then moves the cursor, or else says why it can't.
 fn App.change_steps(edit self, take steps: List<Step>, row: Row, column: Transaction) {
   var changed = copy @example()
-  changed.set_steps(steps) catch StepAfterEnd { transaction } { return @refuse_step(transaction) }
+  changed.set_steps(steps) catch e { return @refuse(wording.refusal(e.transaction)) }
   @change_to(changed)
   @move_to(row, column)
-}
-
-fn App.refuse_step(edit self, transaction: Transaction) {
-  name = notation.transaction_name(transaction)
-  @refuse("{name} can't have a step below its commit or abort.")
 }
 
 fn App.refuse(edit self, reason: Str) { @notice = :refused(reason) }

@@ -1,4 +1,4 @@
-// The file that the example is exported to.
+// The file that the example is opened from and exported to.
 import io
 import ./analysis { Analysis }
 import ./example { Example }
@@ -7,7 +7,7 @@ import ./markdown
 pub type Document {
   path: Path,
   pub readonly name: Text,
-  // The example that was last exported, and the text that it made. If the file holds anything
+  // The example that was last opened or exported, and its export. If the file holds anything
   // else, that's somebody's work.
   example: Frozen<Example>,
   text: Frozen<Text>,
@@ -15,13 +15,18 @@ pub type Document {
 
 pub data HasOtherWork {}
 
-pub fn Document.new(path: Path, name: Str) -> Document {
-  Document { path, name, example: Frozen.of(Example.new()), text: Frozen.of("") }
+// Also returns the file's example, which is empty if the file is missing or blank.
+pub fn open(path: Path, name: Str) -> (Document, Analysis) {
+  held = io.read_text(path) catch io.Error { reason: :missing, .. } { "" }
+  example = if held.is_blank() { Example.new() } else { markdown.parse(held) }
+  analysis = analysis.analyze(example)
+  text = markdown.write(analysis)
+  (Document { path, name, example: Frozen.of(example), text: Frozen.of(text) }, analysis)
 }
 
 pub fn Document.is_behind(self, example: Example) -> Bool { example != @example.value }
 
-// Fails with HasOtherWork, unless `may_replace`, if the file holds what this didn't put there.
+// Fails with HasOtherWork, unless `may_replace`, if the file holds anything but that export.
 pub fn Document.export(edit self, analysis: Analysis, may_replace: Bool) {
   text = markdown.write(analysis)
   io.update(@path, wait: 2s, held => {

@@ -19,8 +19,8 @@ pub table Isolation | title: Str {
 
 pub type Status = open | committed | aborted
 
-// An edit was refused, since it would leave a step below this transaction's commit or abort.
-pub data StepAfterEnd { transaction: Transaction }
+// An edit was refused, since it would leave this row below its transaction's commit or abort.
+pub data StepAfterEnd { row: Row, transaction: Transaction }
 
 pub type Example {
   pub readonly steps: List<Step> = [],
@@ -68,7 +68,7 @@ pub fn Example.set_steps(edit self, take steps: List<Step>) {
 
   for row, step in steps {
     if steps[..row].any(above => above.transaction == step.transaction and above.action.is_end()) {
-      fail StepAfterEnd { transaction: step.transaction }
+      fail StepAfterEnd { row, transaction: step.transaction }
     }
   }
 

@@ -3,7 +3,7 @@ import ./samples { example_of, lost_update, steps_of }
 test "a step below its transaction's end is refused, and changes nothing" {
   var example = example_of(lost_update)
   script = "1 read x; 2 {each("commit", "abort")}; 2 {each("read x", "commit", "abort")}"
-  expect example.set_steps(steps_of(script)) fails StepAfterEnd { transaction: 1 }
+  expect example.set_steps(steps_of(script)) fails StepAfterEnd { row: 2, transaction: 1 }
   expect example == example_of(lost_update)
 }
 

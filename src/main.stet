@@ -4,16 +4,17 @@
 import cli
 import io
 import screen_io { ScreenIo }
+import system
 import terminal
 import extra/term_ui as ui
 import ./app { App }
 import ./document { Document }
-import ./example { Example }
+import ./markdown { Unreadable }
 import ./view
 
 // Shows what each read sees when database transactions interleave.
 data Options {
-  file: cli.File?,  // the Markdown file to export to, which is interleaving.md by default
+  file: cli.File?,  // the Markdown file to open and export to, which is interleaving.md by default
 }
 
 Options is cli.Cli { file as "FILE" }
@@ -38,15 +39,31 @@ fn run_on_screen(edit state: State) -> ui.Ending {
   ending
 }
 
-fn main() -> u8 {
-  options = cli.read<Options>("interleave") catch e { return cli.report(e) }
-  document = if options.file is some(file) {
-    Document.new(file.path(), file.text())
+fn open(file: cli.File?) -> State {
+  (document, analysis) = if file is some(named) {
+    document.open(named.path(), named.text())
   } else {
-    Document.new("interleaving.md", "interleaving.md")
+    document.open("interleaving.md", "interleaving.md")
   }
 
-  var state = State { app: App.new(Example.new()), document }
+  State { app: App.new(analysis), document }
+}
+
+fn main() -> u8 {
+  options = cli.read<Options>("interleave") catch e { return cli.report(e) }
+  var state = open(options.file) catch e {
+    return match e {
+      io.Error(reason) => io.report(1, "interleave: {reason}")
+      Unreadable(problem) => {
+        place = if problem.line_number is some(number) { "Line {number}: " } else { "" }
+        io.report(
+          1,
+          "interleave: can't open that example. {system.unquoted_line(place + problem.reason)}",
+        )
+      }
+    }
+  }
+
   ending = run_on_screen(edit state) catch e {
     return io.report(1, "interleave: can't use the terminal: {e}")
   }

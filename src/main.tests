@@ -81,3 +81,22 @@ test "what somebody else saves meanwhile is replaced only after y" {
 
   expect if is_replaced { exported().contains("order T1, T2.") } else { exported() == "my notes" }
 }
+
+test "an export is opened again, and can be carried on" {
+  expect run_typing(["mwx=5\req"]) == 0
+  expect run_typing(["ceq"]) == 0
+  expect exported().contains("snapshot") and exported().contains("Final values: x = 5")
+}
+
+test "notes that were added to an export aren't lost without a question" {
+  expect run_typing(["wx=5\req"]) == 0
+  annotated = exported() + "\nMy notes.\n"
+  io.save("interleaving.md", annotated)
+  expect run_typing(["ce", "n", "qy"]) == 0 and exported() == annotated
+}
+
+test "a file that isn't an example is refused, and left alone" {
+  io.save("interleaving.md", "# Shopping\n")
+  expect main() == 1 and exported() == "# Shopping\n"
+  expect Log.lines.any(line => line.contains("can't open that example. It has no line"))
+}

@@ -1,3 +1,4 @@
+import ./model
 import ./samples { example_of, lost_update }
 
 test "an export with an offending cycle" {
@@ -49,4 +50,54 @@ test "an export with a serial order, which leaves out what didn't commit" {
   )
   expect text.contains("**Serializable, in the order T2, T1.**")
   expect text.contains("| T3 (aborted) | T4 (open)  |")
+}
+
+fn export_of(example: Example) -> Text { write(analysis.analyze(example)) }
+
+test "an export reads back as the same example" (seed: u64) {
+  example = model.random_example(seed)
+  expect parse(export_of(example)) == example
+}
+
+test "so do empty columns, extreme values and names that are keywords" {
+  extreme = "3 write commit={Int.min_value()}; 3 read Row; 3 commit"
+  example = example_of(each("", extreme), initial: each("", "unused={Int.max_value()}"))
+  expect parse(export_of(example)) == example
+}
+
+test "notes, line endings and wrong values in a file don't change the example" {
+  example = example_of(lost_update)
+  edited = "Some notes.\n\n" + export_of(example).replace("→ 0", "→ 99").replace("\n", "\r\n")
+  expect parse(edited) == example
+}
+
+test "a mistake in a file is reported with its line" {
+  (right, wrong, line_number) = each(
+    ("latest committed", "dirty", 3),
+    ("values: x = 0", "values: x", 4),
+    ("| --- | ----------- | ----------- |\n", "", 7),
+    ("| 2   |             |", "| 2 | read y |", 10),
+    ("write x = 1 |", "|", 11),
+    ("write x = 2 |", "erase x |", 12),
+    ("write x = 1 |", "abort |", 13),
+  )
+
+  text = export_of(example_of(lost_update)).replace(right, wrong)
+  _ = parse(text) catch e {
+    expect e.line_number == line_number
+    return
+  }
+
+  panic("it was accepted")
+}
+
+test "damage to a file never causes a panic" (at: u16, size: u8, text: Text) {
+  chars = export_of(example_of(lost_update)).char_list()
+  var damaged = ""
+  for index, char in chars {
+    if index == at % chars.size { damaged.add(text) }
+    if not 0 <= index - at % chars.size < size { damaged.push_char(char) }
+  }
+
+  _ = export_of(parse(damaged) catch Unreadable(_) { return })
 }

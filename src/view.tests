@@ -10,22 +10,24 @@ with Fs, Disk = FakeDisk.new()
 const escape = "\x1b"
 const erase_line = "\x15"
 
+fn app_for(script: Str) -> App { App.new(analysis.analyze(example_of(script))) }
+
 fn type_into(edit app: App, keys: Str, size: (Int, Int) = (80, 24)) -> Frame {
-  var document = Document.new("example.md", "example.md")
+  var file = document.open("example.md", "example.md").0
   var session = ui.Session.new(size)
   session.send_keys(keys, uses_alt: false)
-  session.render((edit provider) => with ui.View = edit provider { show(edit app, edit document) })
+  session.render((edit provider) => with ui.View = edit provider { show(edit app, edit file) })
 }
 
 fn frame_after(script: Str, keys: Str, size: (Int, Int) = (80, 24)) -> Frame {
-  var app = App.new(example_of(script))
+  var app = app_for(script)
   type_into(edit app, keys, size)
 }
 
 fn screen_after(script: Str, keys: Str) -> Text { frame_after(script, keys).text() }
 
 fn example_after(script: Str, keys: Str) -> Example {
-  var app = App.new(example_of(script))
+  var app = app_for(script)
   _ = type_into(edit app, keys)
   app.example()
 }
@@ -158,7 +160,7 @@ test "whatever is typed, on any size of screen, the verdict is that of the grid"
   height: u8,
 ) {
   groups = key_groups.split(' ').list()
-  var app = App.new(example_of(lost_update))
+  var app = app_for(lost_update)
   for choice in choices.first_items(40) {
     _ = type_into(edit app, groups[choice % groups.size], (width, height % 40))
     expect app.row <= app.example().steps.size and app.column < app.column_count()

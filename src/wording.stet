@@ -83,3 +83,7 @@ fn value_at(outcome: Outcome, row: Row) -> Int {
 pub fn initial_values_text(example: Example) -> Text {
   notation.values_text(Map.of(example.items(), item => (item, example.initial_value(item))))
 }
+
+pub fn refusal(transaction: Transaction) -> Text {
+  "{transaction_name(transaction)} can't have a step below its commit or abort."
+}
