@@ -11,6 +11,27 @@ import ./wording
 
 const page_rows = 10
 const max_cycle_rows = 4
+const key_guide = """
+  arrows, h j k l  move the cursor (also g, G, Page Up and Page Down)
+  r w c a          put a read, write, commit or abort at the cursor
+  Enter            change this row's step
+  K J              move this row's step up or down
+  H L              move it to the transaction on the left or right
+  d                delete this row
+  i                set the initial values
+  m                switch between latest committed values and snapshots
+  u U              undo, redo
+  n                start a new example
+  Tab              list every dependency
+  e                export
+  q                quit
+
+  An arrow points to the transaction that has to come later, because it
+  wr               reads what the other wrote
+  ww               replaces what the other wrote
+  rw               replaces what the other read
+  """
+
 const muted = Style { dim: true }
 const strong = Style { bold: true }
 
@@ -40,7 +61,7 @@ pub fn show(edit app: App, edit document: Document) {
 
   if app.prompt is some(prompt) { return prompt_line(edit app, prompt) }
   ui.label(
-    " r read  w write  c commit  a abort  d delete  u undo  m mode  e export  q quit",
+    " r read  w write  c commit  a abort  m mode  e export  ? all keys  q quit",
     style: muted,
   )
   if app.dialog is some(dialog) { return show_dialog(edit app, edit document, dialog) }
@@ -73,6 +94,8 @@ fn handle_key(edit app: App, edit document: Document, key: Key) -> Bool {
     :char('u') => app.undo()
     :char('U') => app.redo()
     :char('m') => app.toggle_isolation()
+    :tab => app.dialog = :dependencies
+    :char('?') => app.dialog = :help
     :char('e') => export(edit app, edit document, may_replace: false)
     :char('q') if document.is_behind(app.example()) => app.dialog = :confirm_quit
     :char('q') => ui.quit()
@@ -98,6 +121,20 @@ fn export(edit app: App, edit document: Document, may_replace: Bool) {
 
 fn show_dialog(edit app: App, edit document: Document, dialog: Dialog) {
   match dialog {
+    :help => ui.dialog("help", "Keys", width: :fixed(74), () => {
+      ui.text(key_guide)
+      closing_keys(edit app)
+    })
+    :dependencies => ui.dialog(
+      "dependencies",
+      "Dependencies",
+      width: :percent(95),
+      height: :percent(90),
+      () => {
+        dependency_list(app.analysis)
+        closing_keys(edit app)
+      },
+    )
     :confirm_replace => ui.dialog("replace", "Replace the file?", () => {
       ui.text("{document.name} has text that exporting would lose.")
       if ui.is_pressed(:char('y'), help: "replace it") {
@@ -117,6 +154,22 @@ fn show_dialog(edit app: App, edit document: Document, dialog: Dialog) {
       closing_keys(edit app)
     })
   }
+}
+
+// All that the main screen may have had to cut short. The cycle's links come first.
+fn dependency_list(analysis: Analysis) {
+  cycle = analysis.verdict.cycle() else []
+  in_cycle = Set.of(cycle)
+  links = cycle + analysis.links.filter(link => not in_cycle.has(link))
+  ui.scroll_list("links", links.size + 1, at => {
+    if at == 0 {
+      ui.text("{wording.headline(analysis.verdict)} {wording.explanation(analysis.verdict)}")
+    } else {
+      ui.text(wording.link_text(analysis.outcome, links[at - 1]), style: Style {
+        bold: at <= cycle.size,
+      })
+    }
+  })
 }
 
 fn closing_keys(edit app: App) {
@@ -146,7 +199,7 @@ fn verdict_panel(analysis: Analysis) {
   shown = if cycle.size <= max_cycle_rows { cycle.size } else { max_cycle_rows - 1 }
   for link in cycle[..shown] { ui.label("   {wording.link_text(analysis.outcome, link)}") }
   if shown < cycle.size {
-    ui.label("   and {cycle.size - shown} more links", style: muted)
+    ui.label("   and {cycle.size - shown} more links, which Tab lists", style: muted)
   }
 }
 

@@ -152,7 +152,8 @@ test "every kind of edit can be undone and redone" {
   expect screen_after(lost_update, "{keys}umU").contains("nothing to redo")
 }
 
-const key_groups = "h j k l g G H J K L c a d m n u U rx\r ry\r wx=1\r wy=2\r i \r \r7\r é \x1b"
+const key_groups =
+  "h j k l g G H J K L c a d m n u U ? \t rx\r ry\r wx=1\r wy=2\r i \r \r7\r é \x1b"
 
 test "whatever is typed, on any size of screen, the verdict is that of the grid" (
   choices: [u8],
@@ -167,4 +168,17 @@ test "whatever is typed, on any size of screen, the verdict is that of the grid"
     expect app.analysis.verdict == analysis.analyze(app.example()).verdict
     expect app.arrows.value == arrows.lay_out(app.analysis)
   }
+}
+
+test "? shows the keys, which do nothing until it's closed" {
+  expect screen_after("", "?").contains("replaces what the other read")
+  expect example_after("", "?c{escape}a") == example_of("1 abort")
+}
+
+test "Tab lists the links of a cycle that's too long for the main screen" {
+  reads = List.filled_by(6, at => "{at + 1} read k{at}")
+  writes = List.filled_by(6, at => "{at + 1} write k{(at + 1) % 6}=1; {at + 1} commit")
+  script = (reads + writes).join("; ")
+  expect screen_after(script, "").contains("and 3 more links")
+  expect screen_after(script, "\t").contains("T2 -rw→ T1: row 2 reads k1 = 0")
 }
