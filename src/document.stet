@@ -26,6 +26,9 @@ pub fn open(path: Path, name: Str) -> (Document, Analysis) {
 
 pub fn Document.is_behind(self, example: Example) -> Bool { example != @example.value }
 
+// Treats what the file holds as other work, as it is once the user has begun a new example.
+pub fn Document.protect(edit self) { @text = Frozen.of("") }
+
 // Fails with HasOtherWork, unless `may_replace`, if the file holds anything but that export.
 pub fn Document.export(edit self, analysis: Analysis, may_replace: Bool) {
   text = markdown.write(analysis)

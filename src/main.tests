@@ -100,3 +100,8 @@ test "a file that isn't an example is refused, and left alone" {
   expect main() == 1 and exported() == "# Shopping\n"
   expect Log.lines.any(line => line.contains("can't open that example. It has no line"))
 }
+
+test "a new example replaces the exported one only after y" {
+  expect run_typing(["rx\re", "nry\re", "n", "qy"]) == 0 and exported().contains("read x")
+  expect run_typing(["nry\re", "y", "q"]) == 0 and exported().contains("read y")
+}

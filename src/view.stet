@@ -90,7 +90,10 @@ fn handle_key(edit app: App, edit document: Document, key: Key) -> Bool {
     :char('H') => app.shift_step(down: 0, right: -1)
     :char('L') => app.shift_step(down: 0, right: 1)
     :char('i') => app.begin_initial_values()
-    :char('n') => app.clear()
+    :char('n') => {
+      app.clear()
+      document.protect()
+    }
     :char('u') => app.undo()
     :char('U') => app.redo()
     :char('m') => app.toggle_isolation()
