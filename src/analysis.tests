@@ -90,6 +90,6 @@ test "a harmless cycle isn't blamed for another group's anomaly" {
 
 test "a search that gives up claims neither answer, unless another group settles it" {
   expect verdict_for(samples.hard_search(30)) is :undecided(_)
-  anomaly = "31 read y; 32 write y=1; 32 commit; 31 read y; 31 commit"
+  anomaly = "31 read z; 32 write z=1; 32 commit; 31 read z; 31 commit"
   expect verdict_for("{samples.hard_search(30)}; {anomaly}") is :not_serializable(_)
 }

@@ -25,12 +25,12 @@ pub fn example_of(
   example
 }
 
-// T1 reads two different values of x, which no serial order allows. But the search only finds that
-// out after it has tried the other transactions in every combination.
+// T1 sees x and y differ, though everyone else sets them alike, so no serial order matches. But the
+// search only finds that out after it has tried the other transactions in every combination.
 pub fn hard_search(transaction_count: Int) -> Text {
-  var script = "1 read x; 2 write x=1; 2 commit; 1 read x; 1 commit"
+  var script = "1 read x; 2 write x=1; 2 write y=1; 2 commit; 1 read y; 1 commit"
   for number in 3..=transaction_count {
-    script.add("; {number} write x={number % 2}; {number} commit")
+    script.add("; {number} write x={number % 2}; {number} write y={number % 2}; {number} commit")
   }
 
   script

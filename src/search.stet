@@ -9,7 +9,7 @@ const always_decided = 8
 
 // Each position that's visited costs as much as the problem's size. This much takes a fraction of
 // a second, which matters because the search runs after every edit.
-const work_limit = 5_000_000
+const work_limit = 40_000_000
 
 pub type Finding = found(List<Transaction>) | impossible | gave_up
 
@@ -30,6 +30,8 @@ data OutOfWork {}
 // Orders a group of committed transactions that has no dependency to or from any other.
 pub fn find_order(outcome: Outcome, group: [Transaction]) -> Finding {
   problem = Problem.new(outcome, group)
+  if problem.footprints.any(footprint => footprint.reads_two_values()) { return :impossible }
+
   var search = Search {
     visits_left: if group.size <= always_decided { none } else { work_limit / problem.size() },
   }
@@ -66,6 +68,12 @@ fn Problem.new(outcome: Outcome, group: [Transaction]) -> Problem {
     initial_values: numbers.map((item, _) => outcome.example.initial_value(item)),
     final_values: numbers.map((item, _) => outcome.final_values[item]),
   }
+}
+
+// A transaction that runs alone can't see an item change under it.
+fn Footprint.reads_two_values(self) -> Bool {
+  last_needed = Map.of_pairs(@needs)
+  @needs.any(((item, value)) => last_needed[item] != value)
 }
 
 fn Problem.size(self) -> Int {

@@ -36,7 +36,13 @@ test "many readers or blind writers don't make it give up" {
   expect finding_for("{lost_update}; {writers}") == :impossible
 }
 
+test "a read that can't be repeated settles it, however many transactions there are" {
+  writers = one_after_another(60, number => "write x={number % 2}")
+  expect finding_for("1 read x; 2 write x=1; 2 commit; 1 read x; 1 commit; {writers}")
+    == :impossible
+}
+
 test "it gives up, and says so, when there are too many orders to try" {
-  expect finding_for(samples.hard_search(8)) == :impossible
+  expect finding_for(samples.hard_search(each(8, 16))) == :impossible
   expect finding_for(samples.hard_search(30)) == :gave_up
 }
