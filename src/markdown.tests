@@ -101,3 +101,13 @@ test "damage to a file never causes a panic" (at: u16, size: u8, text: Text) {
 
   _ = export_of(parse(damaged) catch Unreadable(_) { return })
 }
+
+const shipped = embed "../examples/"
+
+test "each file in examples/ is just what exporting it would write" {
+  expect shipped.size > 0
+  for (_, bytes) in shipped {
+    text = bytes.utf8() else panic("it isn't text")
+    expect export_of(parse(text)) == text
+  }
+}
