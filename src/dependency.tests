@@ -1,4 +1,5 @@
 import ./example { Isolation }
+import ./model
 import ./samples { example_of, lost_update }
 
 // Lists each link with its rows counted from 1, as in "1 rw 4".
@@ -27,4 +28,26 @@ test "an aborted or open transaction has no links" {
 
 test "reading one's own write makes no link" {
   expect links_in("1 write x=1; 1 read x; 1 commit; 2 write x=2; 2 commit") == "1 ww 4"
+}
+
+test "a write that replaces a value is the next one of its item to be committed" {
+  for seed in 0..3000 {
+    example = model.random_example(u64(seed))
+    outcome = outcome.run(example)
+    for link in find_links(outcome).filter(link => link.kind is not :write_read) {
+      replaced: Row? = if link.kind is :read_write {
+        outcome.reads[link.from.row].source
+      } else {
+        link.from.row
+      }
+
+      writers = example.committed().filter(transaction => example.steps.any(step => {
+        step.transaction == transaction and step.action is :write(item, _) and item == link.item
+      }))
+
+      previous = replaced.map(row => example.steps[row].transaction)
+      at = writers.find(link.to.transaction) else panic("it isn't a committed writer")
+      expect writers.get(at - 1) == previous
+    }
+  }
 }

@@ -1,7 +1,6 @@
 // Types into the built program, PROGRAM, on a terminal of its own, and checks what it draws.
-//
-// Keep this to starting, a key or two and quitting. Test whole screens with a ui.Session.
 import exec
+import io
 import net
 import settings
 import tasks
@@ -25,11 +24,18 @@ fn main() {
     input_permit: exec.any_input(),
   }
 
-  // To pass arguments, write "{program} ARG" in place of `program`.
   :started(child) = exec.start(program, options) else panic("it didn't start")
   terminal = Exec.stream(child, :input) else panic("it has no terminal")
   var screen = tui.Pane.new(80, 24, 0)
   wait_for(terminal, edit screen, "Reads see")
+  terminal.add("rx\rlrx\rhwx=1\rlwx=2\rhclc".bytes)
+  wait_for(terminal, edit screen, "The offending cycle is T1 → T2 → T1")
+  terminal.add("e".bytes)
+  wait_for(terminal, edit screen, "Exported to interleaving.md")
+  if not io.read_text("interleaving.md").contains("Not serializable") {
+    panic("the export has no verdict")
+  }
+
   terminal.add("q".bytes)
 
   // Read to the end, since it can't end while the terminal's buffer is full.
