@@ -7,6 +7,9 @@
 - **What if there's a cycle, and yet an order matches?** That happens when a write is overwritten
   unread, or repeats a value. The spec asks whether *any* order matches, so the order is offered,
   and the cycle is mentioned beside it.
+- **May the answer be "Undecided"?** Looking for such an order is NP-complete, and the spec sets no
+  limit on transactions. With a cycle among more than 8 linked ones, the search may give up. It then
+  shows the cycle, and claims neither answer.
 
 ## Rules that must always hold
 1. A transaction always sees its own writes.
@@ -16,3 +19,23 @@
 4. I'm told that no order matches only when none does.
 5. Each link in a reported cycle points to two actual cells, and the links close into a loop.
 6. What I export is the example on my screen, and exporting never silently replaces other work.
+
+## Other rules that a user would notice
+- A row holds one step, so no two steps happen at once.
+- A transaction starts at its first step, and that's when its snapshot is taken.
+- A transaction with no commit or abort is open. Like an aborted one, its reads are filled in, but it
+  has no links, no place in the order and no effect on the final values.
+- Writes take effect at their commit, so the last to commit wins, whoever wrote last.
+- A write stores the number that's typed, and isn't worked out from a read. Values are 64-bit whole
+  numbers. A name is ASCII letters, digits and _, begins with a letter, and is case-sensitive.
+- An edit that would leave a step below its transaction's commit or abort is refused. `c` or `a` on a
+  commit or abort replaces it.
+- Where the links leave a choice, the serial order follows the order of commits. It may put a
+  transaction before one that ended earlier.
+- The offending cycle is a shortest one in a group of linked transactions that has no order. If that
+  group has several cycles, the others may need mending too.
+- Opening a file reads only its settings and its grid, and works the rest out again. A file that
+  isn't an example is refused, with exit code 1.
+- Exporting asks first if the file holds anything but this example's last export, such as added
+  notes, or the example from before `n`.
+- `q` asks about changes that haven't been exported. Ctrl-C and signals don't, and lose them.
