@@ -59,8 +59,6 @@ fn committed_writes(steps: [Step]) -> List<CommittedWrite> {
 
   var writes = List<CommittedWrite>()
   for commit_row, commit in steps {
-    invariant lists_committed_writes(steps, writes, commit_row, 0)
-
     if commit.action is not :commit { continue }
     for row in 0..commit_row {
       invariant lists_committed_writes(steps, writes, commit_row, row)
