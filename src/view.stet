@@ -1,7 +1,7 @@
 // What the screen shows, and what each key does.
 import io
 import extra/term_ui as ui
-import extra/tui { Color, Key, Run, Style }
+import extra/tui { Color, Key, Run, Style, truncate }
 import ./analysis { Analysis, Verdict }
 import ./app { App, Dialog, Prompt }
 import ./document { Document, HasOtherWork }
@@ -11,6 +11,7 @@ import ./wording
 
 const page_rows = 10
 const max_cycle_rows = 4
+const max_name_width = 22
 const key_guide = """
   arrows, h j k l  move the cursor (also g, G, Page Up and Page Down)
   r w c a          put a read, write, commit or abort at the cursor
@@ -39,10 +40,7 @@ pub fn show(edit app: App, edit document: Document) {
   ui.row(gap: 2, () => {
     field("Reads see", app.example().isolation.title)
     ui.spacer()
-    ui.label(
-      "{document.name}{if document.is_behind(app.example()) { "*" } else { "" }} ",
-      style: muted,
-    )
+    ui.label(file_label(document, app), style: muted)
   })
 
   field("Initial", wording.initial_values_text(app.example()))
@@ -178,6 +176,13 @@ fn dependency_list(analysis: Analysis) {
 fn closing_keys(edit app: App) {
   if ui.is_pressed(:escape, help: "go back") or ui.is_pressed(:char('n')) { app.dialog = none }
   ui.key_help()
+}
+
+// The name is kept short, so that a long path can't crowd out what reads see.
+fn file_label(document: Document, app: App) -> Text {
+  name = document.name.cut_last('/').1 else document.name
+  mark = if document.is_behind(app.example()) { "*" } else { "" }
+  "{truncate(name, max_name_width)}{mark} "
 }
 
 fn field(name: Str, value: Str) {

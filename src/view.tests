@@ -182,3 +182,12 @@ test "Tab lists the links of a cycle that's too long for the main screen" {
   expect screen_after(script, "").contains("and 3 more links")
   expect screen_after(script, "\t").contains("T2 -rw→ T1: row 2 reads k1 = 0")
 }
+
+test "a long path leaves room for what reads see" {
+  var app = app_for(""), file = document.open("a.md", "some/folder/{"long".repeat(20)}.md").0
+  var session = ui.Session.new((80, 24))
+  session.send_keys("m")
+  frame =
+    session.render((edit provider) => with ui.View = edit provider { show(edit app, edit file) })
+  expect frame.text().contains("transaction's start") and frame.text().contains("…*")
+}
