@@ -113,8 +113,17 @@ pub fn Example.committed(self) -> List<Transaction> {
 
 pub fn Example.initial_value(self, item: Item) -> Int { @initial_values.get(item) else 0 }
 
+// Whether a read, a write or an initial value names the item.
+pub spec fn Example.names(self, item: Item) -> Bool {
+  @initial_values.has(item) or any step in @steps {
+    step.action is :read(named) | :write(named, _) and named == item
+  }
+}
+
 // Every item that a step or an initial value names, in alphabetical order.
 pub fn Example.items(self) -> List<Item> {
+  claim every item: Item { result.has(item) == @names(item) }
+
   var items = Set.of(@initial_values.keys())
   items.extend(@steps.filter_map(step => step.action.item()))
   items.keys().sorted()

@@ -29,29 +29,57 @@ pub type Outcome {
     }
   }
 
+  // Nothing but a read is shown with a value.
+  claim every row, _ in @reads {
+    row < @example.steps.size and @example.steps[row].action is :read(_)
+  }
+
   claim lists_committed_writes(@example.steps, @writes, @example.steps.size, 0)
+
+  // Just the items that the example names have a final value, which is the latest one committed.
+  claim every item: Item { @final_values.has(item) == @example.names(item) }
+  claim every item, value in @final_values { is_final_value(@example, item, value) }
 
 pub fn run(example: Example) -> Outcome {
   claim identical(result.example, example)
 
-  // Each item ends with its latest committed value.
-  claim every item in example.items() {
-    result.final_values.get(item) is some(value) and any seen: Seen {
-      seen.value == value and is_latest_committed(example, item, example.steps.size, seen)
+  writes = committed_writes(example.steps)
+  Outcome {
+    example,
+    reads: reads_of(example, writes),
+    writes,
+    final_values: final_values_of(example, writes),
+  }
+}
+
+fn reads_of(example: Example, writes: [CommittedWrite]) -> Map<Row, Seen> {
+  proved require lists_committed_writes(example.steps, writes, example.steps.size, 0)
+  claim every row, step in example.steps {
+    if step.action is :read(item) {
+      result.get(row) is some(seen) and is_right_read(example, row, item, seen)
     }
   }
 
-  writes = committed_writes(example.steps)
+  claim every row, _ in result {
+    row < example.steps.size and example.steps[row].action is :read(_)
+  }
+
   var reads = Map<Row, Seen>()
   for row, step in example.steps {
     if step.action is :read(item) { reads[row] = seen_by(example, writes, row, item) }
   }
 
-  final_values = Map.of(example.items(), item => {
+  reads
+}
+
+fn final_values_of(example: Example, writes: [CommittedWrite]) -> Map<Item, Int> {
+  proved require lists_committed_writes(example.steps, writes, example.steps.size, 0)
+  claim every item: Item { result.has(item) == example.names(item) }
+  claim every item, value in result { is_final_value(example, item, value) }
+
+  Map.of(example.items(), item => {
     (item, latest_committed(example, writes, item, example.steps.size).value)
   })
-
-  Outcome { example, reads, writes, final_values }
 }
 
 fn committed_writes(steps: [Step]) -> List<CommittedWrite> {
@@ -120,6 +148,12 @@ spec fn is_right_read(example: Example, row: Int, item: Item, seen: Seen) -> Boo
     }
   } else {
     is_latest_committed(example, item, row, seen)
+  }
+}
+
+spec fn is_final_value(example: Example, item: Item, value: Int) -> Bool {
+  any seen: Seen {
+    seen.value == value and is_latest_committed(example, item, example.steps.size, seen)
   }
 }
 
