@@ -4,6 +4,7 @@ import ./dependency { Link }
 import ./example { Example, Transaction }
 import ./outcome { Outcome }
 import ./search
+import ./serial
 
 pub type Order = List<Transaction>
 pub type Cycle = List<Link>
@@ -23,7 +24,7 @@ pub type Analysis {
   pub readonly verdict: Verdict,
 }
   claim every link in @links { dependency.is_actual(@outcome, link) }
-  claim if @verdict.order() is some(order) { reproduces(@outcome, order) }
+  claim if @verdict.order() is some(order) { serial.is_matching_order(@outcome, order) }
   claim if @verdict.cycle() is some(cycle) {
     is_closed(cycle) and every link in cycle { dependency.is_actual(@outcome, link) }
   }
@@ -55,32 +56,11 @@ pub fn analyze(example: Example) -> Analysis {
   outcome = outcome.run(example)
   links = dependency.find_links(outcome)
   verdict = decide(outcome, links)
-  if verdict.order() is some(order) and not reproduces(outcome, order) {
+  if verdict.order() is some(order) and not serial.reproduces(outcome, order) {
     panic("the serial order doesn't reproduce the interleaving")
   }
 
   Analysis { outcome, links, verdict }
-}
-
-// Whether `order` has each committed transaction once, and running them one at a time in that
-// order gives each of their reads the same value, and leaves the same final values.
-fn reproduces(outcome: Outcome, order: [Transaction]) -> Bool {
-  example = outcome.example
-  if order.sorted() != example.committed().sorted() { return false }
-
-  var values = Map.of(example.items(), item => (item, example.initial_value(item)))
-  for transaction in order {
-    for row, step in example.steps {
-      if step.transaction != transaction { continue }
-      match step.action {
-        :read(item) => if values[item] != outcome.reads[row].value { return false }
-        :write(item, value) => values[item] = value
-        :commit | :abort => {}
-      }
-    }
-  }
-
-  values == outcome.final_values
 }
 
 fn decide(outcome: Outcome, links: [Link]) -> Verdict {

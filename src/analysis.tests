@@ -42,21 +42,6 @@ test "an order is offered exactly when trying every order finds one" {
   expect kinds.size == 3 and kinds.all((_, count) => count >= 100)
 }
 
-test "the check accepts just the orders that the model does" (seed: u64) {
-  example = model.random_example(seed)
-  matching = model.matching_orders(example)
-  for order in model.permutations(example.committed()) {
-    expect reproduces(outcome.run(example), order) == matching.has(order)
-  }
-}
-
-test "the check refuses an order that drops, repeats or adds a transaction" {
-  outcome = outcome.run(example_of("1 commit; 2 commit; 3 abort"))
-  expect reproduces(outcome, [1, 0])
-  expect not reproduces(outcome, [0]) and not reproduces(outcome, [0, 0])
-  expect not reproduces(outcome, [0, 1, 2])
-}
-
 test "lost updates and write skew have a cycle, whatever reads see" {
   isolation = each(Isolation.all)
   expect offending_cycle(lost_update, isolation) == "3 ww 4, 2 rw 3"

@@ -106,8 +106,16 @@ pub fn Example.status(self, transaction: Transaction) -> Status? {
   }
 }
 
+pub spec fn Example.commits(self, transaction: Transaction) -> Bool {
+  any step in @steps { step.transaction == transaction and step.action is :commit }
+}
+
 // The committed transactions, in the order of their commits.
 pub fn Example.committed(self) -> List<Transaction> {
+  claim every transaction: Transaction {
+    result.count_of(transaction) == if @commits(transaction) { 1 } else { 0 }
+  }
+
   @steps.filter(step => step.action is :commit).map(step => step.transaction)
 }
 
