@@ -210,14 +210,14 @@ spec fn takes_effect_before(commit: Int, row: Int, other_commit: Int, other_row:
   commit < other_commit or (commit == other_commit and row < other_row)
 }
 
-spec fn is_own_write(steps: [Step], row: Int, item: Item, reader: Int) -> Bool {
+pub spec fn is_own_write(steps: [Step], row: Int, item: Item, reader: Int) -> Bool {
   0 <= row < reader < steps.size
     and steps[row].transaction == steps[reader].transaction
     and steps[row].action is :write(written, _)
     and written == item
 }
 
-spec fn is_committed_write(steps: [Step], row: Int, item: Item, commit: Int) -> Bool {
+pub spec fn is_committed_write(steps: [Step], row: Int, item: Item, commit: Int) -> Bool {
   is_own_write(steps, row, item, commit) and steps[commit].action is :commit
 }
 
