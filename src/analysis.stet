@@ -24,6 +24,9 @@ pub type Analysis {
   pub readonly verdict: Verdict,
 }
   claim every link in @links { dependency.is_actual(@outcome, link) }
+  claim every link: Link {
+    if dependency.is_actual(@outcome, link) { @links.has(link) }
+  }
   claim if @verdict.order() is some(order) { serial.is_matching_order(@outcome, order) }
   claim if @verdict.cycle() is some(cycle) {
     is_closed(cycle) and every link in cycle { dependency.is_actual(@outcome, link) }

@@ -109,23 +109,54 @@ spec fn is_commit_of(steps: [Step], row: Row, transaction: Transaction) -> Bool 
 // Returns the links in the order of their rows.
 pub fn find_links(outcome: Outcome) -> List<Link> {
   claim every link in result { is_actual(outcome, link) }
+  claim every link: Link {
+    if is_actual(outcome, link) { result.has(link) }
+  }
 
   var links = List<Link>()
   for row in 0..outcome.example.steps.size {
+    invariant every link: Link {
+      if is_actual(outcome, link) and link.read_row() is some(read) and read < row {
+        links.has(link)
+      }
+    }
+
     if write_read_link(outcome, row) is some(link) { links.push(link) }
     if read_write_link(outcome, row) is some(link) { links.push(link) }
   }
 
-  for write in outcome.writes {
+  for at, write in outcome.writes {
+    invariant every link: Link {
+      if is_actual(outcome, link)
+          and (link.kind is not :write_write
+            or any done in 0..at { outcome.writes[done].row == link.from.row }) {
+        links.has(link)
+      }
+    }
+
     if write_write_link(outcome, write) is some(link) { links.push(link) }
   }
 
   links.sorted_by(link => (link.from.row, link.to.row))
 }
 
+// The row of the read that the link has at one end.
+spec fn Link.read_row(self) -> Row? {
+  match @kind {
+    :write_read => @to.row
+    :read_write => @from.row
+    :write_write => none
+  }
+}
+
 fn write_read_link(outcome: Outcome, row: Row) -> Link? {
   require row < outcome.example.steps.size
   claim if result is some(link) { is_actual(outcome, link) }
+  claim every link: Link {
+    if is_actual(outcome, link) and link.kind is :write_read and link.to.row == row {
+      result == link
+    }
+  }
 
   :read(item) = outcome.example.steps[row].action else return none
   source = try outcome.reads[row].source
@@ -135,6 +166,11 @@ fn write_read_link(outcome: Outcome, row: Row) -> Link? {
 fn read_write_link(outcome: Outcome, row: Row) -> Link? {
   require row < outcome.example.steps.size
   claim if result is some(link) { is_actual(outcome, link) }
+  claim every link: Link {
+    if is_actual(outcome, link) and link.kind is :read_write and link.from.row == row {
+      result == link
+    }
+  }
 
   :read(item) = outcome.example.steps[row].action else return none
   var replaced_from = 0
@@ -153,6 +189,11 @@ fn read_write_link(outcome: Outcome, row: Row) -> Link? {
 fn write_write_link(outcome: Outcome, write: CommittedWrite) -> Link? {
   proved require outcome.writes.has(write)
   claim if result is some(link) { is_actual(outcome, link) }
+  claim every link: Link {
+    if is_actual(outcome, link) and link.kind is :write_write and link.from.row == write.row {
+      result == link
+    }
+  }
 
   if first_version(outcome, write.item, write.commit_row) != write { return none }
   next = try first_version(outcome, write.item, write.commit_row + 1)

@@ -51,3 +51,11 @@ test "a write that replaces a value is the next one of its item to be committed"
     }
   }
 }
+
+test "the links are those of the model, each once, in the order of their rows" {
+  for seed in 0..3000 {
+    example = model.random_example(u64(seed))
+    expect find_links(outcome.run(example))
+      == model.links(example).sorted_by(link => (link.from.row, link.to.row))
+  }
+}

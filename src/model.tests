@@ -1,6 +1,7 @@
 // A slow, plain database, written from the spec's words, and random examples to try it on. It uses
 // the program's types, and none of its logic.
 import random
+import ./dependency { Cell, Kind, Link }
 import ./example { Action, Example, Isolation, Item, Row, Step, Transaction }
 
 const items: List<Item> = ["x", "y", "z"]
@@ -37,8 +38,7 @@ pub fn run_interleaved(example: Example) -> Observed {
 // Every order of the committed transactions that gives the same reads and final values.
 pub fn matching_orders(example: Example) -> List<List<Transaction>> {
   actual = run_interleaved(example)
-  committed = example.steps.filter(step => step.action is :commit).map(step => step.transaction)
-  permutations(committed).filter(order => {
+  permutations(committed_in(example)).filter(order => {
     var rows = List<Row>()
     for transaction in order {
       for row, step in example.steps {
@@ -61,6 +61,55 @@ pub fn permutations(transactions: [Transaction]) -> List<List<Transaction>> {
   }
 
   orders
+}
+
+// Every link, from a history of each item that grows at each commit.
+pub fn links(example: Example) -> List<Link> {
+  var found = List<(Kind, Item, Row, Row)>()
+  for item in items {
+    var history = List<Row>(), pending = Map<Transaction, Row>()
+
+    // How long the history was at each transaction's start, and as each read saw it.
+    var started = Map<Transaction, Size>(), seen = Map<Row, Size>()
+    for row, step in example.steps {
+      at_start = copy started.get_or_insert(step.transaction, history.size)
+      match step.action {
+        :read(named) if named == item and not pending.has(step.transaction) => {
+          seen[row] = if example.isolation is :snapshot { at_start } else { history.size }
+        }
+        :write(named, _) if named == item => pending[step.transaction] = row
+        :commit => if pending.get(step.transaction) is some(write) { history.push(write) }
+        else => {}
+      }
+    }
+
+    for at in 1..history.size {
+      found.push((:write_write, item, history[at - 1], history[at]))
+    }
+
+    for row, size in seen {
+      if history.get(size - 1) is some(write) { found.push((:write_read, item, write, row)) }
+      if history.get(size) is some(write) { found.push((:read_write, item, row, write)) }
+    }
+  }
+
+  committed = committed_in(example)
+  all = found.map(((kind, item, from, to)) => {
+    Link { kind, item, from: cell_at(example, from), to: cell_at(example, to) }
+  })
+
+  all.filter(link => {
+    (from, to) = (link.from.transaction, link.to.transaction)
+    from != to and committed.has(from) and committed.has(to)
+  })
+}
+
+fn cell_at(example: Example, row: Row) -> Cell {
+  Cell { row, transaction: example.steps[row].transaction }
+}
+
+fn committed_in(example: Example) -> List<Transaction> {
+  example.steps.filter(step => step.action is :commit).map(step => step.transaction)
 }
 
 // Up to five transactions on up to three items. Most commit, and half of the examples draw on so
