@@ -17,6 +17,7 @@ test "an order is offered exactly when trying every order finds one" {
   for seed in 0..5000 {
     example = model.random_example(u64(seed))
     orders = model.matching_orders(example)
+    expect model.has_matching_order(example) == not orders.is_empty()
     analysis = analyze(example)
     match analysis.verdict {
       :serializable(order) => {
@@ -40,6 +41,25 @@ test "an order is offered exactly when trying every order finds one" {
   }
 
   expect kinds.size == 3 and kinds.all((_, count) => count >= 100)
+}
+
+test "the verdict is exact for six, seven and eight linked transactions" {
+  set_time_limit(120s)
+  count = each(6, 7, 8)
+  var searched = Map<Bool, Int>()
+  for seed in 0..2000 {
+    example = model.crowded_example(u64(seed), count)
+    verdict = analyze(example).verdict
+    has_order = model.has_matching_order(example)
+    expect verdict is not :undecided(_)
+    expect (verdict.order() is not none) == has_order
+    if verdict.cycle() is not none and model.group_of(example, 0).size == count {
+      searched.increment(has_order)
+    }
+  }
+
+  // The search itself was tried at this size, with each answer.
+  expect searched.size == 2 and searched.all((_, times) => times >= 100)
 }
 
 test "lost updates and write skew have a cycle, whatever reads see" {

@@ -51,6 +51,32 @@ pub fn matching_orders(example: Example) -> List<List<Transaction>> {
   })
 }
 
+// Like `matching_orders`, but quick enough for eight transactions, since it stops at the first
+// order that matches, and doesn't carry on with one in which a read has already gone wrong.
+pub fn has_matching_order(example: Example) -> Bool {
+  stored = run_rows(example, []).values
+  can_finish(example, run_interleaved(example), stored, committed_in(example))
+}
+
+fn can_finish(
+  example: Example,
+  actual: Observed,
+  stored: Map<Item, Int>,
+  left: [Transaction],
+) -> Bool {
+  if left.is_empty() { return stored == actual.values }
+  left.any(next => {
+    var values = copy stored
+    for row, step in example.steps {
+      if step.transaction != next { continue }
+      if step.action is :write(item, value) { values[item] = value }
+      if step.action is :read(item) and values[item] != actual.reads[row] { return false }
+    }
+
+    can_finish(example, actual, values, left.filter(other => other != next))
+  })
+}
+
 pub fn permutations(transactions: [Transaction]) -> List<List<Transaction>> {
   if transactions.is_empty() { return [[]] }
   var orders = List<List<Transaction>>()
@@ -112,6 +138,20 @@ fn committed_in(example: Example) -> List<Transaction> {
   example.steps.filter(step => step.action is :commit).map(step => step.transaction)
 }
 
+// The transactions that a chain of links joins to `first`, whichever way the links point.
+pub fn group_of(example: Example, first: Transaction) -> Set<Transaction> {
+  all = links(example)
+  var group = Set.of([first])
+  for _ in committed_in(example) {
+    for link in all {
+      ends = [link.from.transaction, link.to.transaction]
+      if ends.any(end => group.has(end)) { group.extend(ends) }
+    }
+  }
+
+  group
+}
+
 // Up to five transactions on up to three items. Most commit, and half of the examples draw on so
 // few values that they often repeat.
 pub fn random_example(seed: u64) -> Example {
@@ -143,5 +183,45 @@ pub fn random_example(seed: u64) -> Example {
     example.set_initial_values(Map.of_pairs([(items[0], rng.below(value_count))]))
   }
 
+  example
+}
+
+// This many short transactions, which all commit. Few of them run at once, and they draw on few
+// values, so that an order often matches in spite of a cycle.
+pub fn crowded_example(seed: u64, transaction_count: Size) -> Example {
+  var rng = random.new(seed)
+  item_count = 2 + rng.below(2)
+  value_count = 2 + rng.below(3)
+  at_once = 2 + rng.below(3)
+  var scripts = List<List<Step>>()
+  for transaction in 0..transaction_count {
+    var script = List<Step>()
+    for _ in 0..1 + rng.below(3) {
+      item = items[rng.below(item_count)]
+      action: Action = if rng.below(2) == 0 {
+        :read(item)
+      } else {
+        :write(item, rng.below(value_count))
+      }
+
+      script.push(Step { transaction, action })
+    }
+
+    script.push(Step { transaction, action: :commit })
+    scripts.push(script)
+  }
+
+  rng.shuffle(edit scripts)
+  var steps = List<Step>()
+  while not scripts.is_empty() {
+    at = rng.below(min(scripts.size, at_once))
+    steps.push(scripts[at].remove(0))
+    if scripts[at].is_empty() { _ = scripts.remove(at) }
+  }
+
+  var example = Example.new()
+  example.set_steps(steps)
+  example.isolation = if rng.below(2) == 0 { :snapshot } else { :latest_committed }
+  example.set_initial_values(Map.of_pairs([(items[0], rng.below(value_count))]))
   example
 }

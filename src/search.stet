@@ -29,6 +29,8 @@ data OutOfWork {}
 
 // Orders a group of committed transactions that has no dependency to or from any other.
 pub fn find_order(outcome: Outcome, group: [Transaction]) -> Finding {
+  claim if group.size <= 8 { result is not :gave_up }
+
   problem = Problem.new(outcome, group)
   if problem.footprints.any(footprint => footprint.reads_two_values()) { return :impossible }
 
@@ -82,6 +84,8 @@ fn Problem.size(self) -> Int {
 
 // Extends `order` to a whole one, or leaves it alone and returns false.
 fn Search.finish_from(edit self, problem: Problem, position: Position) -> Bool {
+  claim if old @visits_left is none { succeeds and @visits_left is none }
+
   if position.has_run.all(has_run => has_run) { return position.values == problem.final_values }
   if edit @visits_left is some(visits) {
     if visits == 0 { fail OutOfWork {} }
