@@ -1,3 +1,4 @@
+import random
 import ./example { Isolation }
 import ./model
 import ./samples { example_of, lost_update }
@@ -60,6 +61,69 @@ test "the verdict is exact for six, seven and eight linked transactions" {
 
   // The search itself was tried at this size, with each answer.
   expect searched.size == 2 and searched.all((_, times) => times >= 100)
+}
+
+fn edges_of(links: [Link]) -> List<(Transaction, Transaction)> {
+  links.map(link => (link.from.transaction, link.to.transaction))
+}
+
+test "a cycle is a shortest one in its group, and is blamed only if that group has no order" {
+  for seed in 0..2000 {
+    example = if seed % 2 == 0 {
+      model.random_example(u64(seed))
+    } else {
+      model.crowded_example(u64(seed), 6)
+    }
+
+    verdict = analyze(example).verdict
+    cycle = verdict.cycle() else {
+      expect model.shortest_cycle_size(edges_of(model.links(example))) is none
+      continue
+    }
+
+    group = model.only(example, model.group_of(example, cycle[0].from.transaction))
+    expect model.shortest_cycle_size(edges_of(model.links(group))) == cycle.size
+    expect model.has_matching_order(group) == (verdict is not :not_serializable(_))
+  }
+}
+
+// Reads and writes that make just these links, each on an item of its own. Each write puts `value`
+// over a 0, so a cycle is harmless if that's 0 too.
+fn steps_for_links(edges: [(Transaction, Transaction)], value: Int) -> List<Text> {
+  reads = edges.map(((from, to)) => "{from + 1} read k{from}_{to}")
+  writes = edges.map(((from, to)) => "{to + 1} write k{from}_{to}={value}")
+  reads + writes
+}
+
+// A ring through all of these transactions, with up to two shortcuts.
+fn random_ring(edit rng: random.Rng, columns: [Transaction]) -> List<(Transaction, Transaction)> {
+  var edges = List.filled_by(columns.size, at => (columns[at], columns[(at + 1) % columns.size]))
+  for _ in 0..rng.below(3) {
+    (from, to) = (columns[rng.below(columns.size)], columns[rng.below(columns.size)])
+    if from != to { edges.push_unique((from, to)) }
+  }
+
+  edges
+}
+
+test "a long cycle is a shortest one too, and a harmless group beside it isn't blamed" {
+  var sizes = Set<Int>()
+  for seed in 0..500 {
+    var rng = random.new(u64(seed))
+    var columns: List<Transaction> = List.filled_by(12, column => column)
+    rng.shuffle(edit columns)
+    harmless = random_ring(edit rng, columns[..4])
+    harmful = random_ring(edit rng, columns[4..])
+    commits = columns.sorted().map(column => "{column + 1} commit")
+    steps = steps_for_links(harmless, 0) + steps_for_links(harmful, 1) + commits
+
+    :not_serializable(cycle) = verdict_for(steps.join("; ")) else panic("nothing was blamed")
+    expect edges_of(cycle).all(edge => harmful.has(edge))
+    expect model.shortest_cycle_size(harmful) == cycle.size
+    sizes.add(cycle.size)
+  }
+
+  expect sizes == Set.of([2, 3, 4, 5, 6, 7, 8])
 }
 
 test "lost updates and write skew have a cycle, whatever reads see" {

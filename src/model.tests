@@ -152,6 +152,31 @@ pub fn group_of(example: Example, first: Transaction) -> Set<Transaction> {
   group
 }
 
+// The example without the steps of any other transaction.
+pub fn only(example: Example, group: Set<Transaction>) -> Example {
+  var part = copy example
+  part.set_steps(example.steps.filter(step => group.has(step.transaction)))
+  part
+}
+
+// The fewest edges in a walk that ends where it began, or none if there's no cycle.
+pub fn shortest_cycle_size(edges: [(Transaction, Transaction)]) -> Int? {
+  var walks = Set.of(edges)
+  for size in 1..=edges.size {
+    if walks.any(((start, end)) => start == end) { return size }
+    var longer = Set<(Transaction, Transaction)>()
+    for (start, end) in walks {
+      for (from, to) in edges {
+        if from == end { longer.add((start, to)) }
+      }
+    }
+
+    walks = longer
+  }
+
+  none
+}
+
 // Up to five transactions on up to three items. Most commit, and half of the examples draw on so
 // few values that they often repeat.
 pub fn random_example(seed: u64) -> Example {
