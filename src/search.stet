@@ -1,6 +1,8 @@
 // Looks for a serial order by values alone. A cycle of dependencies doesn't rule one out, since a
 // write may be overwritten unread, or repeat a value. The problem is NP-complete, so a search of
 // many transactions may give up.
+part proofs/search
+
 import ./example { Item, Transaction }
 import ./outcome { Outcome }
 
@@ -84,7 +86,14 @@ fn Problem.size(self) -> Int {
 
 // Extends `order` to a whole one, or leaves it alone and returns false.
 fn Search.finish_from(edit self, problem: Problem, position: Position) -> Bool {
+  proved require position.has_run.size == problem.footprints.size
+  proved require are_dead_ends(problem, @dead_ends)
   claim if old @visits_left is none { succeeds and @visits_left is none }
+  claim if succeeds {
+    result == can_finish(problem, position.has_run, position.values)
+  }
+
+  claim are_dead_ends(problem, @dead_ends)
 
   if position.has_run.all(has_run => has_run) { return position.values == problem.final_values }
   if edit @visits_left is some(visits) {
@@ -93,11 +102,14 @@ fn Search.finish_from(edit self, problem: Problem, position: Position) -> Bool {
   }
 
   if @dead_ends.has(position) or problem.has_lost_a_value(position) { return false }
-  for index in problem.choices(position) {
-    var next = copy position
-    next.has_run[index] = true
-    for (item, value) in problem.footprints[index].leaves { next.values[item] = value }
+  choices = problem.choices(position)
+  for at, index in choices {
+    invariant are_dead_ends(problem, @dead_ends)
+    invariant every tried in choices[..at] {
+      not can_go_next(problem, position.has_run, position.values, tried)
+    }
 
+    next = position.after_running(problem, index)
     @order.push(problem.footprints[index].transaction)
     if @finish_from(problem, next) { return true }
     _ = @order.pop()
@@ -107,14 +119,46 @@ fn Search.finish_from(edit self, problem: Problem, position: Position) -> Bool {
   false
 }
 
+fn Position.after_running(self, problem: Problem, index: Size) -> Position {
+  require index < @has_run.size, index < problem.footprints.size
+  claim result.has_run == @has_run.with_item_at(index, true)
+  claim result.values == after(problem.footprints[index].leaves, @values)
+
+  var next = copy self
+  next.has_run[index] = true
+  leaves = problem.footprints[index].leaves
+  for at, fact in leaves {
+    invariant next.values == after(leaves[..at], @values)
+
+    next.values[fact.0] = fact.1
+  }
+
+  next
+}
+
 // The transactions that are worth running next.
 fn Problem.choices(self, position: Position) -> List<Size> {
+  proved require position.has_run.size == @footprints.size
+  claim every index in result { is_ready(self, position.has_run, position.values, index) }
+  claim if can_finish(self, position.has_run, position.values) and position.has_run.has(false) {
+    any index in result { can_go_next(self, position.has_run, position.values, index) }
+  }
+
   var ready = List<Size>()
   for index, footprint in @footprints {
+    invariant every listed in ready { is_ready(self, position.has_run, position.values, listed) }
+    invariant every done in 0..index {
+      if is_ready(self, position.has_run, position.values, done) { ready.has(done) }
+    }
+
     if position.has_run[index] or not footprint.needs.all(fact => position.holds(fact)) { continue }
 
     // One that only reads changes nothing for the others, so there's no point in putting it off.
-    if footprint.leaves.is_empty() { return [index] }
+    if footprint.leaves.is_empty() {
+      proof reader_can_go_first(self, position.has_run, position.values, index)
+      return [index]
+    }
+
     ready.push(index)
   }
 
@@ -123,15 +167,80 @@ fn Problem.choices(self, position: Position) -> List<Size> {
 
 // Whether a later read or the end needs a value that's gone, and that nobody will write again.
 fn Problem.has_lost_a_value(self, position: Position) -> Bool {
+  proved require position.has_run.size == @footprints.size
+  claim if result { not can_finish(self, position.has_run, position.values) }
+
   var needed = List<Fact>(), coming = Set<Fact>()
   for item, value in @final_values { needed.push((item, value)) }
   for index, footprint in @footprints {
+    invariant every fact in needed { is_needed(self, position.has_run, fact) }
+    invariant every done in 0..index {
+      position.has_run[done] or every fact in @footprints[done].leaves { coming.has(fact) }
+    }
+
     if position.has_run[index] { continue }
     needed.extend(footprint.needs)
     coming.extend(footprint.leaves)
+  }
+
+  prove every fact in needed {
+    if position.values.get(fact.0) != fact.1 and not coming.has(fact) {
+      not can_finish(self, position.has_run, position.values)
+    }
+  } by {
+    lost_value_is_fatal(self, position.has_run, position.values, fact)
   }
 
   needed.any(fact => not position.holds(fact) and not coming.has(fact))
 }
 
 fn Position.holds(self, fact: Fact) -> Bool { @values[fact.0] == fact.1 }
+
+// What the claims mean.
+
+// Whether the transactions that haven't run have any order that ends with the final values.
+spec fn can_finish(problem: Problem, has_run: [Bool], values: [Int]) -> Bool {
+  decreases has_run.count(done => not done)
+
+  if not has_run.has(false) { return values == problem.final_values }
+  any index in 0..has_run.size {
+    is_ready(problem, has_run, values, index)
+      and can_finish(
+        problem,
+        has_run.with_item_at(index, true),
+        after(problem.footprints[index].leaves, values),
+      )
+  }
+}
+
+spec fn can_go_next(problem: Problem, has_run: [Bool], values: [Int], index: Int) -> Bool {
+  is_ready(problem, has_run, values, index)
+    and can_finish(
+      problem,
+      has_run.with_item_at(index, true),
+      after(problem.footprints[index].leaves, values),
+    )
+}
+
+spec fn is_ready(problem: Problem, has_run: [Bool], values: [Int], index: Int) -> Bool {
+  0 <= index < has_run.size
+    and index < problem.footprints.size
+    and not has_run[index]
+    and every fact in problem.footprints[index].needs { values.get(fact.0) == fact.1 }
+}
+
+// The values once these facts have been written.
+spec fn after(leaves: [Fact], values: [Int]) -> [Int] {
+  claim result.size == values.size
+  claim every item, value in result {
+    value == values[item] or any fact in leaves { fact.0 == item and fact.1 == value }
+  }
+
+  last = leaves.last() else return values
+  before = after(leaves[..leaves.size - 1], values)
+  if last.0 < before.size { before.with_item_at(last.0, last.1) } else { before }
+}
+
+spec fn are_dead_ends(problem: Problem, positions: Set<Position>) -> Bool {
+  every position in positions { not can_finish(problem, position.has_run, position.values) }
+}
