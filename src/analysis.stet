@@ -28,6 +28,10 @@ pub type Analysis {
     if dependency.is_actual(@outcome, link) { @links.has(link) }
   }
   claim if @verdict.order() is some(order) { serial.is_matching_order(@outcome, order) }
+  claim if @verdict is :not_serializable(_) {
+    every order: Order { not serial.is_matching_order(@outcome, order) }
+  }
+
   claim if @verdict.cycle() is some(cycle) {
     is_closed(cycle) and every link in cycle { dependency.is_actual(@outcome, link) }
   }
@@ -67,6 +71,10 @@ pub fn analyze(example: Example) -> Analysis {
 }
 
 fn decide(outcome: Outcome, links: [Link]) -> Verdict {
+  claim if result is :not_serializable(_) {
+    every order: Order { not serial.is_matching_order(outcome, order) }
+  }
+
   claim if result.cycle() is some(cycle) {
     is_closed(cycle) and every link in cycle { links.has(link) }
   }

@@ -3,8 +3,9 @@
 // many transactions may give up.
 part proofs/search
 
-import ./example { Item, Transaction }
+import ./example { Example, Item, Step, Transaction }
 import ./outcome { Outcome }
+import ./serial { is_matching_order, last_write, value_after, value_left }
 
 // A search of this many transactions, or fewer, never gives up.
 const always_decided = 8
@@ -21,7 +22,13 @@ type Fact = (Size, Int)
 // What a transaction has to find when it starts, and what it leaves.
 data Footprint { transaction: Transaction, needs: List<Fact>, leaves: List<Fact> }
 
-data Problem { footprints: List<Footprint>, initial_values: List<Int>, final_values: List<Int> }
+// An item's number is its place in `items`, and in each list of values.
+data Problem {
+  items: List<Item>,
+  footprints: List<Footprint>,
+  initial_values: List<Int>,
+  final_values: List<Int>,
+}
 
 // The state after some of the transactions have run.
 data Position { has_run: List<Bool>, values: List<Int> }
@@ -32,50 +39,112 @@ data OutOfWork {}
 // Orders a group of committed transactions that has no dependency to or from any other.
 pub fn find_order(outcome: Outcome, group: [Transaction]) -> Finding {
   claim if group.size <= 8 { result is not :gave_up }
+  claim if result is :impossible {
+    every order: List<Transaction> { not is_matching_order(outcome, order) }
+  }
 
   problem = Problem.new(outcome, group)
-  if problem.footprints.any(footprint => footprint.reads_two_values()) { return :impossible }
+  if not problem.stands_apart(outcome.example) { panic("the group isn't apart from the others") }
+  start = Position { has_run: List.filled(group.size, false), values: problem.initial_values }
+  prove every order: List<Transaction> {
+    if is_matching_order(outcome, order) { can_finish(problem, start.has_run, start.values) }
+  } by {
+    order_solves_problem(outcome, problem, order, 0, start.has_run, start.values)
+  }
+
+  if problem.footprints.find_where(footprint => footprint.reads_two_values()) is some(index) {
+    proof two_values_are_fatal(problem, start.has_run, start.values, index)
+    return :impossible
+  }
 
   var search = Search {
     visits_left: if group.size <= always_decided { none } else { work_limit / problem.size() },
   }
 
-  start = Position { has_run: List.filled(group.size, false), values: problem.initial_values }
   is_found = search.finish_from(problem, start) catch OutOfWork(_) { return :gave_up }
   if is_found { :found(search.order) } else { :impossible }
 }
 
 fn Problem.new(outcome: Outcome, group: [Transaction]) -> Problem {
-  var numbers = Map<Item, Size>(), footprints = List<Footprint>()
-  for transaction in group {
-    var needs = List<Fact>(), written = Map<Size, Int>()
-    for row, step in outcome.example.steps {
-      if step.transaction != transaction { continue }
-      item = step.action.item() else continue
-      number = numbers.get_or_insert(item, numbers.size)
-      if step.action is :write(_, value) {
-        written[number] = value
-      } else if not written.has(number) {
-        needs.push((number, outcome.reads[row].value))
-      }
+  claim result.footprints.size == group.size and describes(result, outcome)
+
+  numbers = number_items(outcome.example, group)
+  items = numbers.keys()
+  Problem {
+    items,
+    footprints: group.map(transaction => Footprint.new(outcome, numbers, transaction)),
+    initial_values: items.map(item => outcome.example.initial_value(item)),
+    final_values: items.map(item => outcome.final_values[item]),
+  }
+}
+
+// Numbers the items that the group reads or writes.
+fn number_items(example: Example, group: [Transaction]) -> Map<Item, Size> {
+  claim is_numbering(result)
+
+  members = Set.of(group)
+  var numbers = Map<Item, Size>()
+  for step in example.steps {
+    invariant is_numbering(numbers)
+
+    if members.has(step.transaction)
+        and step.action.item() is some(item)
+        and not numbers.has(item) {
+      numbers[item] = numbers.size
+    }
+  }
+
+  numbers
+}
+
+fn Footprint.new(
+  outcome: Outcome,
+  numbers: Map<Item, Size>,
+  transaction: Transaction,
+) -> Footprint {
+  proved require is_numbering(numbers)
+  claim result.transaction == transaction and is_footprint(outcome, numbers.keys(), result)
+
+  spec items = numbers.keys()
+  steps = outcome.example.steps
+  var needs = List<Fact>(), written = Map<Size, Int>()
+  for row, step in steps {
+    invariant every fact in needs { is_first_read(outcome, items, transaction, fact) }
+    invariant every number, item in items {
+      written.get(number) == last_write(steps[..row], transaction, item)
     }
 
-    footprints.push(Footprint {
-      transaction,
-      needs,
-      leaves: written.map((number, value) => (number, value)),
-    })
+    if step.transaction != transaction { continue }
+    item = step.action.item() else continue
+    number = numbers[item]
+    if step.action is :write(_, value) {
+      written[number] = value
+    } else if not written.has(number) {
+      needs.push((number, outcome.reads[row].value))
+    }
   }
 
-  Problem {
-    footprints,
-    initial_values: numbers.map((item, _) => outcome.example.initial_value(item)),
-    final_values: numbers.map((item, _) => outcome.final_values[item]),
-  }
+  Footprint { transaction, needs, leaves: written.map((number, value) => (number, value)) }
+}
+
+// Whether the group has only committed transactions, each once, and no other committed one writes
+// its items. That follows from having no links to the others, and the proof relies on it.
+fn Problem.stands_apart(self, example: Example) -> Bool {
+  claim if result { is_apart(self, example) }
+
+  members = Set.of(@footprints.map(footprint => footprint.transaction))
+  committed = Set.of(example.committed())
+  items = Set.of(@items)
+  members.size == @footprints.size and committed.has_all(members) and example.steps.all(step => {
+    is_outsider = committed.has(step.transaction) and not members.has(step.transaction)
+    not (is_outsider and step.action is :write(item, _) and items.has(item))
+  })
 }
 
 // A transaction that runs alone can't see an item change under it.
 fn Footprint.reads_two_values(self) -> Bool {
+  claim if result { has_conflict(@needs) }
+
   last_needed = Map.of_pairs(@needs)
   @needs.any(((item, value)) => last_needed[item] != value)
 }
@@ -195,52 +264,3 @@ fn Problem.has_lost_a_value(self, position: Position) -> Bool {
 }
 
 fn Position.holds(self, fact: Fact) -> Bool { @values[fact.0] == fact.1 }
-
-// What the claims mean.
-
-// Whether the transactions that haven't run have any order that ends with the final values.
-spec fn can_finish(problem: Problem, has_run: [Bool], values: [Int]) -> Bool {
-  decreases has_run.count(done => not done)
-
-  if not has_run.has(false) { return values == problem.final_values }
-  any index in 0..has_run.size {
-    is_ready(problem, has_run, values, index)
-      and can_finish(
-        problem,
-        has_run.with_item_at(index, true),
-        after(problem.footprints[index].leaves, values),
-      )
-  }
-}
-
-spec fn can_go_next(problem: Problem, has_run: [Bool], values: [Int], index: Int) -> Bool {
-  is_ready(problem, has_run, values, index)
-    and can_finish(
-      problem,
-      has_run.with_item_at(index, true),
-      after(problem.footprints[index].leaves, values),
-    )
-}
-
-spec fn is_ready(problem: Problem, has_run: [Bool], values: [Int], index: Int) -> Bool {
-  0 <= index < has_run.size
-    and index < problem.footprints.size
-    and not has_run[index]
-    and every fact in problem.footprints[index].needs { values.get(fact.0) == fact.1 }
-}
-
-// The values once these facts have been written.
-spec fn after(leaves: [Fact], values: [Int]) -> [Int] {
-  claim result.size == values.size
-  claim every item, value in result {
-    value == values[item] or any fact in leaves { fact.0 == item and fact.1 == value }
-  }
-
-  last = leaves.last() else return values
-  before = after(leaves[..leaves.size - 1], values)
-  if last.0 < before.size { before.with_item_at(last.0, last.1) } else { before }
-}
-
-spec fn are_dead_ends(problem: Problem, positions: Set<Position>) -> Bool {
-  every position in positions { not can_finish(problem, position.has_run, position.values) }
-}

@@ -46,3 +46,12 @@ test "it gives up, and says so, when there are too many orders to try" {
   expect finding_for(samples.hard_search(each(8, 16))) == :impossible
   expect finding_for(samples.hard_search(30)) == :gave_up
 }
+
+test "a group stands apart unless it repeats, isn't committed, or shares an item with a writer" {
+  example = example_of("{lost_update}; 3 read x; 3 commit; 4 write y=1; 4 commit; 5 write x=5")
+  outcome = outcome.run(example)
+  (group, is_apart): (List<Transaction>, Bool) =
+    each(([0, 1, 2], true), ([3], true), ([0, 2], false), ([3, 3], false), ([0, 1, 2, 4], false))
+
+  expect Problem.new(outcome, group).stands_apart(example) == is_apart
+}

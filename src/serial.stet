@@ -23,7 +23,7 @@ spec fn has_same_reads(outcome: Outcome, earlier: [Transaction], transaction: Tr
   every row in 0..outcome.example.steps.size { has_same_read(outcome, earlier, transaction, row) }
 }
 
-spec fn has_same_read(
+pub spec fn has_same_read(
   outcome: Outcome,
   earlier: [Transaction],
   transaction: Transaction,
@@ -41,18 +41,22 @@ spec fn has_same_read(
 }
 
 // The item's value once these transactions have run from start to end, one after another.
-spec fn value_after(example: Example, order: [Transaction], item: Item) -> Int {
+pub spec fn value_after(example: Example, order: [Transaction], item: Item) -> Int {
   last = order.last() else return example.initial_values.get(item) else 0
   value_left(example.steps, last, item, value_after(example, order[..order.size - 1], item))
 }
 
 // The value of the transaction's last write of the item in `steps`, or else the one that it found.
-spec fn value_left(steps: [Step], transaction: Transaction, item: Item, found: Int) -> Int {
-  last = steps.last() else return found
+pub spec fn value_left(steps: [Step], transaction: Transaction, item: Item, found: Int) -> Int {
+  last_write(steps, transaction, item) else found
+}
+
+pub spec fn last_write(steps: [Step], transaction: Transaction, item: Item) -> Int? {
+  last = try steps.last()
   if last.transaction == transaction and last.action is :write(written, value) and written == item {
     value
   } else {
-    value_left(steps[..steps.size - 1], transaction, item, found)
+    last_write(steps[..steps.size - 1], transaction, item)
   }
 }
 
