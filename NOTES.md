@@ -37,5 +37,5 @@
 - Opening a file reads only its settings and its grid, and works the rest out again. A file that
   isn't an example is refused, with exit code 1.
 - Exporting asks first if the file holds anything but this example's last export, such as added
-  notes, or the example from before `n`.
+  notes, or another example. `n` begins another, and undo and redo can go from one to the other.
 - `q` asks about changes that haven't been exported. Ctrl-C and signals don't, and lose them.

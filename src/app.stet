@@ -12,11 +12,14 @@ pub type Dialog = help | dependencies | confirm_replace | confirm_quit
 pub type Notice = done(Text) | refused(Text)
 
 // An example, and where the cursor was in it.
-data Version { example: Example, row: Row, column: Transaction }
+data Version { example: Example, example_number: Int, row: Row, column: Transaction }
 
 pub type App {
   pub readonly analysis: Frozen<Analysis>,
   pub readonly arrows: Frozen<List<Arrow>>,
+  // Which example this is. Edits keep the number, and each new example gets one of its own.
+  pub readonly example_number: Int = 0,
+  last_number: Int = 0,
   // The cursor. The grid has one spare row and one spare column, which is how it grows.
   pub readonly row: Row = 0,
   pub readonly column: Transaction = 0,
@@ -144,6 +147,8 @@ pub fn App.clear(edit self) {
   var empty = Example.new()
   empty.isolation = @example().isolation
   @change_to(empty)
+  @last_number += 1
+  @example_number = @last_number
   @move_to(0, 0)
 }
 
@@ -184,11 +189,17 @@ fn App.change_to(edit self, example: Example) {
 }
 
 fn App.version(self) -> Frozen<Version> {
-  Frozen.of(Version { example: @example(), row: @row, column: @column })
+  Frozen.of(Version {
+    example: @example(),
+    example_number: @example_number,
+    row: @row,
+    column: @column,
+  })
 }
 
 fn App.restore(edit self, version: Version) {
   @display(version.example)
+  @example_number = version.example_number
   @move_to(version.row, version.column)
 }
 

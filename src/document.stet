@@ -10,6 +10,7 @@ pub type Document {
   // The example that was last opened or exported, and its export. If the file holds anything
   // else, that's somebody's work.
   example: Frozen<Example>,
+  example_number: Int = 0,
   text: Frozen<Text>,
 }
 
@@ -26,19 +27,25 @@ pub fn open(path: Path, name: Str) -> (Document, Analysis) {
 
 pub fn Document.is_behind(self, example: Example) -> Bool { example != @example.value }
 
-// Treats what the file holds as other work, as it is once the user has begun a new example.
-pub fn Document.protect(edit self) { @text = Frozen.of("") }
-
-// Fails with HasOtherWork, unless `may_replace`, if the file holds anything but that export.
-pub fn Document.export(edit self, analysis: Analysis, may_replace: Bool) {
+// Fails with HasOtherWork, unless `may_replace`, if the file holds anything but an export of the
+// example that has this number.
+pub fn Document.export(edit self, analysis: Analysis, example_number: Int, may_replace: Bool) {
   text = markdown.write(analysis)
   io.update(@path, wait: 2s, held => {
-    is_other_work =
-      held is some(bytes) and not bytes.is_empty() and bytes != @text.bytes and bytes != text.bytes
-    if is_other_work and not may_replace { fail HasOtherWork {} }
+    if held is some(bytes) and @would_lose(bytes, example_number, text) and not may_replace {
+      fail HasOtherWork {}
+    }
+
     copy text.bytes
   })
 
   @example = Frozen.of(analysis.outcome.example)
+  @example_number = example_number
   @text = Frozen.of(text)
+}
+
+// Whether somebody's work would be lost if `text` replaced what the file holds.
+fn Document.would_lose(self, held: [u8], example_number: Int, text: Str) -> Bool {
+  is_last_export = example_number == @example_number and held == @text.bytes
+  not (held.is_empty() or held == text.bytes or is_last_export)
 }

@@ -105,3 +105,16 @@ test "a new example replaces the exported one only after y" {
   expect run_typing(["rx\re", "nry\re", "n", "qy"]) == 0 and exported().contains("read x")
   expect run_typing(["nry\re", "y", "q"]) == 0 and exported().contains("read y")
 }
+
+test "undo or redo from one example to another doesn't replace the export without a question" {
+  undone = ["rx\r", "nry\re", "uue"]
+  redone = ["ry\r", "nrx\ruue", "UUe"]
+  begun_again = ["rx\rnry\re", "uun", "rx\re"]
+  keys = each(undone, redone, begun_again)
+  expect run_typing([keys[0], keys[1], keys[2], "\x03"]) == 130
+  expect exported().contains("read y")
+}
+
+test "once n is undone, the example's own export is replaced with no question" {
+  expect run_typing(["rx\re", "nu", "ry\re", "q"]) == 0 and exported().contains("read y")
+}

@@ -88,10 +88,7 @@ fn handle_key(edit app: App, edit document: Document, key: Key) -> Bool {
     :char('H') => app.shift_step(down: 0, right: -1)
     :char('L') => app.shift_step(down: 0, right: 1)
     :char('i') => app.begin_initial_values()
-    :char('n') => {
-      app.clear()
-      document.protect()
-    }
+    :char('n') => app.clear()
     :char('u') => app.undo()
     :char('U') => app.redo()
     :char('m') => app.toggle_isolation()
@@ -108,7 +105,7 @@ fn handle_key(edit app: App, edit document: Document, key: Key) -> Bool {
 
 fn export(edit app: App, edit document: Document, may_replace: Bool) {
   app.dialog = none
-  document.export(app.analysis, may_replace) catch e {
+  document.export(app.analysis, app.example_number, may_replace) catch e {
     match e {
       HasOtherWork(_) => app.dialog = :confirm_replace
       io.Error(reason) => app.notice = :refused("Not exported: {reason}")
