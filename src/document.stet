@@ -18,6 +18,8 @@ pub data HasOtherWork {}
 
 // Also returns the file's example, which is empty if the file is missing or blank.
 pub fn open(path: Path, name: Str) -> (Document, Analysis) {
+  claim never uses files except [files.read]
+
   held = io.read_text(path) catch io.Error { reason: :missing, .. } { "" }
   example = if held.is_blank() { Example.new() } else { markdown.parse(held) }
   analysis = analysis.analyze(example)

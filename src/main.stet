@@ -21,6 +21,16 @@ Options is cli.Cli { file as "FILE" }
 
 data State { app: App, document: Document }
 
+// Files are only reached by opening the example, which just reads, and by exporting it.
+claim never uses files except [document.open, Document.export]
+
+// An export may replace other work only if y was pressed at the question.
+claim before Document.export(_, _, _, may_replace) inside view.show {
+  if may_replace {
+    any ui.is_pressed(key, _, _) returned true { key is :char('y') }
+  }
+}
+
 // How long the program has to finish after a signal such as SIGTERM.
 const time_to_stop = 5s
 

@@ -104,6 +104,9 @@ fn handle_key(edit app: App, edit document: Document, key: Key) -> Bool {
 }
 
 fn export(edit app: App, edit document: Document, may_replace: Bool) {
+  // It's the example on the screen that's exported.
+  claim before Document.export(_, analysis, _, _) { identical(analysis, old app.analysis.value) }
+
   app.dialog = none
   document.export(app.analysis, app.example_number, may_replace) catch e {
     match e {

@@ -1,8 +1,10 @@
 // A Session runs the view with no terminal.
+import random
 import system { FakeDisk }
 import extra/tui { Frame }
 import ./arrows
 import ./example { Example }
+import ./markdown
 import ./samples { example_of, lost_update }
 
 with Fs, Disk = FakeDisk.new()
@@ -14,6 +16,10 @@ fn app_for(script: Str) -> App { App.new(analysis.analyze(example_of(script))) }
 
 fn type_into(edit app: App, keys: Str, size: (Int, Int) = (80, 24)) -> Frame {
   var file = document.open("example.md", "example.md").0
+  type_with(edit app, edit file, keys, size)
+}
+
+fn type_with(edit app: App, edit file: Document, keys: Str, size: (Int, Int) = (80, 24)) -> Frame {
   var session = ui.Session.new(size)
   session.send_keys(keys, uses_alt: false)
   session.render((edit provider) => with ui.View = edit provider { show(edit app, edit file) })
@@ -190,4 +196,55 @@ test "a long path leaves room for what reads see" {
   frame =
     session.render((edit provider) => with ui.View = edit provider { show(edit app, edit file) })
   expect frame.text().contains("transaction's start") and frame.text().contains("…*")
+}
+
+table Move      | keys: Str {
+  add_read      | "Grx\r"
+  toggle        | "m"
+  begin_anew    | "n"
+  undo          | "u"
+  redo          | "U"
+  export        | "e\x1b"
+  export_anyway | "ey"
+  add_notes     | ""  // Somebody else edits the file.
+}
+
+test "e writes what's on the screen, and only y lets it replace notes or another example" (
+  seed: u64,
+) {
+  var rng = random.new(seed), app = app_for(""), file = document.open("a.md", "a.md").0
+
+  // The model names each example by the turn at which it was begun.
+  var current = 0, past = List<Int>(), future = List<Int>(), held = "", owner: Int? = none
+  for turn in 1..=40 {
+    move = Move.all[rng.below(Move.all.size)]
+    before = copy app.example()
+    _ = type_with(edit app, edit file, move.keys)
+    match move {
+      :add_read | :toggle | :begin_anew => {
+        if app.example() != before {
+          past.push(current)
+          future.clear()
+        }
+
+        if move is :begin_anew { current = turn }
+      }
+      :undo => if past.pop() is some(name) { future.push(replace(edit current, name)) }
+      :redo => if future.pop() is some(name) { past.push(replace(edit current, name)) }
+      :export | :export_anyway => {
+        shown = markdown.write(analysis.analyze(app.example()))
+        if move is :export_anyway or held.is_empty() or held == shown or owner == current {
+          held = shown
+          owner = current
+        }
+      }
+      :add_notes => {
+        held.add("My notes.\n")
+        owner = none
+        io.save("a.md", held)
+      }
+    }
+
+    expect (io.read_text("a.md") catch io.Error { reason: :missing, .. } { "" }) == held
+  }
 }
