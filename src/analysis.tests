@@ -157,6 +157,12 @@ test "a harmless cycle isn't blamed for another group's anomaly" {
   expect offending_cycle("{harmless}; {lost_update}", :snapshot) == "8 ww 9, 7 rw 8"
 }
 
+test "each of several groups with a harmless cycle has its place in the order" {
+  first = "1 read x; 2 write x=0; 2 commit; 1 write x=1; 1 commit"
+  second = "4 read y; 5 write y=0; 5 commit; 4 write y=1; 4 commit"
+  expect verdict_for("{first}; 3 commit; {second}") is :serializable_despite([1, 0, 2, 4, 3], _)
+}
+
 test "a search that gives up claims neither answer, unless another group settles it" {
   expect verdict_for(samples.hard_search(30)) is :undecided(_)
   anomaly = "31 read z; 32 write z=1; 32 commit; 31 read z; 31 commit"

@@ -101,6 +101,16 @@ test "a file that isn't an example is refused, and left alone" {
   expect Log.lines.any(line => line.contains("can't open that example. It has no line"))
 }
 
+test "exporting on the way out asks about other work too, and doesn't quit" {
+  expect run_typing(["rx\req"]) == 0
+  expect run_typing(["nry\rq", "e", "n", "\x03"]) == 130 and exported().contains("read x")
+}
+
+test "a file that can't be read isn't taken for an empty example" {
+  io.save("interleaving.md", [0xff, 0xfe])
+  expect main() == 1 and io.read("interleaving.md") == [0xff, 0xfe]
+}
+
 test "a new example replaces the exported one only after y" {
   expect run_typing(["rx\re", "nry\re", "n", "qy"]) == 0 and exported().contains("read x")
   expect run_typing(["nry\re", "y", "q"]) == 0 and exported().contains("read y")

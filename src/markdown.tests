@@ -65,6 +65,20 @@ test "so do empty columns, extreme values and names that are keywords" {
   expect parse(export_of(example)) == example
 }
 
+test "an export shows the reads and final values of a plain database" (seed: u64) {
+  example = model.random_example(seed)
+  expected = model.run_interleaved(example)
+  lines = export_of(example).lines().map(line => "{line}")
+  for row, value in expected.reads {
+    line = lines.first_where(line => line.starts_with("| {row + 1} ")) else panic("no such row")
+    expect cells_of(line)[example.steps[row].transaction + 1].ends_with(" → {value}")
+  }
+
+  final_values =
+    notation.parse_values(find_setting(lines.map(line => line[..]), "- Final values:").1)
+  expect expected.values.all((item, value) => (final_values.get(item) else 0) == value)
+}
+
 test "notes, line endings and wrong values in a file don't change the example" {
   example = example_of(lost_update)
   edited = "Some notes.\n\n" + export_of(example).replace("→ 0", "→ 99").replace("\n", "\r\n")
