@@ -85,8 +85,6 @@ fn number_items(example: Example, group: [Transaction]) -> Map<Item, Size> {
   members = Set.of(group)
   var numbers = Map<Item, Size>()
   for step in example.steps {
-    invariant is_numbering(numbers)
-
     if members.has(step.transaction)
         and step.action.item() is some(item)
         and not numbers.has(item) {
@@ -173,7 +171,6 @@ fn Search.finish_from(edit self, problem: Problem, position: Position) -> Bool {
   if @dead_ends.has(position) or problem.has_lost_a_value(position) { return false }
   choices = problem.choices(position)
   for at, index in choices {
-    invariant are_dead_ends(problem, @dead_ends)
     invariant every tried in choices[..at] {
       not can_go_next(problem, position.has_run, position.values, tried)
     }
@@ -195,13 +192,7 @@ fn Position.after_running(self, problem: Problem, index: Size) -> Position {
 
   var next = copy self
   next.has_run[index] = true
-  leaves = problem.footprints[index].leaves
-  for at, fact in leaves {
-    invariant next.values == after(leaves[..at], @values)
-
-    next.values[fact.0] = fact.1
-  }
-
+  for (item, value) in problem.footprints[index].leaves { next.values[item] = value }
   next
 }
 
@@ -215,7 +206,6 @@ fn Problem.choices(self, position: Position) -> List<Size> {
 
   var ready = List<Size>()
   for index, footprint in @footprints {
-    invariant every listed in ready { is_ready(self, position.has_run, position.values, listed) }
     invariant every done in 0..index {
       if is_ready(self, position.has_run, position.values, done) { ready.has(done) }
     }

@@ -119,8 +119,8 @@ proof fn reader_can_go_first(problem: Problem, has_run: [Bool], values: [Int], r
       after(problem.footprints[index].leaves, values),
       reader,
     )
-    prove has_run.with_item_at(index, true).with_item_at(reader, true)
-      == has_run.with_item_at(reader, true).with_item_at(index, true)
+
+    // The reader changes no value, so the other is still ready if they swap places.
     prove is_ready(problem, has_run.with_item_at(reader, true), values, index)
   }
 }
@@ -138,7 +138,6 @@ proof fn two_values_are_fatal(problem: Problem, has_run: [Bool], values: [Int], 
   claim not can_finish(problem, has_run, values)
   decreases has_run.count(done => not done)
 
-  prove not is_ready(problem, has_run, values, reader)
   prove every index in 0..has_run.size {
     if is_ready(problem, has_run, values, index) {
       not can_go_next(problem, has_run, values, index)
@@ -247,9 +246,8 @@ proof fn order_solves_problem(
   decreases order.size - at
 
   if at == order.size {
-    prove every footprint in problem.footprints { order.count_of(footprint.transaction) == 1 }
-    prove not has_run.has(false)
-    prove values == problem.final_values
+    // Every member has run, and has left the final values.
+    prove not has_run.has(false) and values == problem.final_values
   } else if problem.footprints.find_where(footprint => footprint.transaction == order[at])
       is some(index) {
     member_runs(outcome, problem, order, at, has_run, values, index)
@@ -267,6 +265,7 @@ proof fn order_solves_problem(
   }
 }
 
+// A member of the group finds what it needs at its turn, and its footprint does what its steps do.
 proof fn member_runs(
   outcome: Outcome,
   problem: Problem,
@@ -290,10 +289,6 @@ proof fn member_runs(
   )
 
   prove order.count_of(order[at]) == 1
-  prove not order[..at].has(order[at])
-  prove every row in 0..outcome.example.steps.size {
-    serial.has_same_read(outcome, order[..at], order[at], row)
-  }
 
   prove every number, item in problem.items {
     after(problem.footprints[index].leaves, values)[number]
@@ -313,6 +308,7 @@ proof fn after_one_item(leaves: [Fact], values: [Int], number: Int, value: Int?)
   claim after(leaves, values)[number] == (value else values[number])
 }
 
+// Any other transaction leaves the group's items alone.
 proof fn outsider_runs(
   outcome: Outcome,
   problem: Problem,
@@ -327,8 +323,6 @@ proof fn outsider_runs(
   require every footprint in problem.footprints { footprint.transaction != order[at] }
   claim is_position_after(outcome.example, problem, order[..at + 1], has_run, values)
 
-  prove order.count_of(order[at]) > 0
-  prove outcome.example.commits(order[at])
   prove every item in problem.items {
     last_write(outcome.example.steps, order[at], item) is none
   } by {
