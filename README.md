@@ -52,19 +52,36 @@ stop after a fraction of a second and say "Undecided".
 - A read sees its transaction's own latest write. If there's none, it sees the latest value
   committed before the read (or before the transaction's start, with snapshots), or else the initial
   value. It never sees another transaction's uncommitted write.
-- Each item ends with its latest committed value. Listing the items is only tested.
-- Each link, in a cycle or not, joins two actual cells of two different committed transactions, which
-  read or write its item as its label says. In a `wr` link, the read saw that very write.
+- Every item that a step or an initial value names ends with its latest committed value.
+- Each link, in a cycle or not, joins two actual cells of two different committed transactions, and
+  points the right way. In a `wr` link, the read saw that very write. A `ww` or `rw` link leads to
+  the next version after the one that was written or read, where a version is a transaction's last
+  write of the item, and versions are ordered by commit. No such link is missing.
 - The links of a reported cycle close into a loop.
+- A search of up to 8 transactions never gives up. Which ones count as linked is only tested.
 - No transaction has a step below its commit or abort.
 
-**Checked on every call:** before a serial order is offered, it's replayed, and has to give every
-committed transaction's reads and the final values. It's proved that this check can't be skipped.
-The check itself is only tested.
+**Proved about the file:** nothing but opening and exporting reaches a file, and opening only reads.
+An export is told to replace other work only when `y` has been pressed. Whether a file holds other
+work is only tested.
 
-**Only tested:** that "Not serializable" is said just when no order matches (against trying every
-order, on thousands of random grids), that `ww` and `rw` links point the right way and no link is
-missing, the screen and its keys, the export, reading it back, and asking before a file is replaced.
+**Checked on every call,** so a bug would cause a panic, and not a wrong verdict:
+- Before a serial order is offered, it's replayed. It's proved that this can't be skipped, and that
+  it accepts an order exactly when that has each committed transaction once, and running them one at
+  a time gives all their reads and the final values. src/serial.stet defines such a run.
+- Before a group of linked transactions is searched, it's checked that no other committed
+  transaction writes its items. Given that, it's proved that "Not serializable" is said only when no
+  order matches.
+
+**Only tested:**
+- That those checks pass, and nothing else panics or runs forever. The proofs cover calls that
+  return. Verdicts are compared with trying every order, on thousands of random grids of up to 8
+  transactions.
+- That the offending cycle is a shortest one in a group that has no order, against a plain model on
+  random grids. Which order is offered, if several match, is tested on examples.
+- All that comes after the verdict: the screen and its keys, undo, the text of the export and
+  reading it back. Exporting is tested with random edits, other people's notes, several programs at
+  once, and crashes.
 
 ## The code
 | In src/ | What it has |
@@ -72,6 +89,8 @@ missing, the screen and its keys, the export, reading it back, and asking before
 | example, notation | The grid, and how its steps are written |
 | outcome | What each read sees, and the final values |
 | dependency, search, analysis | The links, the search for an order, and the verdict |
+| serial | What a one-at-a-time run is, and the check of an order |
+| proofs/search | Why the search misses no order |
 | app, view, grid, arrows | Editing, the keys and the screen |
 | wording, markdown, document | The sentences, the export's format and its file |
 | model.tests | A slow, plain database that the tests compare with |
