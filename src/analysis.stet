@@ -27,14 +27,19 @@ pub type Analysis {
   claim every link: Link {
     if dependency.is_actual(@outcome, link) { @links.has(link) }
   }
-  claim if @verdict.order() is some(order) { serial.is_matching_order(@outcome, order) }
+  claim if @verdict is :serializable(order) | :serializable_despite(order, _) {
+    serial.is_matching_order(@outcome, order)
+  }
+
   claim if @verdict is :not_serializable(_) {
     every order: Order { not serial.is_matching_order(@outcome, order) }
   }
 
-  claim if @verdict.cycle() is some(cycle) {
-    is_closed(cycle) and every link in cycle { dependency.is_actual(@outcome, link) }
-  }
+  claim if @verdict is :serializable_despite(_, cycle)
+      | :not_serializable(cycle)
+      | :undecided(cycle) {
+        is_closed(cycle) and every link in cycle { dependency.is_actual(@outcome, link) }
+      }
 
 // Whether each link leads to the transaction that the next one leaves, and the last to the first.
 spec fn is_closed(cycle: [Link]) -> Bool {
