@@ -128,3 +128,11 @@ test "undo or redo from one example to another doesn't replace the export withou
 test "once n is undone, the example's own export is replaced with no question" {
   expect run_typing(["rx\re", "nu", "ry\re", "q"]) == 0 and exported().contains("read y")
 }
+
+test "a name that's typed below a commit doesn't replace the file or quit" {
+  name = each("money", "qty")
+  expect run_typing(["rx\rceq"]) == 0
+  annotated = exported() + "\nMy notes.\n"
+  io.save("interleaving.md", annotated)
+  expect run_typing(["mw{name}=5\r", "\x03"]) == 130 and exported() == annotated
+}
