@@ -1,9 +1,12 @@
 // These tests run the real main on a fake terminal. Time is simulated, so waiting takes no time.
 import io
+import random
 import sockets { FakeSignals }
 import system { FakeDisk, FakeEnv, FakeLog, FakeStdin, FakeStdout }
 import tasks
 import unix { FakeTerminal }
+import ./analysis
+import ./model
 
 with Env = FakeEnv.new(),
   Fs, Disk = FakeDisk.new(),
@@ -135,4 +138,22 @@ test "a name that's typed below a commit doesn't replace the file or quit" {
   annotated = exported() + "\nMy notes.\n"
   io.save("interleaving.md", annotated)
   expect run_typing(["mw{name}=5\r", "\x03"]) == 130 and exported() == annotated
+}
+
+// Any keys that a user might press while typing a name and a value.
+fn random_typing(edit rng: random.Rng) -> Text {
+  List.filled_by(12, _ => "{Char(u8(' ') + u8(rng.below(95)))}").join("")
+}
+
+test "what's typed after r, w or i is only text, wherever the cursor is" {
+  seed = u64(each(0..100))
+  var rng = random.new(seed), example = model.random_example(seed)
+  io.save("interleaving.md", markdown.write(analysis.analyze(example)))
+  moves = "k".repeat(rng.below(8)) + "l".repeat(rng.below(4))
+  typing = ["r", "w", "i"][rng.below(3)] + random_typing(edit rng)
+
+  // After Esc the program is still running, and m is the only change that it has to export.
+  expect run_typing([moves + typing, "\x1b", "me", "\x03"]) == 130
+  example.isolation = if example.isolation is :snapshot { :latest_committed } else { :snapshot }
+  expect exported() == markdown.write(analysis.analyze(example))
 }
