@@ -30,6 +30,7 @@
   numbers. A name is ASCII letters, digits and _, begins with a letter, and is case-sensitive.
 - An edit that would leave a step below its transaction's commit or abort is refused. `c` or `a` on a
   commit or abort replaces it.
+- What's typed after `r`, `w` or `i` is text until Enter or Esc, even where the step will be refused.
 - Where the links leave a choice, the serial order follows the order of commits. It may put a
   transaction before one that ended earlier.
 - The offending cycle is a shortest one in a group of linked transactions that has no order. If that

@@ -70,10 +70,11 @@ pub fn App.end_transaction(edit self, action: Action) {
   @insert_into(steps, action)
 }
 
-// Asks for the rest of a read or a write, unless there can't be one here.
+// Asks for the rest of a read or a write, and warns if there can't be one here. It asks even then,
+// or the name that the user goes on to type would be taken for commands.
 pub fn App.begin_step(edit self, prompt: Prompt) {
   if @example().steps[..@row].any(step => step.transaction == @column and step.action.is_end()) {
-    return @refuse(wording.refusal(@column))
+    @refuse(wording.refusal(@column))
   }
 
   @ask(prompt, "")

@@ -55,7 +55,7 @@ test "m changes what the reads see" {
 }
 
 test "a step can't go below its transaction's end, or an end above a step" {
-  keys = each("r", "w", "c", "gc", "ga")
+  keys = each("r", "w", "rx\r", "wx=3\r", "c", "gc", "ga")
   expect screen_after(lost_update, keys).contains("T1 can't have a step below its commit or abort.")
   expect example_after(lost_update, keys) == example_of(lost_update)
   expect not screen_after(lost_update, "{keys}k").contains("can't")
