@@ -157,3 +157,7 @@ test "what's typed after r, w or i is only text, wherever the cursor is" {
   example.isolation = if example.isolation is :snapshot { :latest_committed } else { :snapshot }
   expect exported() == markdown.write(analysis.analyze(example))
 }
+
+test "Alt-Backspace at a prompt doesn't turn the rest of the name into commands" {
+  expect run_typing(["rx\r", "wcount", "\x1b\x7f", "qty=5\r", "\x03"]) == 130
+}
