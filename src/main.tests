@@ -140,9 +140,15 @@ test "a name that's typed below a commit doesn't replace the file or quit" {
   expect run_typing(["mw{name}=5\r", "\x03"]) == 130 and exported() == annotated
 }
 
+// Backspace, Delete, Left, Up, Tab, Ctrl-W, and Alt with Backspace, B, D and F.
+const editing_keys = "\x7f \x1b[3~ \x1b[D \x1b[A \t \x17 \x1b\x7f \x1bb \x1bd \x1bf"
+
 // Any keys that a user might press while typing a name and a value.
 fn random_typing(edit rng: random.Rng) -> Text {
-  List.filled_by(12, _ => "{Char(u8(' ') + u8(rng.below(95)))}").join("")
+  edits = editing_keys.split(' ').map(keys => "{keys}")
+  printable = List.filled_by(95, at => "{Char(u8(' ') + u8(at))}")
+  keys = edits + printable
+  List.filled_by(12, _ => keys[rng.below(keys.size)]).join("")
 }
 
 test "what's typed after r, w or i is only text, wherever the cursor is" {
