@@ -248,3 +248,12 @@ test "e writes what's on the screen, and only y lets it replace notes or another
     expect (io.read_text("a.md") catch io.Error { reason: :missing, .. } { "" }) == held
   }
 }
+
+test "→ reaches the farthest arrows of four transactions on three items" {
+  reads = List.filled_by(4, at => ["x", "y", "z"].map(item => "{at + 1} read {item}").join("; "))
+  writes = reads.map(script => script.replace("read", "write").replace(";", "=1;") + "=1")
+  commits = List.filled_by(4, at => "{at + 1} commit")
+  script = (reads + writes + commits).join("; ")
+  expect screen_after(script, "l".repeat(4)).contains("more ▶")
+  expect not screen_after(script, "l".repeat(30)).contains("more ▶")
+}
