@@ -5,6 +5,7 @@ import extra/tui { Frame }
 import ./arrows
 import ./example { Example }
 import ./markdown
+import ./model
 import ./samples { example_of, lost_update }
 
 with Fs, Disk = FakeDisk.new()
@@ -256,4 +257,32 @@ test "→ reaches the farthest arrows of four transactions on three items" {
   script = (reads + writes + commits).join("; ")
   expect screen_after(script, "l".repeat(4)).contains("more ▶")
   expect not screen_after(script, "l".repeat(30)).contains("more ▶")
+}
+
+// The rows of the grid that have steps, without their numbers.
+fn grid_rows(edit app: App, width: Int) -> List<List<Char>> {
+  screen = type_into(edit app, "", (width, 60)).text()
+  lines = screen.lines().map(line => line.pad_end(width).char_list())
+  lines[4..4 + app.example().steps.size].map(line => copy line[5..])
+}
+
+test "→ brings into view all of the grid and the arrows that a wide screen shows" {
+  seed = each(0..30)
+  width = 30 + 2 * seed
+  var app = App.new(analysis.analyze(model.crowded_example(u64(seed), 8)))
+  whole = grid_rows(edit app, 400)
+  var is_seen = List.filled(whole[0].size, false)
+  for _ in 0..app.column_count() + app.arrows.size {
+    part = grid_rows(edit app, width)
+    for left in 0..=is_seen.size - part[0].size {
+      end = left + part[0].size
+      if whole.map(row => copy row[left..end]) == part {
+        for at in left..end { is_seen[at] = true }
+      }
+    }
+
+    _ = type_into(edit app, "l")
+  }
+
+  for at, was_seen in is_seen { expect was_seen or whole.all(row => row[at] == ' ') }
 }
