@@ -30,7 +30,7 @@ To make the example above, type this, where ⏎ is Enter:
 
 | Key | What it does |
 |-|-|
-| arrows, `h` `j` `k` `l` | Move the cursor. The spare row and column are for new steps and transactions |
+| arrows, `h` `j` `k` `l` | Move the cursor. The spare row and column are for new steps and transactions. Past the spare column, `→` scrolls to the farther arrows |
 | `r` `w` `c` `a` | Put a read, write, commit or abort at the cursor, pushing later rows down |
 | Enter, `d` | Change or delete this row's step |
 | `K` `J` `H` `L` | Move this row's step up, down, left or right |

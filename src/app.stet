@@ -23,6 +23,8 @@ pub type App {
   // The cursor. The grid has one spare row and one spare column, which is how it grows.
   pub readonly row: Row = 0,
   pub readonly column: Transaction = 0,
+  // How far the view has gone on past the cursor, to show more of the arrows.
+  pub readonly pan: Int = 0,
   pub readonly prompt: Prompt? = none,
   pub typed: Text = "",
   pub dialog: Dialog? = none,
@@ -47,7 +49,14 @@ pub fn App.column_count(self) -> Size { max(@example().transaction_count() + 1, 
 // Moves the cursor as near to this cell as the grid allows.
 pub fn App.move_to(edit self, row: Int, column: Int) {
   @row = row.clamp(0, @example().steps.size)
+  if column != @column { @pan = 0 }
   @column = column.clamp(0, @column_count() - 1)
+}
+
+// The cursor stops at the spare column, and from there the view goes on, a lane at a time.
+pub fn App.move_right(edit self) {
+  if @column + 1 < @column_count() { return @move_to(@row, @column + 1) }
+  @pan = min(@pan + arrows.lane_width, arrows.width(@arrows))
 }
 
 pub fn App.toggle_isolation(edit self) {
@@ -207,4 +216,5 @@ fn App.restore(edit self, version: Version) {
 fn App.display(edit self, example: Example) {
   @analysis = Frozen.of(analysis.analyze(example))
   @arrows = Frozen.of(arrows.lay_out(@analysis))
+  @pan = 0
 }

@@ -11,7 +11,7 @@ import ./example { Row }
 pub data Arrow { link: Link, lane: Size, is_in_cycle: Bool }
 
 // A dash, two places for a label or an arrowhead, and the upright.
-const lane_width = 4
+pub const lane_width = 4
 
 // Gives each link a lane in which it meets no other. The cycle's links choose first, so that
 // they're the last to be cut off on a narrow screen, and then the shortest, which cross least.

@@ -1,4 +1,4 @@
-// Draws the grid and its arrows, scrolled so that the cursor is in view.
+// Draws the grid and its arrows, scrolled to the cursor, or on past it to the farther arrows.
 import extra/tui { Frame, Style }
 import ./app { App }
 import ./arrows
@@ -22,7 +22,7 @@ pub fn draw(edit frame: Frame, app: App) {
   // The row numbers stay put while the rest scrolls sideways.
   var body = Frame.new((max(frame.columns - margin, 0), frame.rows))
   var columns = lay_out(app)
-  scroll_sideways(edit columns, app.column, arrows.width(app.arrows), body.columns)
+  scroll_sideways(edit columns, app, body.columns)
   for transaction, column in columns {
     if column.left < body.columns and column.left + column.width >= 0 {
       draw_column(edit body, app, transaction, column, top, shown_rows)
@@ -63,10 +63,11 @@ fn right_edge(columns: [Column]) -> Int {
   last.left + last.width + 1
 }
 
-fn scroll_sideways(edit columns: List<Column>, cursor: Transaction, arrows_width: Int, shown: Int) {
-  focus = columns[cursor]
-  total = right_edge(columns) + arrows_width
-  scroll = min(first_shown(focus.left + focus.width / 2, shown, total), focus.left)
+fn scroll_sideways(edit columns: List<Column>, app: App, shown: Int) {
+  focus = columns[app.column]
+  total = right_edge(columns) + arrows.width(app.arrows)
+  at_cursor = min(first_shown(focus.left + focus.width / 2, shown, total), focus.left)
+  scroll = min(at_cursor + app.pan, max(total - shown, 0))
   for edit column in columns { column.left -= scroll }
 }
 

@@ -72,7 +72,7 @@ fn handle_key(edit app: App, edit document: Document, key: Key) -> Bool {
     :up | :char('k') => app.move_to(app.row - 1, app.column)
     :down | :char('j') => app.move_to(app.row + 1, app.column)
     :left | :char('h') => app.move_to(app.row, app.column - 1)
-    :right | :char('l') => app.move_to(app.row, app.column + 1)
+    :right | :char('l') => app.move_right()
     :page_up => app.move_to(app.row - page_rows, app.column)
     :page_down => app.move_to(app.row + page_rows, app.column)
     :home | :char('g') => app.move_to(0, app.column)

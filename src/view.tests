@@ -256,7 +256,11 @@ test "→ reaches the farthest arrows of four transactions on three items" {
   commits = List.filled_by(4, at => "{at + 1} commit")
   script = (reads + writes + commits).join("; ")
   expect screen_after(script, "l".repeat(4)).contains("more ▶")
-  expect not screen_after(script, "l".repeat(30)).contains("more ▶")
+  expect not screen_after(script, "l".repeat(30) + each("", "k")).contains("more ▶")
+
+  // ← or an edit goes straight back to the cursor.
+  keys = each("h", "m", "c")
+  expect screen_after(script, "l".repeat(30) + keys) == screen_after(script, "l".repeat(4) + keys)
 }
 
 // The rows of the grid that have steps, without their numbers.
