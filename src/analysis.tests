@@ -157,6 +157,18 @@ test "a harmless cycle isn't blamed for another group's anomaly" {
   expect offending_cycle("{harmless}; {lost_update}", :snapshot) == "8 ww 9, 7 rw 8"
 }
 
+test "a harmless cycle isn't blamed for an anomaly that it's linked to" {
+  repeated = "1 read y; 2 write y=0; 2 commit; 1 read y; 1 commit"
+  lost = "3 read x; 4 read x; 3 write x=1; 4 write x=2; 3 commit; 4 commit"
+  reader = "5 read x; 5 read y; 5 commit"
+  expect offending_cycle("{repeated}; {lost}; {reader}", :latest_committed) == "8 ww 9, 7 rw 8"
+
+  // The same two transactions have a harmless cycle on x, and lose an update of y.
+  start = "1 read x; 1 read y; 2 read y; 2 write x=0; 2 write y=1; 2 commit"
+  expect offending_cycle("{start}; 1 read x; 1 write y=2; 1 commit", :latest_committed)
+    == "2 rw 5, 5 ww 8"
+}
+
 test "each of several groups with a harmless cycle has its place in the order" {
   first = "1 read x; 2 write x=0; 2 commit; 1 write x=1; 1 commit"
   second = "4 read y; 5 write y=0; 5 commit; 4 write y=1; 4 commit"
