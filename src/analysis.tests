@@ -87,6 +87,36 @@ test "a cycle is a shortest one in its group, and is blamed only if that group h
   }
 }
 
+test "each read and item of an offending cycle is one that a nearest order gets wrong" {
+  set_time_limit(120s)
+  var blamed = 0
+  for seed in 0..2000 {
+    example = if seed % 2 == 0 {
+      model.random_example(u64(seed))
+    } else {
+      model.crowded_example(u64(seed), 5)
+    }
+
+    :not_serializable(cycle) = analyze(example).verdict else continue
+    misses = model.near_misses(example).flat_map(set => set.keys())
+    for link in cycle {
+      read_row: Int? = match link.kind {
+        :read_write => link.from.row
+        :write_read => link.to.row
+        :write_write => none
+      }
+
+      expect misses.any(
+        miss => miss.item == link.item and (read_row is none or miss.row == read_row)
+      )
+    }
+
+    blamed += 1
+  }
+
+  expect blamed >= 200
+}
+
 // Reads and writes that make just these links, each on an item of its own. Each write puts `value`
 // over a 0, so a cycle is harmless if that's 0 too.
 fn steps_for_links(edges: [(Transaction, Transaction)], value: Int) -> List<Text> {

@@ -39,16 +39,46 @@ pub fn run_interleaved(example: Example) -> Observed {
 pub fn matching_orders(example: Example) -> List<List<Transaction>> {
   actual = run_interleaved(example)
   permutations(committed_in(example)).filter(order => {
-    var rows = List<Row>()
-    for transaction in order {
-      for row, step in example.steps {
-        if step.transaction == transaction { rows.push(row) }
+    serial = run_in_order(example, order)
+    serial.values == actual.values and serial.reads.all((row, value) => actual.reads[row] == value)
+  })
+}
+
+fn run_in_order(example: Example, order: [Transaction]) -> Observed {
+  var rows = List<Row>()
+  for transaction in order {
+    for row, step in example.steps {
+      if step.transaction == transaction { rows.push(row) }
+    }
+  }
+
+  run_rows(example, rows)
+}
+
+// A value that an order gets wrong: that of the read in this row, or else the item's final one.
+pub data Miss { item: Item, row: Row? }
+
+// What the nearest orders get wrong. An order is nearest if no other misses just a part of that.
+pub fn near_misses(example: Example) -> List<Set<Miss>> {
+  actual = run_interleaved(example)
+  var all = List<Set<Miss>>()
+  for order in permutations(committed_in(example)) {
+    serial = run_in_order(example, order)
+    var misses = Set<Miss>()
+    for item, value in serial.values {
+      if actual.values[item] != value { misses.add(Miss { item, row: none }) }
+    }
+
+    for row, value in serial.reads {
+      if example.steps[row].action is :read(item) and actual.reads[row] != value {
+        misses.add(Miss { item, row })
       }
     }
 
-    serial = run_rows(example, rows)
-    serial.values == actual.values and serial.reads.all((row, value) => actual.reads[row] == value)
-  })
+    all.push_unique(misses)
+  }
+
+  all.filter(misses => not all.any(other => other != misses and misses.has_all(other)))
 }
 
 // Like `matching_orders`, but quick enough for eight transactions, since it stops at the first
