@@ -33,8 +33,10 @@
 - What's typed after `r`, `w` or `i` is text until Enter or Esc, even where the step will be refused.
 - Where the links leave a choice, the serial order follows the order of commits. It may put a
   transaction before one that ended earlier.
-- The offending cycle is a shortest one in a group of linked transactions that has no order. If that
-  group has several cycles, the others may need mending too.
+- The offending cycle comes from a group of linked transactions that has no order. It's a shortest
+  one once the reads and items that aren't needed to show that are set aside, so a harmless cycle
+  isn't blamed. Other cycles may need mending too. In a group of more than 8, or after 200 tries
+  (fewer on a huge grid), the setting aside may stop early, and a harmless link can still be named.
 - Opening a file reads only its settings and its grid, and works the rest out again. A file that
   isn't an example is refused, with exit code 1.
 - Exporting asks first if the file holds anything but this example's last export, such as added

@@ -77,8 +77,9 @@ work is only tested.
 - That those checks pass, and nothing else panics or runs forever. The proofs cover calls that
   return. Verdicts are compared with trying every order, on thousands of random grids of up to 8
   transactions.
-- That the offending cycle is a shortest one in a group that has no order, against a plain model on
-  random grids. Which order is offered, if several match, is tested on examples.
+- Which cycle is blamed. The proofs allow any. On random grids, a plain model checks that its group
+  has no order, that each of its reads and items has a part in that, and that it's a shortest one
+  if those will do. Which order is offered, if several match, is tested on examples.
 - All that comes after the verdict: the screen and its keys, undo, the text of the export and
   reading it back. Exporting is tested with random edits, other people's notes, several programs at
   once, and crashes.

@@ -1,10 +1,13 @@
 // Decides whether the interleaving matches a one-at-a-time order.
 import graph { Graph }
 import ./dependency { Link }
-import ./example { Example, Transaction }
+import ./example { Example, Row, Transaction }
 import ./outcome { Outcome }
-import ./search
+import ./search { Ignored }
 import ./serial
+
+// How many searches may go into choosing the offending cycle. They share the work of one.
+const max_trials = 200
 
 pub type Order = List<Transaction>
 pub type Cycle = List<Link>
@@ -84,11 +87,7 @@ fn decide(outcome: Outcome, links: [Link]) -> Verdict {
     is_closed(cycle) and every link in cycle { links.has(link) }
   }
 
-  edges: List<(Int, Int)> = links.map(link => (link.from.transaction, link.to.transaction))
-  precedes = Graph.from_edges(outcome.example.transaction_count(), edges) else {
-    panic("a link names a transaction that has no step")
-  }
-
+  precedes = graph_of(outcome.example, links)
   committed = outcome.example.committed()
   if order_by_links(precedes, committed) is some(order) { return :serializable(order) }
 
@@ -108,13 +107,73 @@ fn decide(outcome: Outcome, links: [Link]) -> Verdict {
         order.extend(part)
         harmless = harmless else cycle
       }
-      :impossible => return :not_serializable(cycle)
+      :impossible => return :not_serializable(cycle_to_blame(outcome, group, links))
       :gave_up => undecided = undecided else cycle
     }
   }
 
   if undecided is some(cycle) { return :undecided(cycle) }
   :serializable_despite(order, harmless else panic("some group has a cycle"))
+}
+
+fn graph_of(example: Example, links: [Link]) -> Graph {
+  edges: List<(Int, Int)> = links.map(link => (link.from.transaction, link.to.transaction))
+  Graph.from_edges(example.transaction_count(), edges) else {
+    panic("a link names a transaction that has no step")
+  }
+}
+
+// A group with no order may have harmless cycles too. So this ignores more and more of the group,
+// as long as what's left still has no order, until a shortest cycle has nothing to spare.
+fn cycle_to_blame(outcome: Outcome, group: [Transaction], links: [Link]) -> Cycle {
+  claim is_closed(result) and every link in result { links.has(link) }
+
+  // Just setting a search up takes a pass over the grid for each transaction.
+  var trials_left = min(max_trials, search.work_limit / group.size / outcome.example.steps.size)
+  var ignored = Ignored {}
+  loop {
+    left = links.filter(link => not is_ignored(link, ignored))
+    cycle = links_around(left, shortest_loop(graph_of(outcome.example, left), group))
+    before = copy ignored
+    for extra in things_to_ignore(outcome.example, cycle) {
+      trial = before.plus(extra)
+      if trial == before { continue }
+      if trials_left == 0 { return cycle }
+      trials_left -= 1
+      if search.find_order(outcome, group, trial, search.work_limit / max_trials) is :impossible {
+        ignored = trial
+        break
+      }
+    }
+
+    if ignored == before { return cycle }
+  }
+}
+
+fn is_ignored(link: Link, ignored: Ignored) -> Bool {
+  ignored.items.has(link.item) or (link.read_row() is some(row) and ignored.reads.has(row))
+}
+
+// The cycle's own items and reads come last, so that one which offends by itself isn't given up for
+// a longer one.
+fn things_to_ignore(example: Example, cycle: [Link]) -> List<Ignored> {
+  items = Set.of(cycle.map(link => link.item))
+  reads = Set.of(cycle.filter_map(link => link.read_row()))
+  members = Set.of(cycle.map(link => link.from.transaction))
+  rows: Set<Row> = Set.of(List.filled_by(example.steps.size, row => row))
+  others = Set.of(example.items()).difference(items)
+  outside: List<Ignored> = [
+    Ignored { items: others, reads: rows.difference(reads) },
+    Ignored {
+      items: others,
+      reads: rows.filter(row => not members.has(example.steps[row].transaction)),
+    },
+    Ignored { final_values: true },
+  ]
+
+  each_item = items.map(item => Ignored { items: Set.of([item]) })
+  each_read = reads.map(row => Ignored { reads: Set.of([row]) })
+  outside + each_item + each_read
 }
 
 // Returns an order that follows every link, or none if there's a cycle. Where the links leave a

@@ -67,7 +67,8 @@ fn edges_of(links: [Link]) -> List<(Transaction, Transaction)> {
   links.map(link => (link.from.transaction, link.to.transaction))
 }
 
-test "a cycle is a shortest one in its group, and is blamed only if that group has no order" {
+test "a cycle is blamed only if its group has no order, and is a shortest one if those will do" {
+  set_time_limit(120s)
   for seed in 0..2000 {
     example = if seed % 2 == 0 {
       model.random_example(u64(seed))
@@ -82,8 +83,14 @@ test "a cycle is a shortest one in its group, and is blamed only if that group h
     }
 
     group = model.only(example, model.group_of(example, cycle[0].from.transaction))
-    expect model.shortest_cycle_size(edges_of(model.links(group))) == cycle.size
     expect model.has_matching_order(group) == (verdict is not :not_serializable(_))
+
+    shortest = model.shortest_cycle_size(edges_of(model.links(group))) else panic("it has no cycle")
+    if cycle.size != shortest {
+      expect verdict is :not_serializable(_)
+      passed_over = model.cycles_of(model.links(group), shortest)
+      expect passed_over.any(other => not model.is_whole_anomaly(group, other))
+    }
   }
 }
 
@@ -99,18 +106,7 @@ test "each read and item of an offending cycle is one that a nearest order gets 
 
     :not_serializable(cycle) = analyze(example).verdict else continue
     misses = model.near_misses(example).flat_map(set => set.keys())
-    for link in cycle {
-      read_row: Int? = match link.kind {
-        :read_write => link.from.row
-        :write_read => link.to.row
-        :write_write => none
-      }
-
-      expect misses.any(
-        miss => miss.item == link.item and (read_row is none or miss.row == read_row)
-      )
-    }
-
+    for link in cycle { expect misses.any(miss => model.is_about(miss, link)) }
     blamed += 1
   }
 
@@ -197,6 +193,27 @@ test "a harmless cycle isn't blamed for an anomaly that it's linked to" {
   start = "1 read x; 1 read y; 2 read y; 2 write x=0; 2 write y=1; 2 commit"
   expect offending_cycle("{start}; 1 read x; 1 write y=2; 1 commit", :latest_committed)
     == "2 rw 5, 5 ww 8"
+}
+
+test "a read that can't be repeated is shown by its own cycle, though a longer one offends too" {
+  start = "1 read x; 2 write x=1; 2 commit; 1 read x"
+  expect offending_cycle("{start}; 3 write x=2; 3 commit; 1 write x=3; 1 commit", :latest_committed)
+    == "1 rw 2, 2 wr 4"
+}
+
+test "three transactions that lose an update are shown by a cycle of two" {
+  reads = "1 read x; 2 read x; 3 read x"
+  writes = "1 write x=1; 1 commit; 2 write x=2; 2 commit; 3 write x=3; 3 commit"
+  expect offending_cycle("{reads}; {writes}", :latest_committed) == "4 ww 6, 2 rw 4"
+}
+
+test "the anomaly is found behind many harmless cycles" {
+  starts = List.filled_by(100, at => "{at + 2} read y")
+  ends = List.filled_by(100, at => "{at + 2} read y; {at + 2} commit")
+  harmless = starts + ["1 write y=0; 1 commit"] + ends
+  lost = "102 read y; 102 read x; 103 read x; 102 write x=1; 103 write x=2; 102 commit; 103 commit"
+  :not_serializable(cycle) = verdict_for("{harmless.join("; ")}; {lost}") else panic("it has none")
+  expect cycle.all(link => link.item == "x")
 }
 
 test "each of several groups with a harmless cycle has its place in the order" {

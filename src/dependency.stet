@@ -141,7 +141,7 @@ pub fn find_links(outcome: Outcome) -> List<Link> {
 }
 
 // The row of the read that the link has at one end.
-spec fn Link.read_row(self) -> Row? {
+pub fn Link.read_row(self) -> Row? {
   match @kind {
     :write_read => @to.row
     :read_write => @from.row

@@ -207,6 +207,42 @@ pub fn shortest_cycle_size(edges: [(Transaction, Transaction)]) -> Int? {
   none
 }
 
+// Every walk of this many links that ends where it began.
+pub fn cycles_of(all: [Link], size: Int) -> List<List<Link>> {
+  var walks: List<List<Link>> = all.map(link => [link])
+  for _ in 1..size {
+    walks = walks.flat_map(walk => {
+      end = walk[walk.size - 1].to.transaction
+      all.filter(link => link.from.transaction == end).map(link => walk + [link])
+    })
+  }
+
+  walks.filter(walk => walk[size - 1].to.transaction == walk[0].from.transaction)
+}
+
+// Whether no order matches on the cycle's items, counting only its transactions' reads, and yet
+// one does as soon as any item or read of the cycle is left out.
+pub fn is_whole_anomaly(example: Example, cycle: [Link]) -> Bool {
+  orders = near_misses(example).map(misses => misses.filter(miss => {
+    reader = miss.row.map(row => example.steps[row].transaction)
+    cycle.any(link => link.item == miss.item)
+      and (reader is none or cycle.any(link => link.from.transaction == reader))
+  }))
+
+  orders.all(misses => not misses.is_empty()) and cycle.all(link => {
+    orders.any(misses => misses.all(miss => is_about(miss, link)))
+  })
+}
+
+// Whether it's the link's read that's missed or, if the link has no read, any value of its item.
+pub fn is_about(miss: Miss, link: Link) -> Bool {
+  match link.kind {
+    :read_write => miss.row == link.from.row
+    :write_read => miss.row == link.to.row
+    :write_write => miss.item == link.item
+  }
+}
+
 // Up to five transactions on up to three items. Most commit, and half of the examples draw on so
 // few values that they often repeat.
 pub fn random_example(seed: u64) -> Example {

@@ -3,7 +3,7 @@
 // many transactions may give up.
 part proofs/search
 
-import ./example { Example, Item, Step, Transaction }
+import ./example { Example, Item, Row, Step, Transaction }
 import ./outcome { Outcome }
 import ./serial { is_matching_order, last_write, value_after, value_left }
 
@@ -12,9 +12,20 @@ const always_decided = 8
 
 // Each position that's visited costs as much as the problem's size. This much takes a fraction of
 // a second, which matters because the search runs after every edit.
-const work_limit = 40_000_000
+pub const work_limit = 40_000_000
 
 pub type Finding = found(List<Transaction>) | impossible | gave_up
+
+// What an order needn't match: these items, any read in these rows, and maybe all final values.
+pub data Ignored { items: Set<Item> = Set(), reads: Set<Row> = Set(), final_values: Bool = false }
+
+pub fn Ignored.plus(self, other: Ignored) -> Ignored {
+  Ignored {
+    items: @items.union(other.items),
+    reads: @reads.union(other.reads),
+    final_values: @final_values or other.final_values,
+  }
+}
 
 // An item's number, and a value.
 type Fact = (Size, Int)
@@ -27,7 +38,7 @@ data Problem {
   items: List<Item>,
   footprints: List<Footprint>,
   initial_values: List<Int>,
-  final_values: List<Int>,
+  final_values: List<Int>?,  // none if they're ignored
 }
 
 // The state after some of the transactions have run.
@@ -37,13 +48,18 @@ data Search { dead_ends: Set<Position> = Set(), order: List<Transaction> = [], v
 data OutOfWork {}
 
 // Orders a group of committed transactions that has no dependency to or from any other.
-pub fn find_order(outcome: Outcome, group: [Transaction]) -> Finding {
+pub fn find_order(
+  outcome: Outcome,
+  group: [Transaction],
+  ignored: Ignored = Ignored {},
+  max_work: Size = work_limit,
+) -> Finding {
   claim if group.size <= 8 { result is not :gave_up }
   claim if result is :impossible {
     every order: List<Transaction> { not is_matching_order(outcome, order) }
   }
 
-  problem = Problem.new(outcome, group)
+  problem = Problem.new(outcome, group, ignored)
   if not problem.stands_apart(outcome.example) { panic("the group isn't apart from the others") }
   start = Position { has_run: List.filled(group.size, false), values: problem.initial_values }
   prove every order: List<Transaction> {
@@ -58,28 +74,32 @@ pub fn find_order(outcome: Outcome, group: [Transaction]) -> Finding {
   }
 
   var search = Search {
-    visits_left: if group.size <= always_decided { none } else { work_limit / problem.size() },
+    visits_left: if group.size <= always_decided { none } else { max_work / problem.size() },
   }
 
   is_found = search.finish_from(problem, start) catch OutOfWork(_) { return :gave_up }
   if is_found { :found(search.order) } else { :impossible }
 }
 
-fn Problem.new(outcome: Outcome, group: [Transaction]) -> Problem {
+fn Problem.new(outcome: Outcome, group: [Transaction], ignored: Ignored) -> Problem {
   claim result.footprints.size == group.size and describes(result, outcome)
 
-  numbers = number_items(outcome.example, group)
+  numbers = number_items(outcome.example, group, ignored)
   items = numbers.keys()
   Problem {
     items,
-    footprints: group.map(transaction => Footprint.new(outcome, numbers, transaction)),
+    footprints: group.map(transaction => Footprint.new(outcome, numbers, transaction, ignored)),
     initial_values: items.map(item => outcome.example.initial_value(item)),
-    final_values: items.map(item => outcome.final_values[item]),
+    final_values: if ignored.final_values {
+      none
+    } else {
+      items.map(item => outcome.final_values[item])
+    },
   }
 }
 
-// Numbers the items that the group reads or writes.
-fn number_items(example: Example, group: [Transaction]) -> Map<Item, Size> {
+// Numbers the items that the group reads or writes, unless they're ignored.
+fn number_items(example: Example, group: [Transaction], ignored: Ignored) -> Map<Item, Size> {
   claim is_numbering(result)
 
   members = Set.of(group)
@@ -87,6 +107,7 @@ fn number_items(example: Example, group: [Transaction]) -> Map<Item, Size> {
   for step in example.steps {
     if members.has(step.transaction)
         and step.action.item() is some(item)
+        and not ignored.items.has(item)
         and not numbers.has(item) {
       numbers[item] = numbers.size
     }
@@ -99,6 +120,7 @@ fn Footprint.new(
   outcome: Outcome,
   numbers: Map<Item, Size>,
   transaction: Transaction,
+  ignored: Ignored,
 ) -> Footprint {
   proved require is_numbering(numbers)
   claim result.transaction == transaction and is_footprint(outcome, numbers.keys(), result)
@@ -114,10 +136,10 @@ fn Footprint.new(
 
     if step.transaction != transaction { continue }
     item = step.action.item() else continue
-    number = numbers[item]
+    number = numbers.get(item) else continue  // The item is ignored.
     if step.action is :write(_, value) {
       written[number] = value
-    } else if not written.has(number) {
+    } else if not written.has(number) and not ignored.reads.has(row) {
       needs.push((number, outcome.reads[row].value))
     }
   }
@@ -162,7 +184,10 @@ fn Search.finish_from(edit self, problem: Problem, position: Position) -> Bool {
 
   claim are_dead_ends(problem, @dead_ends)
 
-  if position.has_run.all(has_run => has_run) { return position.values == problem.final_values }
+  if position.has_run.all(has_run => has_run) {
+    return problem.final_values is not some(wanted) or position.values == wanted
+  }
+
   if edit @visits_left is some(visits) {
     if visits == 0 { fail OutOfWork {} }
     visits -= 1
@@ -230,7 +255,10 @@ fn Problem.has_lost_a_value(self, position: Position) -> Bool {
   claim if result { not can_finish(self, position.has_run, position.values) }
 
   var needed = List<Fact>(), coming = Set<Fact>()
-  for item, value in @final_values { needed.push((item, value)) }
+  if @final_values is some(values) {
+    for item, value in values { needed.push((item, value)) }
+  }
+
   for index, footprint in @footprints {
     invariant every fact in needed { is_needed(self, position.has_run, fact) }
     invariant every done in 0..index {

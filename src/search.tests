@@ -53,5 +53,5 @@ test "a group stands apart unless it repeats, isn't committed, or shares an item
   (group, is_apart): (List<Transaction>, Bool) =
     each(([0, 1, 2], true), ([3], true), ([0, 2], false), ([3, 3], false), ([0, 1, 2, 4], false))
 
-  expect Problem.new(outcome, group).stands_apart(example) == is_apart
+  expect Problem.new(outcome, group, Ignored {}).stands_apart(example) == is_apart
 }

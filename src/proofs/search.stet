@@ -8,7 +8,7 @@ part of search
 spec fn can_finish(problem: Problem, has_run: [Bool], values: [Int]) -> Bool {
   decreases has_run.count(done => not done)
 
-  if not has_run.has(false) { return values == problem.final_values }
+  if not has_run.has(false) { return is_right_end(problem, values) }
   any index in 0..has_run.size {
     is_ready(problem, has_run, values, index)
       and can_finish(
@@ -17,6 +17,10 @@ spec fn can_finish(problem: Problem, has_run: [Bool], values: [Int]) -> Bool {
         after(problem.footprints[index].leaves, values),
       )
   }
+}
+
+spec fn is_right_end(problem: Problem, values: [Int]) -> Bool {
+  if problem.final_values is some(wanted) { values == wanted } else { true }
 }
 
 spec fn can_go_next(problem: Problem, has_run: [Bool], values: [Int], index: Int) -> Bool {
@@ -87,9 +91,10 @@ spec fn is_lost(problem: Problem, has_run: [Bool], values: [Int], fact: Fact) ->
 }
 
 spec fn is_needed(problem: Problem, has_run: [Bool], fact: Fact) -> Bool {
-  problem.final_values.get(fact.0) == fact.1 or any index, footprint in problem.footprints {
-    has_run.get(index) == false and footprint.needs.has(fact)
-  }
+  (problem.final_values is some(wanted) and wanted.get(fact.0) == fact.1)
+    or any index, footprint in problem.footprints {
+      has_run.get(index) == false and footprint.needs.has(fact)
+    }
 }
 
 // If there's a way to finish, there's one that begins with any ready transaction that only reads.
@@ -160,10 +165,14 @@ spec fn is_numbering(numbers: Map<Item, Size>) -> Bool {
 
 spec fn describes(problem: Problem, outcome: Outcome) -> Bool {
   problem.initial_values.size == problem.items.size
-    and problem.final_values.size == problem.items.size
     and (every number, item in problem.items {
       problem.initial_values[number] == value_after(outcome.example, [], item)
-        and outcome.final_values.get(item) == problem.final_values[number]
+    })
+    and (if problem.final_values is some(wanted) {
+      wanted.size == problem.items.size
+        and every number, item in problem.items { outcome.final_values.get(item) == wanted[number] }
+    } else {
+      true
     })
     and every footprint in problem.footprints { is_footprint(outcome, problem.items, footprint) }
 }
@@ -247,7 +256,7 @@ proof fn order_solves_problem(
 
   if at == order.size {
     // Every member has run, and has left the final values.
-    prove not has_run.has(false) and values == problem.final_values
+    prove not has_run.has(false) and is_right_end(problem, values)
   } else if problem.footprints.find_where(footprint => footprint.transaction == order[at])
       is some(index) {
     member_runs(outcome, problem, order, at, has_run, values, index)
