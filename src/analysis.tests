@@ -201,6 +201,11 @@ test "a read that can't be repeated is shown by its own cycle, though a longer o
     == "1 rw 2, 2 wr 4"
 }
 
+test "a cycle that offends by itself is kept, though its transactions have other anomalies" {
+  start = "1 read y; 1 read x; 3 write x=1; 3 commit; 2 write x=2; 2 write y=2; 2 commit"
+  expect offending_cycle("{start}; 1 write x=3; 1 commit", :snapshot) == "1 rw 6, 5 ww 8"
+}
+
 test "three transactions that lose an update are shown by a cycle of two" {
   reads = "1 read x; 2 read x; 3 read x"
   writes = "1 write x=1; 1 commit; 2 write x=2; 2 commit; 3 write x=3; 3 commit"

@@ -290,3 +290,34 @@ test "→ brings into view all of the grid and the arrows that a wide screen sho
 
   for at, was_seen in is_seen { expect was_seen or whole.all(row => row[at] == ' ') }
 }
+
+// The lines of the screen that have a row of the grid.
+fn numbered_lines(frame: Frame) -> List<Text> {
+  frame.text()
+    .lines()
+    .filter(line => line.cut_text("│").0.trim().to_int() is not none)
+    .map(line => "{line}")
+}
+
+test "a grid that's scrolled down shows the same rows as a tall screen" {
+  var app = App.new(analysis.analyze(model.crowded_example(u64(each(0..10)), 8)))
+  keys = "k".repeat(each(0, 8))
+  part = numbered_lines(type_into(edit app, keys, (400, 20)))
+  whole = numbered_lines(type_into(edit app, "", (400, 60)))
+  expect 0 < part.size < whole.size
+  expect part[0] != whole[0] and whole.join("\n").contains(part.join("\n"))
+}
+
+test "the cycle's links are named and marked, and Tab lists the others too" {
+  var app = app_for(
+    "1 write y=1; 1 commit; 2 read y; 2 read x; 3 read x; 2 write x=1; 3 write x=2; 2 commit; 3 commit"
+  )
+  cycle = ["T2 -ww→ T3: row 6 writes x = 1", "T3 -rw→ T2: row 5 reads x = 0"]
+  other = "T1 -wr→ T2: row 1 writes y = 1"
+  screen = type_into(edit app, "").text()
+  expect cycle.all(link => screen.contains(link)) and not screen.contains(other)
+  expect app.arrows.all(arrow => arrow.is_in_cycle == (arrow.link.item == "x"))
+
+  list = type_into(edit app, "\t").text()
+  expect cycle.all(link => list.contains(link)) and list.contains(other)
+}
