@@ -9,7 +9,13 @@
   and the cycle is mentioned beside it.
 - **May the answer be "Undecided"?** Looking for such an order is NP-complete, and the spec sets no
   limit on transactions. With a cycle among more than 8 linked ones, the search may give up. It then
-  shows the cycle, and claims neither answer.
+  shows the cycle, and claims neither answer. Read skew and 16 later writers of the same two values
+  is enough for that. The alternative is to judge by the links alone, which is always quick.
+- **Should `n` or Ctrl-C ask about work that hasn't been exported?** Neither does. `n` can be undone,
+  but `q` only asks about the example on the screen, so `n` and then `q` can lose one silently.
+- **Should opening be stricter with a table that was edited by hand?** Columns and rows count by
+  position, whatever their titles and numbers say. Whatever follows a cell's `→` is dropped, and a
+  blank line ends the grid. The alternative is to refuse such a file.
 
 ## Rules that must always hold
 1. A transaction always sees its own writes.
@@ -31,8 +37,9 @@
 - An edit that would leave a step below its transaction's commit or abort is refused. `c` or `a` on a
   commit or abort replaces it.
 - What's typed after `r`, `w` or `i` is text until Enter or Esc, even where the step will be refused.
-- Where the links leave a choice, the serial order follows the order of commits. It may put a
-  transaction before one that ended earlier.
+- With no cycle, the serial order follows every link and, where they leave a choice, the order of
+  commits. It may put a transaction before one that ended earlier. With a cycle, only the values
+  count, so the order may go against links outside the cycle too.
 - The offending cycle comes from a group of linked transactions that has no order. It's a shortest
   one once the reads and items that aren't needed to show that are set aside, so a harmless cycle
   isn't blamed. Other cycles may need mending too. In a group of more than 8, or after 200 tries
@@ -41,4 +48,4 @@
   isn't an example is refused, with exit code 1.
 - Exporting asks first if the file holds anything but this example's last export, such as added
   notes, or another example. `n` begins another, and undo and redo can go from one to the other.
-- `q` asks about changes that haven't been exported. Ctrl-C and signals don't, and lose them.
+- `q` asks if the example on the screen hasn't been exported. Ctrl-C and signals don't, and lose it.

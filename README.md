@@ -45,7 +45,10 @@ An arrow points to the transaction that has to come later, because it reads what
 
 If there's a cycle, the program still looks for an order that gives the same values, as
 examples/blind-write.md has. That search is exact for up to 8 linked transactions. With more, it may
-stop after a fraction of a second and say "Undecided".
+stop after a fraction of a second for each such group, and say "Undecided".
+
+An export has a cell for every row and column, and is kept in memory. So 2,000 transactions of three
+steps make a file of 200 MB, and take 500 to 700 MB to open and export.
 
 ## What's proved, checked and tested
 **Proved,** for every grid:
@@ -58,7 +61,8 @@ stop after a fraction of a second and say "Undecided".
   the next version after the one that was written or read, where a version is a transaction's last
   write of the item, and versions are ordered by commit. No such link is missing.
 - The links of a reported cycle close into a loop.
-- A search of up to 8 transactions never gives up. Which ones count as linked is only tested.
+- A search of up to 8 transactions never gives up. Which ones count as linked is only tested, and
+  so is that "Undecided" is said only after a search has given up.
 - No transaction has a step below its commit or abort.
 
 **Proved about the file:** nothing but opening and exporting reaches a file, and opening only reads.

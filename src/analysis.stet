@@ -14,7 +14,7 @@ pub type Cycle = List<Link>
 
 pub type Verdict =
   | serializable(Order)
-  // The values come out the same, though the order goes against a link of the cycle.
+  // The values come out the same, though the order goes against some of the links.
   | serializable_despite(Order, Cycle)
   | not_serializable(Cycle)
   // No order follows the links, and there were too many other orders to try.

@@ -24,7 +24,7 @@ data State { app: App, document: Document }
 // Files are only reached by opening the example, which just reads, and by exporting it.
 claim never uses files except [document.open, Document.export]
 
-// An export may replace other work only if y was pressed at the question.
+// An export may replace other work only if y has been pressed. At which question is only tested.
 claim before Document.export(_, _, _, may_replace) inside view.show {
   if may_replace {
     any ui.is_pressed(key, _, _) returned true { key is :char('y') }
