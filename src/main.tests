@@ -7,6 +7,7 @@ import tasks
 import unix { FakeTerminal }
 import ./analysis
 import ./model
+import ./samples { shipped_text }
 
 with Env = FakeEnv.new(),
   Fs, Disk = FakeDisk.new(),
@@ -166,4 +167,42 @@ test "what's typed after r, w or i is only text, wherever the cursor is" {
 
 test "Alt-Backspace at a prompt doesn't turn the rest of the name into commands" {
   expect run_typing(["rx\r", "wcount", "\x1b\x7f", "qty=5\r", "\x03"]) == 130
+}
+
+// examples/lost-update.md with these lines, counted from 1, in place of its own.
+fn lost_update_with(changes: [(Int, Str)]) -> Text {
+  var lines = shipped_text("lost-update.md").lines().map(line => "{line}")
+  for (number, line) in changes { lines[number - 1] = line }
+  lines.join("\n") + "\n"
+}
+
+test "a table that would open as a different example is refused, with its line and what to mend" {
+  (number, line, message) = each(
+    (12, "| 4 | commit | |\n", "Line 14: Remove the blank"),
+    (12, "| 4 | commit | |\n\n\n", "Line 16: Remove the blank"),
+    (9, "| 1 | read balance → 100, write balance = 5 | |", "Line 9: Only a whole number"),
+    (11, "| 3 | write balance = 110 → 130 | |", "Line 11: Only a read"),
+    (7, "| Row | T2 | T1 |", "Line 7: The column titled T2 is T1"),
+    (7, "| Row | T1 | T21 |", "Line 7: The column titled T21 is T2"),
+  )
+
+  edited = lost_update_with([(number, line)])
+  io.save("interleaving.md", edited)
+  expect run_typing(["q"]) == 1 and exported() == edited
+  expect Log.lines.any(logged => logged.contains(message))
+}
+
+test "other titles, wrong numbers and a table of notes don't change the example" {
+  edited = lost_update_with([
+    (7, "| Row | Teller | T2 (open) |"),
+    (9, "| 1 | read balance → -7 | |"),
+    (10, "| 1 | | read balance → |"),
+    (11, "| 1 | write balance = 110 | |"),
+    (12, "| 1 | commit | |"),
+    (13, "| 1 | | write balance = 120 |"),
+    (14, "| 1 | | commit |"),
+  ])
+
+  io.save("interleaving.md", edited + "\n| Row | Note |\n|-|-|\n| 4 | commit |\n")
+  expect run_typing(["e", "y", "q"]) == 0 and exported() == shipped_text("lost-update.md")
 }

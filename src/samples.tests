@@ -4,6 +4,14 @@ import ./notation
 
 pub const lost_update = "1 read x; 2 read x; 1 write x=1; 2 write x=2; 1 commit; 2 commit"
 
+const shipped = embed "../examples/"
+
+// The text of a file in examples/.
+pub fn shipped_text(name: Str) -> Text {
+  (_, bytes) = shipped.first_where(file => file.0 == name) else panic("there's no such example")
+  bytes.utf8() else panic("it isn't text")
+}
+
 // Reads steps such as "1 read x; 2 write x=5; 2 commit", where 1 stands for T1.
 pub fn steps_of(script: Str) -> List<Step> {
   script.split(';').filter(part => not part.is_blank()).map(part => {
