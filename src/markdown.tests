@@ -1,3 +1,5 @@
+import random
+import ./example { Action }
 import ./model
 import ./samples { example_of, lost_update }
 
@@ -114,6 +116,142 @@ test "damage to a file never causes a panic" (at: u16, size: u8, text: Text) {
   }
 
   _ = export_of(parse(damaged) catch Unreadable(_) { return })
+}
+
+// A grid as a person reads it. Column 0 has the rows' numbers, and the others keep the transaction
+// that their title names, wherever they're moved.
+data HandCell { text: Text, actions: List<Action> }
+data HandRow { above: Text = "", edge: Text = "|", cells: List<HandCell> }
+data HandTable { titles: List<Text>, owners: List<Int>, rows: List<HandRow>, below: Text = "" }
+
+fn HandTable.of(example: Example) -> HandTable {
+  owners = List.filled_by(example.transaction_count() + 1, column => column - 1)
+  titles: List<Text> = owners.map(owner => if owner < 0 { "Row" } else { "T{owner + 1}" })
+  var hand = HandTable { titles, owners, rows: [] }
+  for row, step in example.steps {
+    var cells = List.filled(owners.size, HandCell { text: "", actions: [] })
+    cells[0].text = "{row + 1}"
+    cells[step.transaction + 1].add(step.action, "")
+    hand.rows.push(HandRow { cells })
+  }
+
+  hand
+}
+
+fn HandCell.add(edit self, action: Action, separator: Str) {
+  if @actions.is_empty() { @text.clear() } else { @text.add(separator) }
+  @text.add(notation.action_text(action) + if action is :read(_) { " → 0" } else { "" })
+  @actions.push(action)
+}
+
+fn HandTable.file(self) -> Text {
+  var text = "- Reads see: the latest committed values\n- Initial values:\n\n"
+  text.add("| {@titles.join(" | ")} |\n|-|\n")
+  for row in @rows {
+    text.add("{row.above}{row.edge} {row.cells.map(cell => cell.text).join(" | ")} |\n")
+  }
+
+  text + @below
+}
+
+// Every step that's written anywhere in the grid, with the transaction that it's written under.
+fn HandTable.steps(self) -> List<(Int, Action)> {
+  var steps = List<(Int, Action)>()
+  for row in @rows {
+    for column, cell in row.cells {
+      for action in cell.actions { steps.push((@owners[column], action)) }
+    }
+  }
+
+  steps
+}
+
+fn steps_in(example: Example) -> List<(Int, Action)> {
+  example.steps.map(step => (Int(step.transaction), step.action))
+}
+
+fn pick(edit rng: random.Rng, choices: [Str]) -> Text { choices[rng.below(choices.size)] }
+
+// Changes only what README.md says is ignored.
+fn HandTable.edit_harmlessly(edit self, edit rng: random.Rng) {
+  for edit row in @rows {
+    row.edge = pick(edit rng, ["|", "  |", "\t|", ""])
+    row.cells[0].text = "{rng.below(20)}"
+    for edit cell in row.cells {
+      value = pick(edit rng, ["→", "→-7", "→ +3", "→  007", "→ 99999999999999999999"])
+      cell.text = cell.text.replace("→ 0", value)
+    }
+  }
+
+  for column in 1..@titles.size {
+    @titles[column] = pick(edit rng, [
+      "",
+      "T",
+      "Teller 9",
+      "a → b",
+      "T0{column}",
+      "T{column} (aborted)",
+      "T{column}: Ann",
+    ])
+  }
+
+  heading = pick(edit rng, ["## Notes\n", "Some notes.\n\n", "Step | Note\n", "1 | 2\n"])
+  @below = "\n{heading}| Row | T2 |\n|-|-|\n| 1 | commit |\n"
+}
+
+test "a grid that's edited only where that's allowed opens with the same steps" (seed: u64) {
+  var rng = random.new(seed), hand = HandTable.of(model.random_example(seed))
+  hand.edit_harmlessly(edit rng)
+  expect steps_in(parse(hand.file())) == hand.steps()
+}
+
+type Slip = blank_lines | another_step | joined_rows | swapped_columns | removed_column
+
+fn HandTable.make(edit self, slip: Slip, edit rng: random.Rng) {
+  if @rows.is_empty() or @titles.size < 2 { return }
+  row = rng.below(@rows.size)
+  (column, other) = (1 + rng.below(@titles.size - 1), 1 + rng.below(@titles.size - 1))
+  separator = pick(edit rng, [" ", ", ", "; ", "<br>", " → "])
+  match slip {
+    :blank_lines => {
+      @rows[row].above = pick(edit rng, ["\n", "\n\n\n", " \t\n", "\r\n", "\u{a0}\n"])
+      @rows[row].edge = pick(edit rng, ["|", "  |", "\u{a0}|", ""])
+    }
+    :another_step => {
+      actions: List<Action> = [:read("x"), :write("y", 5), :commit, :abort]
+      @rows[row].cells[rng.below(@titles.size)].add(actions[rng.below(4)], separator)
+    }
+    :joined_rows => if row > 0 {
+      for at, cell in @rows.remove(row).cells {
+        for action in cell.actions { @rows[row - 1].cells[at].add(action, separator) }
+      }
+    }
+    :swapped_columns => {
+      @titles.swap(column, other)
+      @owners.swap(column, other)
+      for edit line in @rows { line.cells.swap(column, other) }
+    }
+    :removed_column => {
+      _ = (@titles.remove(column), @owners.remove(column))
+      @rows.retain(line => line.cells[column].actions.is_empty())
+      for edit line in @rows { _ = line.cells.remove(column) }
+    }
+  }
+}
+
+test "a grid opens with every step that it holds, under its own title, or is refused" {
+  slip = each(Slip.all)
+  for seed in 0..300 {
+    var rng = random.new(u64(seed)), hand = HandTable.of(model.random_example(u64(seed)))
+    hand.make(slip, edit rng)
+    if seed % 3 == 0 { hand.make(Slip.all[rng.below(Slip.all.size)], edit rng) }
+    opened = parse(hand.file()) catch Unreadable(problem) {
+      expect problem.line_number is not none
+      continue
+    }
+
+    expect steps_in(opened) == hand.steps()
+  }
 }
 
 const shipped = embed "../examples/"
