@@ -13,9 +13,6 @@
   is enough for that. The alternative is to judge by the links alone, which is always quick.
 - **Should `n` or Ctrl-C ask about work that hasn't been exported?** Neither does. `n` can be undone,
   but `q` only asks about the example on the screen, so `n` and then `q` can lose one silently.
-- **Should opening be stricter with a table that was edited by hand?** Columns and rows count by
-  position, whatever their titles and numbers say. Whatever follows a cell's `→` is dropped, and a
-  blank line ends the grid. The alternative is to refuse such a file.
 
 ## Rules that must always hold
 1. A transaction always sees its own writes.
@@ -25,6 +22,7 @@
 4. I'm told that no order matches only when none does.
 5. Each link in a reported cycle points to two actual cells, and the links close into a loop.
 6. What I export is the example on my screen, and exporting never silently replaces other work.
+7. A file opens with every step that its grid holds, or is refused.
 
 ## Other rules that a user would notice
 - A row holds one step, so no two steps happen at once.
@@ -44,8 +42,9 @@
   one once the reads and items that aren't needed to show that are set aside, so a harmless cycle
   isn't blamed. Other cycles may need mending too. In a group of more than 8, or after 200 tries
   (fewer on a huge grid), the setting aside may stop early, and a harmless link can still be named.
-- Opening a file reads only its settings and its grid, and works the rest out again. A file that
-  isn't an example is refused, with exit code 1.
+- A file that isn't an example is refused, with exit code 1. So are two kinds that would break rule
+  7: one with a step in place of a row's number, and one in which the blank line after the grid is
+  followed by a row that leaves out its first `|`, such as `5 | | commit`.
 - Exporting asks first if the file holds anything but this example's last export, such as added
   notes, or another example. `n` begins another, and undo and redo can go from one to the other.
 - `q` asks if the example on the screen hasn't been exported. Ctrl-C and signals don't, and lose it.

@@ -50,6 +50,20 @@ stop after a fraction of a second for each such group, and say "Undecided".
 An export has a cell for every row and column, and is kept in memory. So 2,000 transactions of three
 steps make a file of 200 MB, and take 500 to 700 MB to open and export.
 
+## Editing a file by hand
+You can change the lines `- Reads see:` and `- Initial values:`, and add, remove or change the
+grid's rows, with one step in each. You can also write notes above or below the grid. All else is
+worked out again, including the number after a read's `→`, which you can leave out. Rows and columns
+count by position, so the rows' numbers, "(open)", "(aborted)" and titles such as "Teller" are
+ignored. Keep the title "Row", by which the grid is found. An export doesn't keep notes or titles,
+and asks before it replaces them.
+
+A file is refused, with exit code 1, the line's number and what to mend, if:
+- A blank line splits the grid. The first blank line ends it, so the next line with any text can't
+  begin with `|`. A table of notes needs a heading or other text above it.
+- A cell has `→` and isn't a read, or has anything after it but a whole number.
+- A title begins with `T` and a number that isn't its column's.
+
 ## What's proved, checked and tested
 **Proved,** for every grid:
 - A read sees its transaction's own latest write. If there's none, it sees the latest value
@@ -86,7 +100,7 @@ work is only tested.
   if those will do. Which order is offered, if several match, is tested on examples.
 - All that comes after the verdict: the screen and its keys, undo, the text of the export and
   reading it back. Exporting is tested with random edits, other people's notes, several programs at
-  once, and crashes.
+  once, and crashes. Opening is tested on random grids with the slips that a hand makes.
 
 ## The code
 | In src/ | What it has |

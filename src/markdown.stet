@@ -2,13 +2,14 @@
 import ./analysis { Analysis }
 import ./dependency { Link }
 import ./example { Example, Isolation, Step }
-import ./notation { transaction_name }
+import ./notation { begins_with_action, transaction_name }
 import ./outcome { Outcome }
 import ./wording
 
 const isolation_label = "- Reads see:"
 const initial_label = "- Initial values:"
 const rule_chars = ascii_set("|-: \t")
+const digits = ascii_set("0123456789")
 
 pub fn write(analysis: Analysis) -> Text {
   outcome = analysis.outcome
@@ -88,7 +89,8 @@ fn diagram(analysis: Analysis) -> Text {
 pub data Unreadable { line_number: Int?, reason: Text }
 
 // Reads the settings and the grid of an export. All else in it, including the values that were
-// read, is worked out again, so a file that was edited by hand can't show a wrong answer.
+// read, is worked out again, so a file that was edited by hand can't show a wrong answer. One
+// that would open with a step missing, or under another's title, is refused.
 pub fn parse(text: Str) -> Example {
   lines = text.lines()
   var example = Example.new()
@@ -112,6 +114,7 @@ pub fn parse(text: Str) -> Example {
     fail mistake(header_at, "A line of dashes has to follow the table's titles.")
   }
 
+  check_titles(lines[header_at], header_at)
   var steps = List<Step>()
   for at in header_at + 2..lines.size {
     if lines[at].is_blank() { break }
@@ -120,6 +123,15 @@ pub fn parse(text: Str) -> Example {
 
   example.set_steps(steps) catch refusal {
     fail mistake(header_at + 2 + refusal.row, wording.refusal(refusal.transaction))
+  }
+
+  end = header_at + 2 + steps.size
+  if lines[end..].find_where(line => not line.is_blank()) is some(gap)
+      and is_row(lines[end + gap]) {
+    fail mistake(
+      end + gap,
+      "Remove the blank lines above this row or, if it begins a table of notes, put a heading there.",
+    )
   }
 
   example
@@ -137,18 +149,56 @@ fn cells_of(line: Str) -> List<Str> {
   line.trim().trim_prefix("|").trim_suffix("|").split('|').map(cell => cell.trim())
 }
 
+// Columns count by position, so a title mustn't name another transaction.
+fn check_titles(line: Str, at: Size) {
+  for transaction, title in cells_of(line)[1..] {
+    rest = title.strip_prefix("T") else continue
+    number = rest[..rest.bytes.skip(0, digits)]
+    if not number.is_empty() and number.to_int() != transaction + 1 {
+      name = transaction_name(transaction)
+      fail mistake(at, "The column titled T{number} is {name}. Title it {name}, or move it.")
+    }
+  }
+}
+
+// Markdown lets a row leave out its first |. Then it's told from a note by what its cells hold.
+fn is_row(line: Str) -> Bool {
+  (before, some(_)) = line.cut('|') else return false
+  if before.is_blank() { return true }
+  cells = cells_of(line)
+  (is_whole_number(cells[0]) or begins_with_action(cells[0])) and cells[1..].any(begins_with_action)
+}
+
+// It may have any size, since it's never used.
+fn is_whole_number(text: Str) -> Bool {
+  unsigned = text.strip_prefix("-") else text.trim_prefix("+")
+  not unsigned.is_empty() and unsigned.trim_chars(digits).is_empty()
+}
+
 fn parse_step(line: Str, at: Size) -> Step {
   cells = cells_of(line)
+  if begins_with_action(cells[0]) {
+    fail mistake(at, "A row begins with its number, and not with a step.")
+  }
+
   if cells[1..].count(cell => not cell.is_empty()) != 1 {
     fail mistake(at, "A row holds exactly one step.")
   }
 
   transaction = cells[1..].find_where(cell => not cell.is_empty()) else panic("one cell is filled")
-  (action, _) = cells[transaction + 1].cut_text("→")
-  Step {
-    transaction,
-    action: notation.parse_action(action) catch e { fail mistake(at, e.message) },
+  (text, seen) = cells[transaction + 1].cut_text("→")
+  action = notation.parse_action(text) catch e { fail mistake(at, e.message) }
+  if seen is some(value) {
+    if action is not :read(_) {
+      fail mistake(at, "Only a read has a →. Remove it, and what follows it.")
+    }
+
+    if not (value.is_blank() or is_whole_number(value.trim())) {
+      fail mistake(at, "Only a whole number may follow →. Give each step a row of its own.")
+    }
   }
+
+  Step { transaction, action }
 }
 
 fn mistake(at: Size, reason: Str) -> Unreadable { Unreadable { line_number: at + 1, reason } }

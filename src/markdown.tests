@@ -96,6 +96,17 @@ test "a mistake in a file is reported with its line" {
     ("write x = 1 |", "|", 11),
     ("write x = 2 |", "erase x |", 12),
     ("write x = 1 |", "abort |", 13),
+    ("| T1 ", "| T99999999999999999999 ", 7),
+    ("| T2 ", "| T0 (open) ", 7),
+    ("→ 0", "→ -", 9),
+    ("→ 0", "→ 1.5", 9),
+    ("→ 0", "→ 0 → 0", 9),
+    ("| commit ", "| commit → ", 13),
+    ("| 1   |", "\n| 1 |", 10),
+    ("| 6   |", "\n6 |", 15),
+    ("| 6   |", "\ncommit |", 15),
+    ("| 6   |", "| read y, commit |", 14),
+    ("## Verdict", "  | Notes |", 16),
   )
 
   text = export_of(example_of(lost_update)).replace(right, wrong)
@@ -195,7 +206,13 @@ fn HandTable.edit_harmlessly(edit self, edit rng: random.Rng) {
     ])
   }
 
-  heading = pick(edit rng, ["## Notes\n", "Some notes.\n\n", "Step | Note\n", "1 | 2\n"])
+  heading = pick(edit rng, [
+    "## Notes\n",
+    "Some notes.\n\n",
+    "Mode | read committed\n",
+    "Step | Note\n",
+    "1 | 2\n",
+  ])
   @below = "\n{heading}| Row | T2 |\n|-|-|\n| 1 | commit |\n"
 }
 

@@ -1,6 +1,8 @@
 // How steps and values are written, on the screen, at a prompt and in a file.
 import ./example { Action, Item, Row, Transaction }
 
+const word_ends = ascii_set_where(byte => not byte.is_letter())
+
 pub table NotationError | message: Str {
   bad_name              | "A name is letters, digits and _, and begins with a letter."
   no_value              | "Give a name and a value, as in x = 5."
@@ -45,6 +47,12 @@ pub fn parse_action(text: Str) -> Action {
     ("abort", none) => :abort
     else => fail NotationError.bad_action
   }
+}
+
+// Whether it looks like a step, though it may have a mistake, or more after it.
+pub fn begins_with_action(text: Str) -> Bool {
+  word = text.split_in(word_ends).first()
+  word is some("read" | "write" | "commit" | "abort")
 }
 
 // If an item is given twice, the later value counts.
