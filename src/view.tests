@@ -321,3 +321,58 @@ test "the cycle's links are named and marked, and Tab lists the others too" {
   list = type_into(edit app, "\t").text()
   expect cycle.all(link => list.contains(link)) and list.contains(other)
 }
+
+const unexported = "haven't been exported"
+
+test "n asks about an example that hasn't been exported, and can be undone" {
+  var app = app_for(""), file = document.open("a.md", "a.md").0
+  expect type_with(edit app, edit file, "rx\rn").text().contains(unexported)
+  screen = type_with(edit app, edit file, each(escape, "n")).text()
+  expect screen.contains("read x → 0") and not screen.contains(unexported)
+
+  _ = type_with(edit app, edit file, "ny")
+  expect app.example() == Example.new() and Fs.files.is_empty()
+  expect type_with(edit app, edit file, "u").text().contains("read x → 0")
+  expect type_with(edit app, edit file, "q").text().contains("Quit?")
+}
+
+test "n and e export the example, and then start a new one" {
+  var app = app_for(""), file = document.open("a.md", "a.md").0
+  _ = type_with(edit app, edit file, "rx\rne")
+  expect io.read_text("a.md").contains("read x → 0") and app.example() == Example.new()
+  expect not type_with(edit app, edit file, "n").text().contains(unexported)
+}
+
+test "n doesn't ask about an example that has just been opened" {
+  io.save("a.md", samples.shipped_text("write-skew.md"))
+  var (file, opened) = document.open("a.md", "a.md")
+  var app = App.new(opened)
+  expect not type_with(edit app, edit file, "n").text().contains(unexported)
+  expect app.example().steps.is_empty()
+}
+
+test "n asks about initial values with no steps, but not about the mode alone" {
+  expect screen_after("", "ix=1\rn").contains(unexported)
+  expect not screen_after("", each("mn", "mix=0\rn")).contains(unexported)
+}
+
+test "the example stays if n's export has to ask about replacing the file" {
+  annotated = samples.shipped_text("lost-update.md") + "\nMy notes.\n"
+  io.save("a.md", annotated)
+  var (file, opened) = document.open("a.md", "a.md")
+  var app = App.new(opened), switched = copy opened.outcome.example
+  switched.isolation = :snapshot
+  expect type_with(edit app, edit file, "mne").text().contains("Replace the file?")
+
+  answer = each(escape, "y")
+  _ = type_with(edit app, edit file, answer)
+  expect app.example() == switched and app.dialog is none
+  expect io.read_text("a.md")
+    == if answer == "y" { markdown.write(app.analysis) } else { annotated }
+}
+
+test "the example stays if n's export fails" {
+  Fs.free_bytes = 0
+  screen = screen_after("", "rx\rne")
+  expect screen.contains("Not exported") and screen.contains("read x → 0")
+}
