@@ -9,6 +9,7 @@ import terminal
 import extra/term_ui as ui
 import ./app { App }
 import ./document { Document }
+import ./example { Example, Item }
 import ./markdown { Unreadable }
 import ./view
 
@@ -26,9 +27,28 @@ claim never uses files except [document.open, Document.export]
 
 // An export may replace other work only if y has been pressed. At which question is only tested.
 claim before Document.export(_, _, _, may_replace) inside view.show {
-  if may_replace {
-    any ui.is_pressed(key, _, _) returned true { key is :char('y') }
-  }
+  if may_replace { is_y_pressed() }
+}
+
+// A new example may take the place of one that hasn't been exported only if that's blank, or y has
+// been pressed.
+claim before App.clear(app) inside view.show {
+  is_blank(app.example()) or is_exported(app.example()) or is_y_pressed()
+}
+
+// So it is with quitting. That it's the example on the screen that was looked at is only tested.
+claim before ui.quit() inside view.show { last Document.is_behind returned false or is_y_pressed() }
+
+spec fn is_blank(example: Example) -> Bool {
+  example.steps.is_empty() and every item: Item { example.initial_value(item) == 0 }
+}
+
+spec fn is_exported(example: Example) -> Bool {
+  any Document.is_behind(_, asked) returned false { identical(asked, example) }
+}
+
+spec fn is_y_pressed() -> Bool {
+  any ui.is_pressed(key, _, _) returned true { key is :char('y') }
 }
 
 // How long the program has to finish after a signal such as SIGTERM.

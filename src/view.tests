@@ -376,3 +376,55 @@ test "the example stays if n's export fails" {
   screen = screen_after("", "rx\rne")
   expect screen.contains("Not exported") and screen.contains("read x → 0")
 }
+
+fn example_in_file() -> Example {
+  held = io.read_text("a.md") catch io.Error { reason: :missing, .. } { return Example.new() }
+  markdown.parse(held)
+}
+
+const leaving_keys = "n n n q q e e y \x1b u U m gd Grx\r i\x15x=1\r i\x15\r"
+
+test "an example is only taken away if it's in the file, it's blank, or I said y when asked" {
+  var rng = random.new(u64(each(0..40))), app = app_for(""), file = document.open("a.md", "a.md").0
+  groups = leaving_keys.split(' ').list()
+  var screen = "", asked_by = ""
+  for _ in 0..60 {
+    Fs.free_bytes = 1_000_000
+    if rng.below(8) == 0 and io.exists("a.md") {
+      io.save("a.md", io.read_text("a.md") + "\nNote.\n")
+    }
+
+    if rng.below(5) == 0 { Fs.free_bytes = 0 }
+
+    keys = groups[rng.below(groups.size)]
+    (before, number, had_dialog) = (copy app.example(), app.example_number, app.dialog is not none)
+    was_asking = screen.contains(unexported)
+    is_blank = before.steps.is_empty() and before.initial_values.is_empty()
+    var session = ui.Session.new((80, 24))
+    session.send_keys(keys, uses_alt: false)
+    screen = session
+      .render((edit provider) => with ui.View = edit provider { show(edit app, edit file) })
+      .text()
+
+    is_cleared = app.example_number != number and keys != "u" and keys != "U"
+    is_saved = before == example_in_file()
+    if is_cleared or session.has_quit() {
+      expect is_saved or is_blank or (was_asking and keys == "y")
+    }
+
+    // Each key does what it's for as soon as it may, and otherwise asks or leaves the example
+    // alone.
+    if not had_dialog and keys is "n" | "q" {
+      asked_by = keys
+      may_go = is_saved or (is_blank and keys == "n")
+      expect (is_cleared, session.has_quit()) == (may_go and keys == "n", may_go and keys == "q")
+      expect screen.contains(unexported) == not may_go
+    } else if was_asking {
+      may_go = keys == "y" or (keys == "e" and is_saved)
+      expect (is_cleared, session.has_quit())
+        == (may_go and asked_by == "n", may_go and asked_by == "q")
+    }
+
+    if had_dialog and not is_cleared { expect app.example() == before }
+  }
+}
