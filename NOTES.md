@@ -11,8 +11,6 @@
   limit on transactions. With a cycle among more than 8 linked ones, the search may give up. It then
   shows the cycle, and claims neither answer. Read skew and 16 later writers of the same two values
   is enough for that. The alternative is to judge by the links alone, which is always quick.
-- **Should `n` or Ctrl-C ask about work that hasn't been exported?** Neither does. `n` can be undone,
-  but `q` only asks about the example on the screen, so `n` and then `q` can lose one silently.
 
 ## Rules that must always hold
 1. A transaction always sees its own writes.
@@ -23,6 +21,7 @@
 5. Each link in a reported cycle points to two actual cells, and the links close into a loop.
 6. What I export is the example on my screen, and exporting never silently replaces other work.
 7. A file opens with every step that its grid holds, or is refused.
+8. Neither `n` nor `q` takes away an example that I haven't exported without asking me.
 
 ## Other rules that a user would notice
 - A row holds one step, so no two steps happen at once.
@@ -47,4 +46,8 @@
   followed by a row that leaves out its first `|`, such as `5 | | commit`.
 - Exporting asks first if the file holds anything but this example's last export, such as added
   notes, or another example. `n` begins another, and undo and redo can go from one to the other.
-- `q` asks if the example on the screen hasn't been exported. Ctrl-C and signals don't, and lose it.
+- `q` asks if the example on the screen hasn't been exported. So does `n`, unless it has no steps and
+  all its initial values are 0. Neither asks about what only undo or redo could bring back.
+- At that question, `e` exports first. If that fails, or has to ask about replacing the file, the
+  example stays on the screen, whatever the answer.
+- Ctrl-C and signals never ask, and lose what hasn't been exported.

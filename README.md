@@ -36,7 +36,7 @@ To make the example above, type this, where ⏎ is Enter:
 | `K` `J` `H` `L` | Move this row's step up, down, left or right |
 | `m` | Switch between the latest committed values and a snapshot from the transaction's start |
 | `i` | Set the initial values, which are otherwise 0 |
-| `u` `U` `n` | Undo, redo, start a new example |
+| `u` `U` `n` | Undo, redo, start a new example. Like `q`, `n` asks first about work that hasn't been exported |
 | Tab, `?` | List every dependency, or every key |
 | `e` `q` | Export to the file, as Markdown with a Mermaid graph, or quit |
 
@@ -82,6 +82,11 @@ A file is refused, with exit code 1, the line's number and what to mend, if:
 **Proved about the file:** nothing but opening and exporting reaches a file, and opening only reads.
 An export is told to replace other work only when `y` has been pressed. Whether a file holds other
 work is only tested.
+
+**Proved about your work:** a key quits or starts a new example only if the one on the screen is the
+one that was last opened or exported, or `y` has been pressed, or (for a new example) it has no steps
+and all its initial values are 0. Which question that `y` answered is only tested, and so is
+remembering what was last opened or exported.
 
 **Checked on every call,** so a bug would cause a panic, and not a wrong verdict:
 - Before a serial order is offered, it's replayed. It's proved that this can't be skipped, and that

@@ -81,6 +81,9 @@ pub fn Example.set_initial_values(edit self, take values: Map<Item, Int>) {
   @initial_values = values
 }
 
+// Whether there's nothing here to lose. The choice of what reads see doesn't count.
+pub fn Example.is_blank(self) -> Bool { @steps.is_empty() and @initial_values.is_empty() }
+
 // The number of columns up to the last one that has a step.
 pub fn Example.transaction_count(self) -> Size {
   last = @steps.max_by(step => step.transaction) else return 0

@@ -36,7 +36,7 @@ claim before App.clear(app) inside view.show {
   is_blank(app.example()) or is_exported(app.example()) or is_y_pressed()
 }
 
-// So it is with quitting. That it's the example on the screen that was looked at is only tested.
+// It quits only if the example has been exported, or y has been pressed.
 claim before ui.quit() inside view.show { last Document.is_behind returned false or is_y_pressed() }
 
 spec fn is_blank(example: Example) -> Bool {

@@ -121,9 +121,9 @@ test "a new example replaces the exported one only after y" {
 }
 
 test "undo or redo from one example to another doesn't replace the export without a question" {
-  undone = ["rx\r", "nry\re", "uue"]
-  redone = ["ry\r", "nrx\ruue", "UUe"]
-  begun_again = ["rx\rnry\re", "uun", "rx\re"]
+  undone = ["rx\r", "nyry\re", "uue"]
+  redone = ["ry\r", "nyrx\ruue", "UUe"]
+  begun_again = ["rx\rnyry\re", "uuny", "rx\re"]
   keys = each(undone, redone, begun_again)
   expect run_typing([keys[0], keys[1], keys[2], "\x03"]) == 130
   expect exported().contains("read y")

@@ -37,6 +37,9 @@ const muted = Style { dim: true }
 const strong = Style { bold: true }
 
 pub fn show(edit app: App, edit document: Document) {
+  // It's the example on the screen that's compared with the export, so main's claims are about it.
+  claim before Document.is_behind(_, example) { identical(example, (old app).example()) }
+
   ui.row(gap: 2, () => {
     field("Reads see", app.example().isolation.title)
     ui.spacer()
@@ -88,6 +91,8 @@ fn handle_key(edit app: App, edit document: Document, key: Key) -> Bool {
     :char('H') => app.shift_step(down: 0, right: -1)
     :char('L') => app.shift_step(down: 0, right: 1)
     :char('i') => app.begin_initial_values()
+    :char('n') if document.is_behind(app.example()) and not app.example().is_blank() =>
+      app.dialog = :confirm_new
     :char('n') => app.clear()
     :char('u') => app.undo()
     :char('U') => app.redo()
@@ -144,17 +149,30 @@ fn show_dialog(edit app: App, edit document: Document, dialog: Dialog) {
 
       closing_keys(edit app)
     })
+    :confirm_new => ui.dialog("new", "Start a new example?", () => {
+      if may_leave(edit app, edit document, "start anyway") { app.clear() }
+    })
     :confirm_quit => ui.dialog("quit", "Quit?", () => {
-      ui.text("Your changes haven't been exported.")
-      if ui.is_pressed(:char('e'), help: "export first") {
-        export(edit app, edit document, may_replace: false)
-        if not document.is_behind(app.example()) { ui.quit() }
-      }
-
-      if ui.is_pressed(:char('y'), help: "quit anyway") { ui.quit() }
-      closing_keys(edit app)
+      if may_leave(edit app, edit document, "quit anyway") { ui.quit() }
     })
   }
+}
+
+// Asks about changes that haven't been exported. Returns true once they have been, or are given up.
+fn may_leave(edit app: App, edit document: Document, anyway: Str) -> Bool {
+  ui.text("Your changes haven't been exported.")
+  if ui.is_pressed(:char('e'), help: "export first") {
+    export(edit app, edit document, may_replace: false)
+    return not document.is_behind(app.example())
+  }
+
+  if ui.is_pressed(:char('y'), help: anyway) {
+    app.dialog = none
+    return true
+  }
+
+  closing_keys(edit app)
+  false
 }
 
 // All that the main screen may have had to cut short. The cycle's links come first.

@@ -152,7 +152,7 @@ test "i sets the initial values" {
 }
 
 test "every kind of edit can be undone and redone" {
-  keys = each("gd", "gJ", "gL", "m", "n", "i5\r", "g\ry\r", "llc", "gwy=1\r")
+  keys = each("gd", "gJ", "gL", "m", "ny", "i5\r", "g\ry\r", "llc", "gwy=1\r")
   expect example_after(lost_update, keys) != example_of(lost_update)
   expect example_after(lost_update, "{keys}u") == example_of(lost_update)
   expect example_after(lost_update, "{keys}uU") == example_after(lost_update, keys)
@@ -160,7 +160,7 @@ test "every kind of edit can be undone and redone" {
 }
 
 const key_groups =
-  "h j k l g G H J K L c a d m n u U ? \t rx\r ry\r wx=1\r wy=2\r i \r \r7\r é \x1b"
+  "h j k l g G H J K L c a d m n ny u U ? \t rx\r ry\r wx=1\r wy=2\r i \r \r7\r é \x1b"
 
 test "whatever is typed, on any size of screen, the verdict is that of the grid" (
   choices: [u8],
@@ -202,7 +202,7 @@ test "a long path leaves room for what reads see" {
 table Move      | keys: Str {
   add_read      | "Grx\r"
   toggle        | "m"
-  begin_anew    | "n"
+  begin_anew    | "ny"
   undo          | "u"
   redo          | "U"
   export        | "e\x1b"
