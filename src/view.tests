@@ -428,3 +428,33 @@ test "an example is only taken away if it's in the file, it's blank, or I said y
     if had_dialog and not is_cleared { expect app.example() == before }
   }
 }
+
+fn shipped_app(name: Str) -> App {
+  App.new(analysis.analyze(markdown.parse(samples.shipped_text(name))))
+}
+
+fn shown_rows(frame: Frame) -> List<Int> {
+  frame.text().lines().filter_map(line => line.cut_text("│").0.trim().to_int())
+}
+
+test "a short terminal shows the cursor's row, the titles and the verdict" {
+  var app = shipped_app(each("read-only-anomaly.md", "lost-update.md"))
+  (height, least_rows) = each((14, 3), (12, 1))
+  links = (app.analysis.verdict.cycle() else []).map(link => {
+    wording.link_text(app.analysis.outcome, link)
+  })
+
+  for row in 0..=app.example().steps.size {
+    for keys in [if row == 0 { "g" } else { "j" }, "r", escape] {
+      frame = type_into(edit app, keys, (80, height))
+      screen = frame.text()
+      expect shown_rows(frame).has(row + 1) and shown_rows(frame).size >= least_rows
+      expect screen.contains("│ T1 ") and screen.contains("│ T2 ")
+      expect screen.contains("Not serializable") and screen.contains("Tab lists")
+      expect screen.contains("T1 reads:") == (keys == "r")
+    }
+  }
+
+  list = type_into(edit app, "\t", (80, height)).text()
+  expect links.size >= 2 and links.all(link => list.contains(link))
+}
