@@ -458,3 +458,86 @@ test "a short terminal shows the cursor's row, the titles and the verdict" {
   list = type_into(edit app, "\t", (80, height)).text()
   expect links.size >= 2 and links.all(link => list.contains(link))
 }
+
+// Each transaction reads what the one before it writes, so the cycle has this many links.
+fn ring(size: Int) -> Example {
+  reads = List.filled_by(size, at => "{at + 1} read k{at}")
+  writes = List.filled_by(size, at => "{at + 1} write k{(at + 1) % size}=1; {at + 1} commit")
+  example_of((reads + writes).join("; "))
+}
+
+fn without_spaces(text: Str) -> Text { text.words().map(word => "{word}").join("") }
+
+const viewing_keys = "g G j j k k h l \x1b[5~ \x1b[6~ J K d c u e e r w i \r rx\r wx\r r1\r \x1b"
+
+test "from 12 rows up, all that an edit needs is in view, whatever is typed" {
+  (height, kind) = (each(12..=25), each(0..8))
+  seed = u64(8 * height + kind)
+  var rng = random.new(seed)
+  var app = App.new(analysis.analyze(match kind {
+    0 => Example.new()
+    1 => model.random_example(seed)
+    2 => model.crowded_example(seed, 6)
+    else => ring(kind - 1)
+  }))
+
+  // A long name makes the notice of an export wrap, onto several rows.
+  var file = document.open("a.md", "my folder/".repeat(rng.below(16)) + "a.md").0
+  groups = viewing_keys.split(' ').list()
+  for _ in 0..25 {
+    frame =
+      type_with(edit app, edit file, groups[rng.below(groups.size)], (40 + rng.below(60), height))
+    (screen, rows) = (frame.text(), shown_rows(frame))
+    expect rows.has(app.row + 1) and screen.lines().any(line => line.starts_with("    │ "))
+    expect screen.contains(" {notation.transaction_name(app.column)} ")
+    expect screen.contains(wording.headline(app.analysis.verdict).first_bytes(30))
+    if height >= 14 { expect rows.size >= min(3, app.example().steps.size + 1) }
+    if app.prompt is not none { expect screen.contains("Esc cancels") }
+    if app.notice is some(:done(text) | :refused(text)) {
+      expect without_spaces(screen).contains(without_spaces(text))
+    }
+
+    // No link is left out unmentioned, and none is shown at the cost of anything else.
+    cycle = app.analysis.verdict.cycle() else []
+    shown = cycle.count(link => {
+      screen.contains(wording.link_text(app.analysis.outcome, link).first_bytes(30))
+    })
+
+    expect screen.contains("Tab lists") == (shown < cycle.size)
+    if shown > 0 {
+      expect ["Reads see", "Initial", "Final", "cycle"].all(word => screen.contains(word))
+      expect screen.lines().count(line => line.starts_with("─".repeat(10))) == 2
+    }
+  }
+}
+
+test "the whole screen, at 24 rows" {
+  var app = App.new(analysis.analyze(ring(5)))
+  lines = type_into(edit app, "r", (44, 24)).text().lines().map(line => "{line.trim_end()}")
+  expect lines.join("\n") == """
+     Reads see the latest committe…    example.…
+     Initial   k0 = 0, k1 = 0, k2 = 0, k3 = 0, …
+        │ T1           │ T2           │ T3
+    ────┼──────────────┼──────────────┼── more ▶
+      9 │              │ commit       │
+     10 │              │              │ write k3
+     11 │              │              │ commit
+     12 │              │              │
+     13 │              │              │
+     14 │              │              │
+     15 │              │              │
+     16 │              │              │
+     Final     k0 = 1, k1 = 1, k2 = 1, k3 = 1, …
+    ────────────────────────────────────────────
+     Not serializable: no one-at-a-time order m…
+     The offending cycle is T1 → T5 → T4 → T3 →…
+       T1 -rw→ T5: row 1 reads k0 = 0, and row …
+       T5 -rw→ T4: row 5 reads k4 = 0, and row …
+       T4 -rw→ T3: row 4 reads k3 = 0, and row …
+       and 2 more links, which Tab lists
+    ────────────────────────────────────────────
+     T1 can't have a step below its commit or
+    abort.
+     T1 reads: a name, such as x    Esc cancels
+    """
+}
