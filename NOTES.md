@@ -22,6 +22,7 @@
 6. What I export is the example on my screen, and exporting never silently replaces other work.
 7. A file opens with every step that its grid holds, or is refused.
 8. Neither `n` nor `q` takes away an example that I haven't exported without asking me.
+9. From 12 rows up, the row that my next key would edit is in view, unless a dialog covers it.
 
 ## Other rules that a user would notice
 - A row holds one step, so no two steps happen at once.
@@ -50,4 +51,9 @@
   all its initial values are 0. Neither asks about what only undo or redo could bring back.
 - At that question, `e` exports first. If that fails, or has to ask about replacing the file, the
   example stays on the screen, whatever the answer.
+- From 12 rows up, the screen has the columns' titles, the cursor's row, the verdict's first line,
+  and any prompt or notice. From 14 rows up it has three rows of the grid, or all if there are fewer.
+  The cycle's links give way first, and a line then says that Tab lists them. If that line or a
+  notice that wraps needs more room, the two dividing lines go next, then the final values, the
+  initial values, the verdict's second line and the top line. Only then is a notice cut short.
 - Ctrl-C and signals never ask, and lose what hasn't been exported.

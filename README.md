@@ -40,6 +40,9 @@ To make the example above, type this, where ⏎ is Enter:
 | Tab, `?` | List every dependency, or every key |
 | `e` `q` | Export to the file, as Markdown with a Mermaid graph, or quit |
 
+It works in a pane as short as 12 rows. The cycle's links then make way for the grid, and Tab lists
+them.
+
 An arrow points to the transaction that has to come later, because it reads what the other wrote
 (`wr`), replaces what the other wrote (`ww`) or replaces what the other read (`rw`).
 
@@ -88,6 +91,10 @@ one that was last opened or exported, or `y` has been pressed, or (for a new exa
 and all its initial values are 0. Which question that `y` answered is only tested, and so is
 remembering what was last opened or exported.
 
+**Proved about the screen:** from 12 rows up, the rows that its parts are given add up to its height.
+The grid is given at least one below its titles, or three from 14 rows up, and a cycle at least one.
+That the parts are drawn in those rows, with the cursor's row among them, is only tested.
+
 **Checked on every call,** so a bug would cause a panic, and not a wrong verdict:
 - Before a serial order is offered, it's replayed. It's proved that this can't be skipped, and that
   it accepts an order exactly when that has each committed transaction once, and running them one at
@@ -115,6 +122,6 @@ remembering what was last opened or exported.
 | dependency, search, analysis | The links, the search for an order, and the verdict |
 | serial | What a one-at-a-time run is, and the check of an order |
 | proofs/search | Why the search misses no order |
-| app, view, grid, arrows | Editing, the keys and the screen |
+| app, view, layout, grid, arrows | Editing, the keys and the screen |
 | wording, markdown, document | The sentences, the export's format and its file |
 | model.tests | A slow, plain database that the tests compare with |

@@ -7,7 +7,7 @@ import ./notation
 import ./wording
 
 // The row of titles, and the rule below it.
-const header_rows = 2
+pub const header_rows = 2
 const rule_style = Style { dim: true }
 
 // Where a column's cells begin, and how wide they are. A rule follows each column.

@@ -1,16 +1,16 @@
 // What the screen shows, and what each key does.
 import io
 import extra/term_ui as ui
-import extra/tui { Color, Key, Run, Style, truncate }
+import extra/tui { Color, Key, Run, Style, truncate, wrap }
 import ./analysis { Analysis, Verdict }
 import ./app { App, Dialog, Prompt }
 import ./document { Document, HasOtherWork }
 import ./grid
+import ./layout { Layout }
 import ./notation
 import ./wording
 
 const page_rows = 10
-const max_cycle_rows = 4
 const max_name_width = 22
 const key_guide = """
   arrows, h j k l  move the cursor (also g, G, Page Up and Page Down)
@@ -40,19 +40,8 @@ pub fn show(edit app: App, edit document: Document) {
   // It's the example on the screen that's compared with the export, so main's claims are about it.
   claim before Document.is_behind(_, example) { identical(example, (old app).example()) }
 
-  ui.row(gap: 2, () => {
-    field("Reads see", app.example().isolation.title)
-    ui.spacer()
-    ui.label(file_label(document, app), style: muted)
-  })
-
-  field("Initial", wording.initial_values_text(app.example()))
-  ui.canvas((edit frame) => grid.draw(edit frame, app))
-  field("Final", notation.values_text(app.analysis.outcome.final_values))
-  ui.separator()
-  verdict_panel(app.analysis)
-  ui.separator()
-  status_line(app)
+  // The keys or the prompt take the last row.
+  ui.with_size((width, rows) => main_screen(app, document, width, height: rows + 1))
 
   // A notice lasts until the next key.
   ui.intercept_keys(_ => {
@@ -67,6 +56,36 @@ pub fn show(edit app: App, edit document: Document) {
   )
   if app.dialog is some(dialog) { return show_dialog(edit app, edit document, dialog) }
   ui.on_event(event => event is :key(key, :plain) and handle_key(edit app, edit document, key))
+}
+
+fn main_screen(app: App, document: Document, width: Size, height: Size) {
+  status = status_line(app)
+  status_size = if app.notice is none { 1 } else { wrap([status], width).size }
+  room = layout.share_out(height, app.analysis.verdict.cycle()?.size else 0, status_size)
+  if room.shows(:isolation) {
+    ui.row(gap: 2, () => {
+      field("Reads see", app.example().isolation.title)
+      ui.spacer()
+      ui.label(file_label(document, app), style: muted)
+    })
+  }
+
+  if room.shows(:initial_values) { field("Initial", wording.initial_values_text(app.example())) }
+  ui.canvas(
+    height: :fixed(grid.header_rows + room.grid_rows),
+    (edit frame) => grid.draw(edit frame, app),
+  )
+
+  if room.shows(:final_values) {
+    field("Final", notation.values_text(app.analysis.outcome.final_values))
+  }
+
+  if room.shows(:upper_rule) { ui.separator() }
+  verdict_panel(app.analysis, room)
+  if room.shows(:lower_rule) { ui.separator() }
+  ui.column(height: :fixed(room.status_rows), () => {
+    ui.styled_text([status], wraps: app.notice is not none)
+  })
 }
 
 // Returns false for a key that does nothing.
@@ -217,23 +236,25 @@ table verdict_color(verdict: Verdict) -> Color {
   :undecided(_)                                   => :yellow
 }
 
-fn verdict_panel(analysis: Analysis) {
+fn verdict_panel(analysis: Analysis, room: Layout) {
   style = Style { color: verdict_color(analysis.verdict), bold: true }
   ui.label(" {wording.headline(analysis.verdict)}", style: style)
-  ui.label(" {wording.explanation(analysis.verdict)}")
+  if room.shows(:explanation) { ui.label(" {wording.explanation(analysis.verdict)}") }
   cycle = analysis.verdict.cycle() else return
-  shown = if cycle.size <= max_cycle_rows { cycle.size } else { max_cycle_rows - 1 }
+  shown = if cycle.size <= room.link_rows { cycle.size } else { room.link_rows - 1 }
   for link in cycle[..shown] { ui.label("   {wording.link_text(analysis.outcome, link)}") }
-  if shown < cycle.size {
+  if shown == 0 {
+    ui.label("   Tab lists the cycle's {cycle.size} links", style: muted)
+  } else if shown < cycle.size {
     ui.label("   and {cycle.size - shown} more links, which Tab lists", style: muted)
   }
 }
 
-fn status_line(app: App) {
+fn status_line(app: App) -> Run {
   match app.notice {
-    some(:refused(text)) => ui.text(" {text}", style: Style { color: :red, bold: true })
-    some(:done(text)) => ui.text(" {text}", style: Style { color: :green })
-    none => ui.label(" {wording.origin(app.analysis.outcome, app.row) else ""}")
+    some(:refused(text)) => Run { text: " {text}", style: Style { color: :red, bold: true } }
+    some(:done(text)) => Run { text: " {text}", style: Style { color: :green } }
+    none => Run { text: " {wording.origin(app.analysis.outcome, app.row) else ""}" }
   }
 }
 

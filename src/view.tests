@@ -488,8 +488,9 @@ test "from 12 rows up, all that an edit needs is in view, whatever is typed" {
     frame =
       type_with(edit app, edit file, groups[rng.below(groups.size)], (40 + rng.below(60), height))
     (screen, rows) = (frame.text(), shown_rows(frame))
-    expect rows.has(app.row + 1) and screen.lines().any(line => line.starts_with("    │ "))
-    expect screen.contains(" {notation.transaction_name(app.column)} ")
+    title = " {notation.transaction_name(app.column)} "
+    expect rows.has(app.row + 1)
+    expect screen.lines().any(line => line.starts_with("    │") and line.contains(title))
     expect screen.contains(wording.headline(app.analysis.verdict).first_bytes(30))
     if height >= 14 { expect rows.size >= min(3, app.example().steps.size + 1) }
     if app.prompt is not none { expect screen.contains("Esc cancels") }
@@ -505,10 +506,18 @@ test "from 12 rows up, all that an edit needs is in view, whatever is typed" {
 
     expect screen.contains("Tab lists") == (shown < cycle.size)
     if shown > 0 {
-      expect ["Reads see", "Initial", "Final", "cycle"].all(word => screen.contains(word))
+      expect ["Reads see", "Initial", "Final"].all(word => screen.contains(word))
+      expect screen.contains(wording.explanation(app.analysis.verdict).first_bytes(30))
       expect screen.lines().count(line => line.starts_with("─".repeat(10))) == 2
     }
   }
+}
+
+test "a notice that's taller than the screen is cut short, and the grid stays" {
+  var app = app_for(lost_update), file = document.open("a.md", "folder/".repeat(500) + "a.md").0
+  frame = type_with(edit app, edit file, "e", (80, each(12, 14, 24)))
+  expect shown_rows(frame).has(7) and frame.text().contains("Not serializable")
+  expect frame.text().contains("Exported to") and frame.text().contains("…\n r read")
 }
 
 test "the whole screen, at 24 rows" {
