@@ -1,16 +1,9 @@
 # Notes
 
 ## Open questions about the spec
-- **Should a snapshot refuse the second of two overlapping writers?** Real snapshot isolation does
-  ("first committer wins"). The spec's choice is only about what reads see, so here no write waits
-  and no commit is refused. The user can place the abort that a database would force.
-- **What if there's a cycle, and yet an order matches?** That happens when a write is overwritten
-  unread, or repeats a value. The spec asks whether *any* order matches, so the order is offered,
-  and the cycle is mentioned beside it.
-- **May the answer be "Undecided"?** Looking for such an order is NP-complete, and the spec sets no
-  limit on transactions. With a cycle among more than 8 linked ones, the search may give up. It then
-  shows the cycle, and claims neither answer. Read skew and 16 later writers of the same two values
-  is enough for that. The alternative is to judge by the links alone, which is always quick.
+- **Should `n` or `q` ask about work that only undo or redo could bring back?** They look only at
+  the example on the screen. So if you undo your way back to an exported or blank example, `q`
+  doesn't ask, and what you undid is gone. The alternative is to ask after almost any undo.
 
 ## Rules that must always hold
 1. A transaction always sees its own writes.
@@ -27,6 +20,8 @@
 ## Other rules that a user would notice
 - A row holds one step, so no two steps happen at once.
 - A transaction starts at its first step, and that's when its snapshot is taken.
+- A snapshot decides only what reads see. No write waits and no commit is refused, so the user places
+  the abort that a database would force.
 - A transaction with no commit or abort is open. Like an aborted one, its reads are filled in, but it
   has no links, no place in the order and no effect on the final values.
 - Writes take effect at their commit, so the last to commit wins, whoever wrote last.
@@ -38,6 +33,9 @@
 - With no cycle, the serial order follows every link and, where they leave a choice, the order of
   commits. It may put a transaction before one that ended earlier. With a cycle, only the values
   count, so the order may go against links outside the cycle too.
+- If an order matches despite a cycle, it's offered, with the cycle beside it.
+- With a cycle among more than 8 linked transactions, the verdict may be "Undecided". It then shows
+  the cycle, and claims neither answer.
 - The offending cycle comes from a group of linked transactions that has no order. It's a shortest
   one once the reads and items that aren't needed to show that are set aside, so a harmless cycle
   isn't blamed. Other cycles may need mending too. In a group of more than 8, or after 200 tries
@@ -47,8 +45,9 @@
   followed by a row that leaves out its first `|`, such as `5 | | commit`.
 - Exporting asks first if the file holds anything but this example's last export, such as added
   notes, or another example. `n` begins another, and undo and redo can go from one to the other.
+- An export may be huge if there are thousands of transactions. There's no limit on its size.
 - `q` asks if the example on the screen hasn't been exported. So does `n`, unless it has no steps and
-  all its initial values are 0. Neither asks about what only undo or redo could bring back.
+  all its initial values are 0.
 - At that question, `e` exports first. If that fails, or has to ask about replacing the file, the
   example stays on the screen, whatever the answer.
 - From 12 rows up, the screen has the columns' titles, the cursor's row, the verdict's first line,
