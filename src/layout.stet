@@ -19,23 +19,28 @@ spec fn Layout.total_rows(self) -> Int {
   fixed_rows + @grid_rows + @link_rows + @status_rows + extra_count - @extras_left_out
 }
 
-// `cycle_size` counts links, and `status_size` is the rows that the whole notice would take.
-pub fn share_out(height: Size, cycle_size: Size, status_size: Size) -> Layout {
+// `cycle_size` counts links, and `notice_size` is the rows that the whole notice would take, if
+// any.
+pub fn share_out(height: Size, cycle_size: Size, notice_size: Size) -> Layout {
   claim if height >= 12 { result.total_rows() == height }
   claim result.grid_rows >= if height >= 14 { 3 } else { 1 }
   claim if cycle_size > 0 { 1 <= result.link_rows <= cycle_size }
-  claim if height >= 12 { min(status_size, 6) <= result.status_rows <= status_size }
+  claim if height >= 12 {
+    notice_size.clamp(1, 6) <= result.status_rows <= max(notice_size, 1)
+  }
 
   // The links give way first.
   claim if result.link_rows > 1 {
-    result.extras_left_out == 0 and result.status_rows == status_size and result.grid_rows >= 3
+    result.extras_left_out == 0
+      and result.status_rows == max(notice_size, 1)
+      and result.grid_rows >= 3
   }
 
   // Each part takes what it needs of the rows that are left, and the grid also gets the last ones.
   least_grid_rows = if height >= 14 { 3 } else { 1 }
   least_link_rows = min(cycle_size, 1)
   var left: Size = max(height - fixed_rows - least_grid_rows - least_link_rows, 0)
-  status_rows = take_rows(edit left, status_size)
+  status_rows = take_rows(edit left, max(notice_size, 1))
   extras = take_rows(edit left, extra_count)
   more_link_rows = take_rows(edit left, min(cycle_size, max_link_rows) - least_link_rows)
   Layout {

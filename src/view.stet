@@ -60,8 +60,8 @@ pub fn show(edit app: App, edit document: Document) {
 
 fn main_screen(app: App, document: Document, width: Size, height: Size) {
   status = status_line(app)
-  status_size = if app.notice is none { 1 } else { wrap([status], width).size }
-  room = layout.share_out(height, app.analysis.verdict.cycle()?.size else 0, status_size)
+  notice_size = if app.notice is none { 0 } else { wrap([status], width).size }
+  room = layout.share_out(height, app.analysis.verdict.cycle()?.size else 0, notice_size)
   if room.shows(:isolation) {
     ui.row(gap: 2, () => {
       field("Reads see", app.example().isolation.title)
