@@ -86,10 +86,10 @@ A file is refused, with exit code 1, the line's number and what to mend, if:
 An export is told to replace other work only when `y` has been pressed. Whether a file holds other
 work is only tested.
 
-**Proved about your work:** a key quits or starts a new example only if the one on the screen is the
-one that was last opened or exported, or `y` has been pressed, or (for a new example) it has no steps
-and all its initial values are 0. Which question that `y` answered is only tested, and so is
-remembering what was last opened or exported.
+**Proved about your work:** `q` quits, and `n` starts a new example, only if the one on the screen has
+been compared with the last export and found the same, or `y` has been pressed, or (for `n`) it has
+no steps and all its initial values are 0. That comparison is only tested, and so is which question
+the `y` answered. Ctrl-C and signals never ask.
 
 **Proved about the screen:** from 12 rows up, the rows that its parts are given add up to its height.
 The grid is given at least one below its titles, or three from 14 rows up, and a cycle at least one.
@@ -110,7 +110,7 @@ That the parts are drawn in those rows, with the cursor's row among them, is onl
 - Which cycle is blamed. The proofs allow any. On random grids, a plain model checks that its group
   has no order, that each of its reads and items has a part in that, and that it's a shortest one
   if those will do. Which order is offered, if several match, is tested on examples.
-- All that comes after the verdict: the screen and its keys, undo, the text of the export and
+- The rest of what comes after the verdict: the screen and its keys, undo, the text of the export and
   reading it back. Exporting is tested with random edits, other people's notes, several programs at
   once, and crashes. Opening is tested on random grids with the slips that a hand makes.
 
