@@ -1,21 +1,23 @@
 # Notes
 
 ## Open questions about the spec
-- **Should `n` or `q` ask about work that only undo or redo could bring back?** They look only at
-  the example on the screen. So if you undo your way back to an exported or blank example, `q`
-  doesn't ask, and what you undid is gone. The alternative is to ask after almost any undo.
+None.
 
 ## Rules that must always hold
 1. A transaction always sees its own writes.
 2. A transaction never sees another's uncommitted writes. It sees the latest value committed before
    the read or, with snapshots, before its own start.
-3. Any serial order offered reproduces every committed transaction's reads and the final values.
+3. Any serial order offered reproduces every committed transaction's reads and the final values,
+   with the formulas worked out afresh in that order.
 4. I'm told that no order matches only when none does.
 5. Each link in a reported cycle points to two actual cells, and the links close into a loop.
 6. What I export is the example on my screen, and exporting never silently replaces other work.
 7. A file opens with every step that its grid holds, or is refused.
 8. Neither `n` nor `q` takes away an example that I haven't exported without asking me.
 9. From 12 rows up, the row that my next key would edit is in view, unless a dialog covers it.
+10. A write's value is its formula worked out from what its own transaction last read or wrote,
+    after any edit.
+11. A line of the one-at-a-time list says "matches" exactly when its order does what rule 3 says.
 
 ## Other rules that a user would notice
 - A row holds one step, so no two steps happen at once.
@@ -25,8 +27,18 @@
 - A transaction with no commit or abort is open. Like an aborted one, its reads are filled in, but it
   has no links, no place in the order and no effect on the final values.
 - Writes take effect at their commit, so the last to commit wins, whoever wrote last.
-- A write stores the number that's typed, and isn't worked out from a read. Values are 64-bit whole
-  numbers. A name is ASCII letters, digits and _, begins with a letter, and is case-sensitive.
+- Values are 64-bit whole numbers. A name is ASCII letters, digits and _, begins with a letter, and is
+  case-sensitive.
+- A leading minus may begin any term, and binds tighter than `*`. `- 5` and `+5` are lone numbers, so
+  they're plain writes, but `(5)` and `--5` are formulas. Only a lone number may have a leading plus.
+  A formula's numbers are shown as they were typed. There's no limit on its length or depth.
+- An edit that would leave a formula with an unknown name, or outside 64 bits, is refused. That
+  includes `m`, `i`, and turning a commit into an abort. The refusal names the topmost such write, by
+  the row that it has on the screen, since nothing moves. A new write has the cursor's row. If the
+  edit was typed at a prompt, that stays open, as it does after any other mistake in the text.
+- The one-at-a-time list compares only committed reads. A run that overflows has no final values, so
+  if any order overflows, the Final line shows only the grid's. An export's line of final values
+  always shows only the grid's.
 - An edit that would leave a step below its transaction's commit or abort is refused. `c` or `a` on a
   commit or abort replaces it.
 - What's typed after `r`, `w` or `i` is text until Enter or Esc, even where the step will be refused.
@@ -48,6 +60,8 @@
 - An export may be huge if there are thousands of transactions. There's no limit on its size.
 - `q` asks if the example on the screen hasn't been exported. So does `n`, unless it has no steps and
   all its initial values are 0.
+- `n` and `q` look only at the example on the screen, and never ask about work that only undo or redo
+  could bring back. The owner has settled this.
 - At that question, `e` exports first. If that fails, or has to ask about replacing the file, the
   example stays on the screen, whatever the answer.
 - From 12 rows up, the screen has the columns' titles, the cursor's row, the verdict's first line,
