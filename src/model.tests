@@ -316,3 +316,61 @@ pub fn crowded_example(seed: u64, transaction_count: Size) -> Example {
   example.set_initial_values(Map.of_pairs([(items[0], rng.below(value_count))]))
   example
 }
+
+// Works a formula out from its text, by cutting it at the last of its loosest operators. Returns
+// none if a name isn't known, or a value is outside 64 bits.
+pub fn work_out(formula: Str, known: Map<Item, Int>) -> Int? {
+  text = formula.replace(" ", "")
+  if text.to_int() is some(number) { return number }
+  if (last_operator(text, "+-") else last_operator(text, "*")) is some(at) {
+    left = i128(try work_out(text[..at], known))
+    right = i128(try work_out(text[at + 1..], known))
+    return Int.of(match text[at] {
+      '+' => left + right
+      '-' => left - right
+      else => left * right
+    })
+  }
+
+  if text.starts_with("-") { return Int.of(-i128(try work_out(text[1..], known))) }
+  if text.starts_with("(") { return work_out(text[1..text.size - 1], known) }
+  known.get(try Item.of(text))
+}
+
+// Where the last of these symbols is that stands between two terms, outside any parentheses.
+fn last_operator(text: Str, symbols: Str) -> Size? {
+  var depth = 0
+  for at in reverse 1..text.size {
+    if text[at] == ')' { depth += 1 }
+    if text[at] == '(' { depth -= 1 }
+    if depth == 0 and symbols.bytes.has(text[at]) and not "+-*(".bytes.has(text[at - 1]) {
+      return at
+    }
+  }
+
+  none
+}
+
+// Usually one of a few small numbers, and now and then one that's near the limits.
+pub fn random_number(edit rng: random.Rng, value_count: Int) -> Int {
+  extremes = [Int.min_value(), Int.max_value(), 1 << 62, -(1 << 62), 1 << 32]
+  if rng.below(12) == 0 { extremes[rng.below(extremes.size)] } else { rng.below(value_count) }
+}
+
+// A formula as it might be typed, with no spaces.
+pub fn random_formula(edit rng: random.Rng, names: [Item], value_count: Int, depth: Int) -> Text {
+  if depth == 0 or rng.below(4) == 0 {
+    if names.is_empty() or rng.below(3) == 0 { return "{random_number(edit rng, value_count)}" }
+    return names[rng.below(names.size)]
+  }
+
+  first = random_formula(edit rng, names, value_count, depth - 1)
+  match rng.below(6) {
+    0 => "-({first})"
+    1 => "({first})"
+    else => {
+      symbol = ["+", "+", "-", "*", "*-", "--"][rng.below(6)]
+      "{first}{symbol}{random_formula(edit rng, names, value_count, depth - 1)}"
+    }
+  }
+}
