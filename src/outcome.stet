@@ -4,22 +4,21 @@ import ./example { Example, Item, Row, Step }
 // `source` is the row of the write that was seen, or none for the initial value.
 pub data Seen { value: Int, source: Row? }
 
-pub data CommittedWrite { item: Item, value: Int, row: Row, commit_row: Row }
+pub data CommittedWrite { item: Item, row: Row, commit_row: Row }
 
 pub type Outcome {
   pub readonly example: Example,
+  // What each row read or wrote. A commit or an abort has 0.
+  pub readonly values: List<Int>,
   // What each read saw, by its row.
   pub readonly reads: Map<Row, Seen>,
   // In the order in which they took effect, which is by commit and then by row.
   pub readonly writes: List<CommittedWrite>,
   pub readonly final_values: Map<Item, Int>,
 }
-  // Every read sees its transaction's own latest write or, failing that, the right committed value.
-  claim every row, step in @example.steps {
-    if step.action is :read(item) {
-      @reads.get(row) is some(seen) and is_right_read(@example, row, item, seen)
-    }
-  }
+  claim @values.size == @example.steps.size
+  // Each step has the value that it should. `has_right_value` says what that is.
+  claim every row in 0..@example.steps.size { has_right_value(@example, @values, @reads, row) }
 
   // The harm: no read sees what another transaction hasn't committed by then.
   claim every row, step in @example.steps {
@@ -38,48 +37,47 @@ pub type Outcome {
 
   // Just the items that the example names have a final value, which is the latest one committed.
   claim every item: Item { @final_values.has(item) == @example.names(item) }
-  claim every item, value in @final_values { is_final_value(@example, item, value) }
+  claim every item, value in @final_values { is_final_value(@example, @values, item, value) }
 
 pub fn run(example: Example) -> Outcome {
   claim identical(result.example, example)
 
   writes = committed_writes(example.steps)
-  Outcome {
-    example,
-    reads: reads_of(example, writes),
-    writes,
-    final_values: final_values_of(example, writes),
-  }
-}
-
-fn reads_of(example: Example, writes: [CommittedWrite]) -> Map<Row, Seen> {
-  proved require lists_committed_writes(example.steps, writes, example.steps.size, 0)
-  claim every row, step in example.steps {
-    if step.action is :read(item) {
-      result.get(row) is some(seen) and is_right_read(example, row, item, seen)
-    }
-  }
-
-  claim every row, _ in result {
-    row < example.steps.size and example.steps[row].action is :read(_)
-  }
-
-  var reads = Map<Row, Seen>()
+  var values = List<Int>(), reads = Map<Row, Seen>()
   for row, step in example.steps {
-    if step.action is :read(item) { reads[row] = seen_by(example, writes, row, item) }
+    invariant values.size == row
+    invariant every above in 0..row { has_right_value(example, values, reads, above) }
+
+    value = match step.action {
+      :read(item) => {
+        source = source_of(example, writes, row, item)
+        seen = Seen { value: value_from(example, values, item, source), source }
+        reads[row] = seen
+        seen.value
+      }
+      :write(_, number) => number
+      :commit | :abort => 0
+    }
+
+    values.push(value)
   }
 
-  reads
+  Outcome { example, values, reads, writes, final_values: final_values_of(example, values, writes) }
 }
 
-fn final_values_of(example: Example, writes: [CommittedWrite]) -> Map<Item, Int> {
+fn final_values_of(example: Example, values: [Int], writes: [CommittedWrite]) -> Map<Item, Int> {
   proved require lists_committed_writes(example.steps, writes, example.steps.size, 0)
   claim every item: Item { result.has(item) == example.names(item) }
-  claim every item, value in result { is_final_value(example, item, value) }
+  claim every item, value in result { is_final_value(example, values, item, value) }
 
   Map.of(example.items(), item => {
-    (item, latest_committed(example, writes, item, example.steps.size).value)
+    source = latest_committed(example, writes, item, example.steps.size)
+    (item, value_from(example, values, item, source))
   })
+}
+
+fn value_from(example: Example, values: [Int], item: Item, source: Row?) -> Int {
+  if source is some(row) { values[row] } else { example.initial_value(item) }
 }
 
 fn committed_writes(steps: [Step]) -> List<CommittedWrite> {
@@ -91,8 +89,8 @@ fn committed_writes(steps: [Step]) -> List<CommittedWrite> {
     for row in 0..commit_row {
       invariant lists_committed_writes(steps, writes, commit_row, row)
 
-      if steps[row].transaction == commit.transaction and steps[row].action is :write(item, value) {
-        writes.push(CommittedWrite { item, value, row, commit_row })
+      if steps[row].transaction == commit.transaction and steps[row].action is :write(item, _) {
+        writes.push(CommittedWrite { item, row, commit_row })
       }
     }
   }
@@ -100,16 +98,17 @@ fn committed_writes(steps: [Step]) -> List<CommittedWrite> {
   writes
 }
 
-fn seen_by(example: Example, writes: [CommittedWrite], row: Row, item: Item) -> Seen {
+// The row of the write that a read sees, or none for the initial value.
+fn source_of(example: Example, writes: [CommittedWrite], row: Row, item: Item) -> Row? {
   require row < example.steps.size
   proved require lists_committed_writes(example.steps, writes, example.steps.size, 0)
-  claim is_right_read(example, row, item, result)
+  claim is_right_source(example, row, item, result)
 
   reader = example.steps[row].transaction
   for above in reverse 0..row {
     step = example.steps[above]
-    if step.transaction == reader and step.action is :write(written, value) and written == item {
-      return Seen { value, source: above }
+    if step.transaction == reader and step.action is :write(written, _) and written == item {
+      return above
     }
   }
 
@@ -122,25 +121,33 @@ fn seen_by(example: Example, writes: [CommittedWrite], row: Row, item: Item) -> 
 }
 
 // Only the commits above row `horizon` count.
-fn latest_committed(example: Example, writes: [CommittedWrite], item: Item, horizon: Row) -> Seen {
+fn latest_committed(example: Example, writes: [CommittedWrite], item: Item, horizon: Row) -> Row? {
   require horizon <= example.steps.size
   proved require lists_committed_writes(example.steps, writes, example.steps.size, 0)
   claim is_latest_committed(example, item, horizon, result)
 
-  write = writes.last_where(write => write.commit_row < horizon and write.item == item)
-    else return Seen { value: example.initial_value(item), source: none }
-
-  Seen { value: write.value, source: write.row }
+  writes.last_where(write => write.commit_row < horizon and write.item == item)?.row
 }
 
 // What the claims mean.
 
-spec fn is_right_read(example: Example, row: Int, item: Item, seen: Seen) -> Bool {
+// A read sees its transaction's own latest write or, failing that, the right committed value.
+spec fn has_right_value(example: Example, values: [Int], reads: Map<Row, Seen>, row: Int) -> Bool {
+  0 <= row < min(example.steps.size, values.size) and match example.steps[row].action {
+    :read(item) => reads.get(row) is some(seen)
+      and is_right_source(example, row, item, seen.source)
+      and is_value_from(example, values, item, seen.source, seen.value)
+      and values[row] == seen.value
+    :write(_, number) => values[row] == number
+    :commit | :abort => true
+  }
+}
+
+spec fn is_right_source(example: Example, row: Int, item: Item, seen: Row?) -> Bool {
   steps = example.steps
   if any own in 0..row { is_own_write(steps, own, item, row) } {
-    seen.source is some(source)
+    seen is some(source)
       and is_own_write(steps, source, item, row)
-      and writes_value(steps, source, seen.value)
       and every later in source + 1..row { not is_own_write(steps, later, item, row) }
   } else if example.isolation is :snapshot {
     any start in 0..=row {
@@ -151,18 +158,34 @@ spec fn is_right_read(example: Example, row: Int, item: Item, seen: Seen) -> Boo
   }
 }
 
-spec fn is_final_value(example: Example, item: Item, value: Int) -> Bool {
-  any seen: Seen {
-    seen.value == value and is_latest_committed(example, item, example.steps.size, seen)
+spec fn is_final_value(example: Example, values: [Int], item: Item, value: Int) -> Bool {
+  any source: Row? {
+    is_latest_committed(example, item, example.steps.size, source)
+      and is_value_from(example, values, item, source, value)
+  }
+}
+
+// Whether it's the value of the write in row `source` or, if there's none, the initial value.
+spec fn is_value_from(
+  example: Example,
+  values: [Int],
+  item: Item,
+  source: Row?,
+  value: Int,
+) -> Bool {
+  if source is some(row) {
+    values.get(row) == value
+  } else {
+    value == (example.initial_values.get(item) else 0)
   }
 }
 
 // Whether `seen` is the last write of the item by the last of its writers to commit above
-// `horizon`, or else the initial value.
-spec fn is_latest_committed(example: Example, item: Item, horizon: Int, seen: Seen) -> Bool {
+// `horizon`, or none if there's no such write.
+spec fn is_latest_committed(example: Example, item: Item, horizon: Int, seen: Row?) -> Bool {
   steps = example.steps
-  if seen.source is some(source) {
-    writes_value(steps, source, seen.value) and any commit in 0..horizon {
+  if seen is some(source) {
+    any commit in 0..horizon {
       is_committed_write(steps, source, item, commit) and every other_commit in 0..horizon {
         every other in 0..other_commit {
           if is_committed_write(steps, other, item, other_commit) {
@@ -172,7 +195,7 @@ spec fn is_latest_committed(example: Example, item: Item, horizon: Int, seen: Se
       }
     }
   } else {
-    seen.value == (example.initial_values.get(item) else 0) and every commit in 0..horizon {
+    every commit in 0..horizon {
       every row in 0..commit { not is_committed_write(steps, row, item, commit) }
     }
   }
@@ -187,7 +210,6 @@ spec fn lists_committed_writes(
 ) -> Bool {
   (every write in writes {
     is_committed_write(steps, write.row, write.item, write.commit_row)
-      and writes_value(steps, write.row, write.value)
       and takes_effect_before(write.commit_row, write.row, end_commit, end_row)
   })
     and (every j, later in writes {
@@ -219,10 +241,6 @@ pub spec fn is_own_write(steps: [Step], row: Int, item: Item, reader: Int) -> Bo
 
 pub spec fn is_committed_write(steps: [Step], row: Int, item: Item, commit: Int) -> Bool {
   is_own_write(steps, row, item, commit) and steps[commit].action is :commit
-}
-
-spec fn writes_value(steps: [Step], row: Int, value: Int) -> Bool {
-  0 <= row < steps.size and steps[row].action is :write(_, written) and written == value
 }
 
 // Whether `start` is the first step of the transaction that has `row`.

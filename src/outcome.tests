@@ -35,5 +35,6 @@ test "reads and final values agree with a plain database" (seed: u64) {
   expected = model.run_interleaved(example)
   outcome = run(example)
   expect Map.of_pairs(outcome.reads.map((row, seen) => (row, seen.value))) == expected.reads
+  expect expected.reads.all((row, value) => outcome.values[row] == value)
   expect expected.values.all((item, value) => (outcome.final_values.get(item) else 0) == value)
 }

@@ -63,21 +63,13 @@ pub fn link_text(outcome: Outcome, link: Link) -> Text {
   from = transaction_name(link.from.transaction)
   to = transaction_name(link.to.transaction)
   verb = if link.kind is :read_write { "reads" } else { "writes" }
-  cause = "{row_name(link.from.row)} {verb} {link.item} = {value_at(outcome, link.from.row)}"
+  cause = "{row_name(link.from.row)} {verb} {link.item} = {outcome.values[link.from.row]}"
   effect = match link.kind {
     :write_read => "reads it"
-    :write_write | :read_write => "replaces it with {value_at(outcome, link.to.row)}"
+    :write_write | :read_write => "replaces it with {outcome.values[link.to.row]}"
   }
 
   "{from} -{link.kind.label}→ {to}: {cause}, and {row_name(link.to.row)} {effect}"
-}
-
-fn value_at(outcome: Outcome, row: Row) -> Int {
-  if outcome.example.steps[row].action is :write(_, value) {
-    value
-  } else {
-    outcome.reads[row].value
-  }
 }
 
 pub fn initial_values_text(example: Example) -> Text {
