@@ -66,7 +66,7 @@ pub fn Verdict.cycle(self) -> Cycle? {
 }
 
 pub fn analyze(example: Example) -> Analysis {
-  claim identical(result.outcome.example, example)
+  claim if succeeds { identical(result.outcome.example, example) }
 
   outcome = outcome.run(example)
   links = dependency.find_links(outcome)

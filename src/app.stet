@@ -3,6 +3,7 @@ import ./analysis { Analysis }
 import ./arrows { Arrow }
 import ./example { Action, Example, Row, Step, Transaction }
 import ./notation { NotationError }
+import ./outcome { BadWrite }
 import ./wording
 
 // What the line of text that's being typed is for.
@@ -66,7 +67,7 @@ pub fn App.toggle_isolation(edit self) {
     :snapshot => :latest_committed
   }
 
-  @change_to(changed)
+  @change_to(changed) catch write { @refuse_write(write, write.row) }
 }
 
 // Places a commit or an abort. If the cursor is on one, it's replaced.
@@ -76,7 +77,7 @@ pub fn App.end_transaction(edit self, action: Action) {
     _ = steps.remove(@row)
   }
 
-  @insert_into(steps, action)
+  @insert_into(steps, action) catch write { @refuse_write(write, write.row) }
 }
 
 // Asks for the rest of a read or a write, and warns if there can't be one here. It asks even then,
@@ -109,17 +110,20 @@ pub fn App.cancel_prompt(edit self) { @prompt = none }
 // After a mistake the prompt stays open, so that it can be corrected.
 pub fn App.submit_prompt(edit self) {
   prompt = @prompt else return
-  @act_on(prompt, @typed) catch problem { return @refuse(problem.message) }
+  @act_on(prompt, @typed) catch e {
+    return match e {
+      NotationError(problem) => @refuse(problem.message)
+      BadWrite(write) => @refuse_write(write, write.row)
+    }
+  }
+
   @prompt = none
 }
 
-fn App.act_on(edit self, prompt: Prompt, text: Str) fails NotationError {
+fn App.act_on(edit self, prompt: Prompt, text: Str) fails NotationError | BadWrite {
   match prompt {
     :read => @insert_into(@example().steps, :read(notation.parse_item(text)))
-    :write => {
-      (item, value) = notation.parse_assignment(text)
-      @insert_into(@example().steps, :write(item, value))
-    }
+    :write => @insert_into(@example().steps, notation.parse_write(text))
     :change_step => {
       var steps = copy @example().steps
       steps[@row].action = notation.parse_action(text)
@@ -137,7 +141,9 @@ pub fn App.delete_step(edit self) {
   var steps = copy @example().steps
   if @row >= steps.size { return }
   _ = steps.remove(@row)
-  @change_steps(steps, @row, @column)
+  @change_steps(steps, @row, @column) catch write {
+    @refuse_write(write, if write.row >= @row { write.row + 1 } else { write.row })
+  }
 }
 
 // Swaps the cursor's step with the one `down` rows away, and moves it `right` columns.
@@ -150,13 +156,18 @@ pub fn App.shift_step(edit self, down: Int, right: Int) {
 
   steps[@row].transaction = column
   steps.swap(@row, row)
-  @change_steps(steps, row, column)
+  @change_steps(steps, row, column) catch write {
+    @refuse_write(
+      write,
+      if write.row == row { @row } else if write.row == @row { row } else { write.row },
+    )
+  }
 }
 
 pub fn App.clear(edit self) {
   var empty = Example.new()
   empty.isolation = @example().isolation
-  @change_to(empty)
+  @change_to(empty) catch _ { panic("an empty example has no write") }
   @last_number += 1
   @example_number = @last_number
   @move_to(0, 0)
@@ -174,13 +185,19 @@ pub fn App.redo(edit self) {
   @restore(version)
 }
 
-// Puts a step at the cursor, pushing the rows from there down, and moves below it.
+// Puts a step at the cursor, pushing the rows from there down, and moves below it. A BadWrite has
+// the row that's on the screen.
 fn App.insert_into(edit self, take steps: List<Step>, action: Action) {
   steps.insert(@row, Step { transaction: @column, action })
-  @change_steps(steps, @row + 1, @column)
+  has_grown = steps.size > @example().steps.size
+  @change_steps(steps, @row + 1, @column) catch write {
+    is_pushed_down = has_grown and write.row > @row
+    fail BadWrite { ..write, row: if is_pushed_down { write.row - 1 } else { write.row } }
+  }
 }
 
-// Changes the steps and then moves the cursor, or else says why it can't.
+// Changes the steps and then moves the cursor, or else says why it can't, or fails as `change_to`
+// does.
 fn App.change_steps(edit self, take steps: List<Step>, row: Row, column: Transaction) {
   var changed = copy @example()
   changed.set_steps(steps) catch e { return @refuse(wording.refusal(e.transaction)) }
@@ -190,12 +207,20 @@ fn App.change_steps(edit self, take steps: List<Step>, row: Row, column: Transac
 
 fn App.refuse(edit self, reason: Str) { @notice = :refused(reason) }
 
-// Every edit comes through here, so that it can be undone.
-fn App.change_to(edit self, example: Example) {
+// A refused edit moves nothing, so the write is named by the row that it has on the screen.
+fn App.refuse_write(edit self, write: BadWrite, shown_row: Row) {
+  @refuse("The write in {notation.row_name(shown_row)} {wording.write_problem(write)}")
+}
+
+// Every edit comes through here, so that it can be undone. It fails if a write would have no value.
+fn App.change_to(edit self, example: Example) fails BadWrite {
+  claim if fails { identical(self, old self) }
+
   if example == @example() { return }
+  changed = analysis.analyze(example)
   @undoable.push(@version())
   @redoable.clear()
-  @display(example)
+  @display(changed)
 }
 
 fn App.version(self) -> Frozen<Version> {
@@ -208,13 +233,13 @@ fn App.version(self) -> Frozen<Version> {
 }
 
 fn App.restore(edit self, version: Version) {
-  @display(version.example)
+  @display(analysis.analyze(version.example) catch _ { panic("it has been shown before") })
   @example_number = version.example_number
   @move_to(version.row, version.column)
 }
 
-fn App.display(edit self, example: Example) {
-  @analysis = Frozen.of(analysis.analyze(example))
+fn App.display(edit self, take analysis: Analysis) {
+  @analysis = Frozen.of(analysis)
   @arrows = Frozen.of(arrows.lay_out(@analysis))
   @pan = 0
 }

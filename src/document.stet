@@ -21,8 +21,13 @@ pub fn open(path: Path, name: Str) -> (Document, Analysis) {
   claim never uses files except [files.read]
 
   held = io.read_text(path) catch io.Error { reason: :missing, .. } { "" }
-  example = if held.is_blank() { Example.new() } else { markdown.parse(held) }
-  analysis = analysis.analyze(example)
+  analysis = if held.is_blank() {
+    analysis.analyze(Example.new()) catch _ { panic("an empty example has no write") }
+  } else {
+    markdown.parse(held)
+  }
+
+  example = analysis.outcome.example
   text = markdown.write(analysis)
   (Document { path, name, example: Frozen.of(example), text: Frozen.of(text) }, analysis)
 }

@@ -1,4 +1,5 @@
 // What the user writes down: the steps in the grid, the initial values, and what reads see.
+import ./formula { Formula }
 
 // The name of a thing that's read and written, such as `x` or `balance`.
 pub type Item = Text where is_item_name(it)
@@ -9,7 +10,7 @@ pub type Transaction = Size
 // A row of the grid, counted from 0. Each row holds one step, so a row also names a cell.
 pub type Row = Size
 
-pub type Action = read(Item) | write(Item, Int) | commit | abort
+pub type Action = read(Item) | write(Item, Frozen<Formula>) | commit | abort
 pub data Step { transaction: Transaction, action: Action }
 
 pub table Isolation | title: Str {
@@ -58,6 +59,9 @@ pub fn Action.item(self) -> Item? {
     :commit | :abort => none
   }
 }
+
+// Whether it's a write of anything but a lone number.
+pub fn Action.has_formula(self) -> Bool { self is :write(_, formula) and not formula.is_plain() }
 
 pub fn Example.new() -> Example { Example {} }
 

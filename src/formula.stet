@@ -38,7 +38,7 @@ pub fn Formula.unknown_name(self, known: Map<Item, Int>) -> Item? {
 
 // Returns none if a name has no value in `known`, or any value on the way is outside 64 bits.
 pub fn Formula.work_out(self, known: Map<Item, Int>) -> Int? {
-  claim result == @value(SpecMap.of(known))
+  claim result == @comes_to(SpecMap.of(known))
 
   var values = List<Int?>()
   for node in @nodes {
@@ -64,7 +64,7 @@ fn Operator.apply(self, left: Int?, right: Int?) -> Int? {
 }
 
 // What a formula comes to, in exact arithmetic, if every value on the way fits in 64 bits.
-pub spec fn Formula.value(self, known: SpecMap<Item, Int>) -> Int? {
+pub spec fn Formula.comes_to(self, known: SpecMap<Item, Int>) -> Int? {
   node_value(@nodes, @nodes.size - 1, known)
 }
 

@@ -206,3 +206,42 @@ test "other titles, wrong numbers and a table of notes don't change the example"
   io.save("interleaving.md", edited + "\n| Row | Note |\n|-|-|\n| 4 | commit |\n")
   expect run_typing(["e", "y", "q"]) == 0 and exported() == shipped_text("lost-update.md")
 }
+
+// Exports the lost deposit, and returns the file's text. T1's write is on line 11.
+fn export_deposit() -> Text {
+  keys = "ibalance=100\rrbalance\rlrbalance\rhwbalance=balance+10\rclwbalance=balance+20\rceq"
+  if run_typing([keys]) != 0 { panic("it didn't quit") }
+  exported()
+}
+
+const first_deposit = "write balance = balance + 10 → 110"
+
+test "an export keeps its formulas, and is exported again unchanged, with no question" {
+  text = export_deposit()
+  expect text.contains(first_deposit)
+  expect markdown.parse(text).outcome.example
+    == samples.example_of(samples.lost_deposit, initial: "balance=100")
+  expect run_typing(["e", "q"]) == 0 and exported() == text
+}
+
+test "the number after a formula's → is worked out again, and may be left out" {
+  cell = each("write balance = balance+50 → 1", "write balance = balance + 50")
+  io.save("interleaving.md", export_deposit().replace(first_deposit, cell))
+  expect run_typing(["e", "y", "q"]) == 0
+  expect exported().contains("write balance = balance + 50 → 150")
+}
+
+test "a file with a write that no edit could leave is refused, at that write's line" {
+  text = export_deposit()
+  (before, after, message) = each(
+    (first_deposit, "write balance = 110 → 110", "Line 11: Only a read or a formula"),
+    (first_deposit, "write balance = - 5 → -5", "Line 11: Only a read or a formula"),
+    (first_deposit, "write balance = balance → 1, commit", "Line 11: Only a whole number"),
+    (first_deposit, "write balance = balance commit", "Line 11: Write a 64-bit whole number"),
+    ("{text.lines()[8]}\n", "", "Line 10: This write would use balance before T1 has read"),
+    ("balance + 20", "balance * {Int.max_value()}", "Line 13: This write would overflow"),
+  )
+
+  io.save("interleaving.md", text.replace(before, after))
+  expect run_typing(["q"]) == 1 and Log.lines.any(logged => logged.contains(message))
+}

@@ -89,9 +89,9 @@ fn diagram(analysis: Analysis) -> Text {
 pub data Unreadable { line_number: Int?, reason: Text }
 
 // Reads the settings and the grid of an export. All else in it, including the values that were
-// read, is worked out again, so a file that was edited by hand can't show a wrong answer. One
-// that would open with a step missing, or under another's title, is refused.
-pub fn parse(text: Str) -> Example {
+// read and the formulas' results, is worked out again, so a file that was edited by hand can't show
+// a wrong answer. One that would open with a step missing, or under another's title, is refused.
+pub fn parse(text: Str) -> Analysis {
   lines = text.lines()
   var example = Example.new()
   (isolation_at, title) = find_setting(lines, isolation_label)
@@ -134,7 +134,9 @@ pub fn parse(text: Str) -> Example {
     )
   }
 
-  example
+  analysis.analyze(example) catch write {
+    fail mistake(header_at + 2 + write.row, "This write {wording.write_problem(write)}")
+  }
 }
 
 // Returns the index of the line that begins with `label`, and the rest of that line.
@@ -189,8 +191,8 @@ fn parse_step(line: Str, at: Size) -> Step {
   (text, seen) = cells[transaction + 1].cut_text("→")
   action = notation.parse_action(text) catch e { fail mistake(at, e.message) }
   if seen is some(value) {
-    if action is not :read(_) {
-      fail mistake(at, "Only a read has a →. Remove it, and what follows it.")
+    if action is not :read(_) and not action.has_formula() {
+      fail mistake(at, "Only a read or a formula has a →. Remove it, and what follows it.")
     }
 
     if not (value.is_blank() or is_whole_number(value.trim())) {

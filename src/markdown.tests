@@ -56,15 +56,17 @@ test "an export with a serial order, which leaves out what didn't commit" {
 
 fn export_of(example: Example) -> Text { write(analysis.analyze(example)) }
 
+fn example_in(text: Str) -> Example { parse(text).outcome.example }
+
 test "an export reads back as the same example" (seed: u64) {
   example = model.random_example(seed)
-  expect parse(export_of(example)) == example
+  expect example_in(export_of(example)) == example
 }
 
 test "so do empty columns, extreme values and names that are keywords" {
   extreme = "3 write commit={Int.min_value()}; 3 read Row; 3 commit"
   example = example_of(each("", extreme), initial: each("", "unused={Int.max_value()}"))
-  expect parse(export_of(example)) == example
+  expect example_in(export_of(example)) == example
 }
 
 test "an export shows the reads and final values of a plain database" (seed: u64) {
@@ -84,7 +86,7 @@ test "an export shows the reads and final values of a plain database" (seed: u64
 test "notes, line endings and wrong values in a file don't change the example" {
   example = example_of(lost_update)
   edited = "Some notes.\n\n" + export_of(example).replace("→ 0", "→ 99").replace("\n", "\r\n")
-  expect parse(edited) == example
+  expect example_in(edited) == example
 }
 
 test "a mistake in a file is reported with its line" {
@@ -110,7 +112,7 @@ test "a mistake in a file is reported with its line" {
   )
 
   text = export_of(example_of(lost_update)).replace(right, wrong)
-  _ = parse(text) catch e {
+  _ = example_in(text) catch e {
     expect e.line_number == line_number
     return
   }
@@ -126,7 +128,7 @@ test "damage to a file never causes a panic" (at: u16, size: u8, text: Text) {
     if not 0 <= index - at % chars.size < size { damaged.push_char(char) }
   }
 
-  _ = export_of(parse(damaged) catch Unreadable(_) { return })
+  _ = export_of(example_in(damaged) catch Unreadable(_) { return })
 }
 
 // A grid as a person reads it. Column 0 has the rows' numbers, and the others keep the transaction
@@ -219,7 +221,7 @@ fn HandTable.edit_harmlessly(edit self, edit rng: random.Rng) {
 test "a grid that's edited only where that's allowed opens with the same steps" (seed: u64) {
   var rng = random.new(seed), hand = HandTable.of(model.random_example(seed))
   hand.edit_harmlessly(edit rng)
-  expect steps_in(parse(hand.file())) == hand.steps()
+  expect steps_in(example_in(hand.file())) == hand.steps()
 }
 
 type Slip = blank_lines | another_step | joined_rows | swapped_columns | removed_column
@@ -235,7 +237,7 @@ fn HandTable.make(edit self, slip: Slip, edit rng: random.Rng) {
       @rows[row].edge = pick(edit rng, ["|", "  |", "\u{a0}|", ""])
     }
     :another_step => {
-      actions: List<Action> = [:read("x"), :write("y", 5), :commit, :abort]
+      actions: List<Action> = [:read("x"), model.plain_write("y", 5), :commit, :abort]
       @rows[row].cells[rng.below(@titles.size)].add(actions[rng.below(4)], separator)
     }
     :joined_rows => if row > 0 {
@@ -262,7 +264,7 @@ test "a grid opens with every step that it holds, under its own title, or is ref
     var rng = random.new(u64(seed)), hand = HandTable.of(model.random_example(u64(seed)))
     hand.make(slip, edit rng)
     if seed % 3 == 0 { hand.make(Slip.all[rng.below(Slip.all.size)], edit rng) }
-    opened = parse(hand.file()) catch Unreadable(problem) {
+    opened = example_in(hand.file()) catch Unreadable(problem) {
       expect problem.line_number is not none
       continue
     }
@@ -277,6 +279,6 @@ test "each file in examples/ is just what exporting it would write" {
   expect shipped.size > 0
   for (_, bytes) in shipped {
     text = bytes.utf8() else panic("it isn't text")
-    expect export_of(parse(text)) == text
+    expect export_of(example_in(text)) == text
   }
 }

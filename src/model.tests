@@ -3,33 +3,49 @@
 import random
 import ./dependency { Cell, Kind, Link }
 import ./example { Action, Example, Isolation, Item, Row, Step, Transaction }
+import ./formula { Formula }
 
 const items: List<Item> = ["x", "y", "z"]
 
-// The values that the reads saw, by row, and the final value of each item.
-pub data Observed { reads: Map<Row, Int>, values: Map<Item, Int> }
+// The values that were read and written, by row, and the final value of each item.
+pub data Observed { reads: Map<Row, Int>, written: Map<Row, Int>, values: Map<Item, Int> }
+
+// The formula in this row has an unknown name, or overflows.
+pub data NoValue { row: Row }
 
 // Runs these rows of the example, in this order.
 pub fn run_rows(example: Example, rows: [Row]) -> Observed {
   var stored = Map.of(items, item => (item, example.initial_values.get(item) else 0))
   var snapshots = Map<Transaction, Map<Item, Int>>(), pending = Map<Transaction, Map<Item, Int>>()
-  var reads = Map<Row, Int>()
+  var variables = Map<Transaction, Map<Item, Int>>()
+  var reads = Map<Row, Int>(), written = Map<Row, Int>()
   for row in rows {
     step = example.steps[row]
     snapshot = copy snapshots.get_or_insert(step.transaction, stored)
     edit own = pending.get_or_insert(step.transaction, Map())
+    edit known = variables.get_or_insert(step.transaction, Map())
     match step.action {
-      :read(item) => reads[row] = own.get(item) else {
-        if example.isolation is :snapshot { snapshot[item] } else { stored[item] }
+      :read(item) => {
+        reads[row] = own.get(item) else {
+          if example.isolation is :snapshot { snapshot[item] } else { stored[item] }
+        }
+
+        known[item] = reads[row]
       }
-      :write(item, value) => own[item] = value
+      :write(item, formula) => {
+        written[row] = work_out(formula.text, known) else fail NoValue { row }
+        own[item] = written[row]
+        known[item] = written[row]
+      }
       :commit => for item, value in own { stored[item] = value }
       :abort => {}
     }
   }
 
-  Observed { reads, values: stored }
+  Observed { reads, written, values: stored }
 }
+
+pub fn plain_write(item: Item, value: Int) -> Action { :write(item, Frozen.of(Formula.of(value))) }
 
 pub fn run_interleaved(example: Example) -> Observed {
   run_rows(example, List.filled_by(example.steps.size, row => row))
@@ -39,7 +55,7 @@ pub fn run_interleaved(example: Example) -> Observed {
 pub fn matching_orders(example: Example) -> List<List<Transaction>> {
   actual = run_interleaved(example)
   permutations(committed_in(example)).filter(order => {
-    serial = run_in_order(example, order)
+    serial = run_in_order(example, order) catch NoValue(_) { return false }
     serial.values == actual.values and serial.reads.all((row, value) => actual.reads[row] == value)
   })
 }
@@ -99,7 +115,10 @@ fn can_finish(
     var values = copy stored
     for row, step in example.steps {
       if step.transaction != next { continue }
-      if step.action is :write(item, value) { values[item] = value }
+      if step.action is :write(item, formula) {
+        values[item] = work_out(formula.text, values) else return false
+      }
+
       if step.action is :read(item) and values[item] != actual.reads[row] { return false }
     }
 
@@ -260,7 +279,7 @@ pub fn random_example(seed: u64) -> Example {
       1 => :abort
       2..=8 => :commit
       9..=18 => :read(item)
-      else => :write(item, rng.below(value_count))
+      else => plain_write(item, rng.below(value_count))
     }
 
     if action is some(chosen) { steps.push(Step { transaction, action: chosen }) }
@@ -292,7 +311,7 @@ pub fn crowded_example(seed: u64, transaction_count: Size) -> Example {
       action: Action = if rng.below(2) == 0 {
         :read(item)
       } else {
-        :write(item, rng.below(value_count))
+        plain_write(item, rng.below(value_count))
       }
 
       script.push(Step { transaction, action })

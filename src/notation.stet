@@ -1,5 +1,6 @@
 // How steps and values are written, on the screen, at a prompt and in a file.
 import ./example { Action, Item, Row, Transaction }
+import ./formula
 
 const word_ends = ascii_set_where(byte => not byte.is_letter())
 
@@ -7,6 +8,7 @@ pub table NotationError | message: Str {
   bad_name              | "A name is letters, digits and _, and begins with a letter."
   no_value              | "Give a name and a value, as in x = 5."
   bad_value             | "A value is a whole number that fits in 64 bits."
+  bad_formula           | "Write a 64-bit whole number, or a formula with names, +, -, * and ( )."
   bad_action            | "A cell holds read, write, commit or abort."
 }
 
@@ -16,7 +18,7 @@ pub fn row_name(row: Row) -> Text { "row {row + 1}" }
 pub fn action_text(action: Action) -> Text {
   match action {
     :read(item) => "read {item}"
-    :write(item, value) => "write {item} = {value}"
+    :write(item, formula) => "write {item} = {formula.text}"
     :commit => "commit"
     :abort => "abort"
   }
@@ -29,20 +31,24 @@ pub fn values_text(values: Map<Item, Int>) -> Text {
 
 pub fn parse_item(text: Str) -> Item { Item.of(text.trim()) else fail NotationError.bad_name }
 
-pub fn parse_assignment(text: Str) -> (Item, Int) {
+fn parse_assignment(text: Str) -> (Item, Int) {
   (name, some(digits)) = text.cut('=') else fail NotationError.no_value
   item = parse_item(name)
   value = digits.trim().to_int() else fail NotationError.bad_value
   (item, value)
 }
 
+// Reads text such as "x = 5" or "x = x + 1".
+pub fn parse_write(text: Str) -> Action {
+  (name, some(rest)) = text.cut('=') else fail NotationError.no_value
+  item = parse_item(name)
+  :write(item, Frozen.of(formula.parse(rest) else fail NotationError.bad_formula))
+}
+
 pub fn parse_action(text: Str) -> Action {
   match text.trim().cut(' ') {
     ("read", some(rest)) => :read(parse_item(rest))
-    ("write", some(rest)) => {
-      (item, value) = parse_assignment(rest)
-      :write(item, value)
-    }
+    ("write", some(rest)) => parse_write(rest)
     ("commit", none) => :commit
     ("abort", none) => :abort
     else => fail NotationError.bad_action
@@ -61,7 +67,7 @@ pub fn parse_values(text: Str) -> Map<Item, Int> {
 }
 
 test "an action reads back as it was written" (value: Int) {
-  action: Action = each(:read("x"), :write("on_call_2", value), :commit, :abort)
+  action: Action = each(:read("x"), parse_write("on_call_2={value}"), :commit, :abort)
   expect parse_action(action_text(action)) == action
 }
 
@@ -74,5 +80,7 @@ test "each mistake has its own message" {
   expect parse_item(each("", "2x", "_x", "a b", "a|b", "é")) fails :bad_name
   expect parse_assignment("x") fails :no_value
   expect parse_assignment(each("x=", "x=1.5", "x=9223372036854775808")) fails :bad_value
+  expect parse_write("x") fails :no_value
+  expect parse_write(each("x=", "x=1.5", "x=9223372036854775808", "x=x+")) fails :bad_formula
   expect parse_action(each("", "read", "commit x", "delete x")) fails :bad_action
 }

@@ -1,10 +1,14 @@
 // Runs the steps as they're interleaved: what each read sees, and what's left at the end.
-import ./example { Example, Item, Row, Step }
+import ./example { Example, Item, Row, Step, Transaction }
 
 // `source` is the row of the write that was seen, or none for the initial value.
 pub data Seen { value: Int, source: Row? }
 
 pub data CommittedWrite { item: Item, row: Row, commit_row: Row }
+
+// The write in this row has no value. Its formula has a name that the transaction hasn't read or
+// written above it or, if there's no such name, it leaves 64 bits.
+pub data BadWrite { row: Row, transaction: Transaction, unknown_name: Item? }
 
 pub type Outcome {
   pub readonly example: Example,
@@ -39,15 +43,18 @@ pub type Outcome {
   claim every item: Item { @final_values.has(item) == @example.names(item) }
   claim every item, value in @final_values { is_final_value(@example, @values, item, value) }
 
+// Fails at the topmost write that has no value.
 pub fn run(example: Example) -> Outcome {
-  claim identical(result.example, example)
+  claim if succeeds { identical(result.example, example) }
 
   writes = committed_writes(example.steps)
   var values = List<Int>(), reads = Map<Row, Seen>()
+  var known_to = Map<Transaction, Map<Item, Int>>()
   for row, step in example.steps {
     invariant values.size == row
     invariant every above in 0..row { has_right_value(example, values, reads, above) }
 
+    edit known = known_to.get_or_insert(step.transaction, Map())
     value = match step.action {
       :read(item) => {
         source = source_of(example, writes, row, item)
@@ -55,11 +62,16 @@ pub fn run(example: Example) -> Outcome {
         reads[row] = seen
         seen.value
       }
-      :write(_, number) => number
+      :write(_, formula) => formula.work_out(known) else fail BadWrite {
+        row,
+        transaction: step.transaction,
+        unknown_name: formula.unknown_name(known),
+      }
       :commit | :abort => 0
     }
 
     values.push(value)
+    if step.action.item() is some(item) { known[item] = value }
   }
 
   Outcome { example, values, reads, writes, final_values: final_values_of(example, values, writes) }
@@ -131,15 +143,34 @@ fn latest_committed(example: Example, writes: [CommittedWrite], item: Item, hori
 
 // What the claims mean.
 
-// A read sees its transaction's own latest write or, failing that, the right committed value.
+// A read sees its transaction's own latest write or, failing that, the right committed value. A
+// write has its formula, worked out from what its own transaction last read or wrote.
 spec fn has_right_value(example: Example, values: [Int], reads: Map<Row, Seen>, row: Int) -> Bool {
   0 <= row < min(example.steps.size, values.size) and match example.steps[row].action {
     :read(item) => reads.get(row) is some(seen)
       and is_right_source(example, row, item, seen.source)
       and is_value_from(example, values, item, seen.source, seen.value)
       and values[row] == seen.value
-    :write(_, number) => values[row] == number
+    :write(_, formula) => {
+      known = last_known(example.steps[..row], values[..row], example.steps[row].transaction)
+      formula.comes_to(known) == values[row]
+    }
     :commit | :abort => true
+  }
+}
+
+// What the transaction last read or wrote for each item, in these steps, which have these values.
+pub spec fn last_known(
+  steps: [Step],
+  values: [Int],
+  transaction: Transaction,
+) -> SpecMap<Item, Int> {
+  (some(last), some(value)) = (steps.last(), values.last()) else return SpecMap<Item, Int>()
+  known = last_known(steps[..steps.size - 1], values[..values.size - 1], transaction)
+  if last.transaction == transaction and last.action is :read(item) | :write(item, _) {
+    known.with_entry(item, value)
+  } else {
+    known
   }
 }
 

@@ -4,6 +4,18 @@ import ./notation
 
 pub const lost_update = "1 read x; 2 read x; 1 write x=1; 2 write x=2; 1 commit; 2 commit"
 
+// The same with formulas, for an initial balance of 100.
+pub const lost_deposit = "1 read balance; 2 read balance; 1 write balance=balance+10; 1 commit; "
+  + "2 write balance = balance + 20; 2 commit"
+
+// It fits in 64 bits if x begins as `just_below_half`, but not if T2 runs before T1.
+pub const near_overflow = "1 read x; 2 read x; 1 write x=x*2; 1 commit; 2 write x=x+1; 2 commit"
+pub const just_below_half = "x=4611686018427387903"
+
+// T1 works from a read that has gone stale, and then reads again.
+pub const stale_read =
+  "1 read x; 2 write x=5; 2 commit; 1 write y=x+1; 1 read x; 1 write z=x+y; 1 commit"
+
 const shipped = embed "../examples/"
 
 // The text of a file in examples/.

@@ -131,14 +131,14 @@ fn Footprint.new(
   for row, step in steps {
     invariant every fact in needs { is_first_read(outcome, items, transaction, fact) }
     invariant every number, item in items {
-      written.get(number) == last_write(steps[..row], transaction, item)
+      written.get(number) == last_write(steps[..row], outcome.values, transaction, item)
     }
 
     if step.transaction != transaction { continue }
     item = step.action.item() else continue
     number = numbers.get(item) else continue  // The item is ignored.
-    if step.action is :write(_, value) {
-      written[number] = value
+    if step.action is :write(_, _) {
+      written[number] = outcome.values[row]
     } else if not written.has(number) and not ignored.reads.has(row) {
       needs.push((number, outcome.reads[row].value))
     }

@@ -7,9 +7,7 @@ import ./outcome { Outcome }
 pub spec fn is_matching_order(outcome: Outcome, order: [Transaction]) -> Bool {
   has_each_commit_once(outcome.example, order)
     and (every at in 0..order.size { has_same_reads(outcome, order[..at], order[at]) })
-    and every item, value in outcome.final_values {
-      value == value_after(outcome.example, order, item)
-    }
+    and every item, value in outcome.final_values { value == value_after(outcome, order, item) }
 }
 
 spec fn has_each_commit_once(example: Example, order: [Transaction]) -> Bool {
@@ -33,30 +31,38 @@ pub spec fn has_same_read(
   if steps.get(row) is some(step)
       and step.transaction == transaction
       and step.action is :read(item) {
-    found = value_after(outcome.example, earlier, item)
-    outcome.reads.get(row)?.value == value_left(steps[..row], transaction, item, found)
+    found = value_after(outcome, earlier, item)
+    outcome.reads.get(row)?.value
+      == value_left(steps[..row], outcome.values, transaction, item, found)
   } else {
     true
   }
 }
 
 // The item's value once these transactions have run from start to end, one after another.
-pub spec fn value_after(example: Example, order: [Transaction], item: Item) -> Int {
-  last = order.last() else return example.initial_values.get(item) else 0
-  value_left(example.steps, last, item, value_after(example, order[..order.size - 1], item))
+pub spec fn value_after(outcome: Outcome, order: [Transaction], item: Item) -> Int {
+  last = order.last() else return outcome.example.initial_values.get(item) else 0
+  found = value_after(outcome, order[..order.size - 1], item)
+  value_left(outcome.example.steps, outcome.values, last, item, found)
 }
 
 // The value of the transaction's last write of the item in `steps`, or else the one that it found.
-pub spec fn value_left(steps: [Step], transaction: Transaction, item: Item, found: Int) -> Int {
-  last_write(steps, transaction, item) else found
+pub spec fn value_left(
+  steps: [Step],
+  values: [Int],
+  transaction: Transaction,
+  item: Item,
+  found: Int,
+) -> Int {
+  last_write(steps, values, transaction, item) else found
 }
 
-pub spec fn last_write(steps: [Step], transaction: Transaction, item: Item) -> Int? {
+pub spec fn last_write(steps: [Step], values: [Int], transaction: Transaction, item: Item) -> Int? {
   last = try steps.last()
-  if last.transaction == transaction and last.action is :write(written, value) and written == item {
-    value
+  if last.transaction == transaction and last.action is :write(written, _) and written == item {
+    values.get(steps.size - 1)
   } else {
-    last_write(steps[..steps.size - 1], transaction, item)
+    last_write(steps[..steps.size - 1], values, transaction, item)
   }
 }
 
@@ -70,14 +76,14 @@ pub fn reproduces(outcome: Outcome, order: [Transaction]) -> Bool {
   var values = Map.of(example.items(), item => (item, example.initial_value(item)))
   for at, transaction in order {
     invariant every item: Item { values.has(item) == example.names(item) }
-    invariant every item, value in values { value == value_after(example, order[..at], item) }
+    invariant every item, value in values { value == value_after(outcome, order[..at], item) }
     invariant every done in 0..at { has_same_reads(outcome, order[..done], order[done]) }
 
     for row, step in example.steps {
       invariant every item: Item { values.has(item) == example.names(item) }
       invariant every item, value in values {
-        found = value_after(example, order[..at], item)
-        value == value_left(example.steps[..row], transaction, item, found)
+        found = value_after(outcome, order[..at], item)
+        value == value_left(example.steps[..row], outcome.values, transaction, item, found)
       }
 
       invariant every above in 0..row { has_same_read(outcome, order[..at], transaction, above) }
@@ -85,7 +91,7 @@ pub fn reproduces(outcome: Outcome, order: [Transaction]) -> Bool {
       if step.transaction != transaction { continue }
       match step.action {
         :read(item) => if values[item] != outcome.reads[row].value { return false }
-        :write(item, value) => values[item] = value
+        :write(item, _) => values[item] = outcome.values[row]
         :commit | :abort => {}
       }
     }

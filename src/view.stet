@@ -262,7 +262,7 @@ fn prompt_line(edit app: App, prompt: Prompt) {
   name = notation.transaction_name(app.column)
   (question, sample) = match prompt {
     :read => ("{name} reads:", "a name, such as x")
-    :write => ("{name} writes:", "a name and a value, such as x = 5")
+    :write => ("{name} writes:", "a value or a formula, as in x = 5 or x = x + 1")
     :change_step =>
       ("Change {notation.row_name(app.row)} to:", "read x, write x = 5, commit or abort")
     :initial_values => ("Initial values:", "such as x = 10, y = 20")

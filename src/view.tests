@@ -379,7 +379,7 @@ test "the example stays if n's export fails" {
 
 fn example_in_file() -> Example {
   held = io.read_text("a.md") catch io.Error { reason: :missing, .. } { return Example.new() }
-  markdown.parse(held)
+  markdown.parse(held).outcome.example
 }
 
 const leaving_keys = "n n n q q e e y \x1b u U m gd Grx\r i\x15x=1\r i\x15\r"
@@ -429,9 +429,7 @@ test "an example is only taken away if it's in the file, it's blank, or I said y
   }
 }
 
-fn shipped_app(name: Str) -> App {
-  App.new(analysis.analyze(markdown.parse(samples.shipped_text(name))))
-}
+fn shipped_app(name: Str) -> App { App.new(markdown.parse(samples.shipped_text(name))) }
 
 fn shown_rows(frame: Frame) -> List<Int> {
   frame.text().lines().filter_map(line => line.cut_text("│").0.trim().to_int())
@@ -549,4 +547,109 @@ test "the whole screen, at 24 rows" {
     abort.
      T1 reads: a name, such as x    Esc cancels
     """
+}
+
+fn app_with(script: Str, initial: Str) -> App {
+  App.new(analysis.analyze(example_of(script, initial: initial)))
+}
+
+fn deposit_app() -> App { app_with(samples.lost_deposit, "balance=100") }
+
+// The screen is wide enough for every column.
+fn screen_of(edit app: App, keys: Str) -> Text { type_into(edit app, keys, (200, 40)).text() }
+
+fn cell(app: App, number: Int) -> Text { wording.cell_text(app.analysis.outcome, number - 1) }
+
+// Types the keys, which have to leave the example as it is, and returns the reason that's shown.
+fn refusal_of(edit app: App, keys: Str) -> Text {
+  before = copy app.example()
+  screen = screen_of(edit app, keys)
+  some(:refused(reason)) = copy app.notice else panic("it wasn't refused")
+  if app.example() != before or not screen.contains(reason) { panic("it wasn't refused properly") }
+  _ = screen_of(edit app, escape)
+  reason
+}
+
+test "formulas can be typed in, and Enter offers one for editing" {
+  var app = app_for("")
+  reads = "ibalance=100\rrbalance\rlrbalance\r"
+  screen = screen_of(edit app, "{reads}hwbalance=balance+10\rclwbalance = balance + 20\rc")
+  expect app.example() == deposit_app().example()
+  expect screen.contains("write balance = balance + 10 → 110")
+  expect screen.contains("write balance = balance + 20 → 120")
+  expect screen.contains("Not serializable") and screen.contains("cycle is T1 → T2 → T1:")
+  expect screen.contains("row 3 writes balance = 110, and row 5 replaces it with 120")
+
+  _ = screen_of(edit app, "gjj\r")
+  expect app.typed == "write balance = balance + 10"
+  expect screen_of(edit app, "0\r").contains("write balance = balance + 100 → 200")
+}
+
+test "results follow a step that's moved, the initial values and undo" {
+  var app = deposit_app()
+  screen = screen_of(edit app, "gjJJ")
+  expect cell(app, 4) == "read balance → 110" and cell(app, 5).ends_with("→ 130")
+  expect screen.lines().any(line => line.trim() == "Final     balance = 130")
+  expect screen.contains("Serializable, in the order T1, T2.")
+
+  keys = each("J", "d", "L", "\r{erase_line}read other\r")
+  expect refusal_of(edit app, keys)
+    == "The write in row 5 would use balance before T2 has read or written it."
+  expect (app.row, app.column) == (3, 1)
+
+  _ = screen_of(edit app, "i{erase_line}balance=7\r")
+  expect cell(app, 2).ends_with("→ 17") and cell(app, 5).ends_with("→ 37")
+  _ = screen_of(edit app, "u")
+  expect cell(app, 2).ends_with("→ 110") and cell(app, 5).ends_with("→ 130")
+
+  // The refused edit left nothing to undo.
+  _ = screen_of(edit app, "uu")
+  expect app.example() == deposit_app().example()
+}
+
+test "a name sees nothing newer than its transaction's last read or write" {
+  var app = app_for(samples.stale_read)
+  screen = screen_of(edit app, "")
+  expect cell(app, 4) == "write y = x + 1 → 1" and cell(app, 6) == "write z = x + y → 6"
+  expect screen.contains("Not serializable") and screen.contains("Final     x = 5, y = 1, z = 6")
+  expect screen_of(edit app, "m").contains("Serializable, in the order T1, T2.")
+  expect cell(app, 6) == "write z = x + y → 1"
+}
+
+test "formulas are worked out in an open transaction, and bad ones are refused" {
+  var app = app_with("1 read x", "x=7, z=1")
+  _ = screen_of(edit app, "wy=2+x*3\rwy=(y-x)*-2\rwy=x-2-1\rwy=-x\rwy=-5\r")
+  expect [2, 3, 4, 5, 6].map(number => cell(app, number)) == [
+    "write y = 2 + x * 3 → 23",
+    "write y = (y - x) * -2 → -32",
+    "write y = x - 2 - 1 → 4",
+    "write y = -x → -7",
+    "write y = -5",
+  ]
+
+  expect refusal_of(edit app, "wy={each("x+", "x/2", "(x", "2x")}\r").contains("or a formula")
+  expect refusal_of(edit app, "wy=z+1\r").contains("row 7 would use z before T1 has read")
+  expect refusal_of(edit app, "lwy=x\r").contains("row 7 would use x before T2 has read")
+}
+
+test "a formula with a misspelled name can be corrected" {
+  expect example_after("1 read x", "wy=xx\r\x7f\r") == example_of("1 read x; 1 write y=x")
+}
+
+test "initial values that would make a write overflow are refused" {
+  var app = app_with(samples.near_overflow, samples.just_below_half)
+  expect refusal_of(edit app, "i{erase_line}x=4611686018427387904\r")
+    == "The write in row 3 would overflow 64 bits."
+}
+
+test "any edit that makes another write overflow is refused, naming that write's row as shown" {
+  script = "1 read y; 2 write x=0; 2 commit; 1 read x; 1 write y=x+1; 1 abort"
+  var app = app_with(script, "x={Int.max_value()}")
+  keys = each("m", "gjd", "gjjla", "gjjJ", "gjjjK", "gjjlwx={Int.max_value()}\r")
+  expect refusal_of(edit app, keys) == "The write in row 5 would overflow 64 bits."
+}
+
+test "a write can't be moved above its read, or away from it" {
+  var app = app_for("2 read x; 2 write y=x")
+  expect refusal_of(edit app, each("kK", "kH", "kL")).starts_with("The write in row 2 would use x")
 }

@@ -3,7 +3,7 @@ import ./analysis { Cycle, Verdict }
 import ./dependency { Link }
 import ./example { Example, Row, Status, Transaction }
 import ./notation { row_name, transaction_name }
-import ./outcome { Outcome }
+import ./outcome { BadWrite, Outcome }
 
 pub fn column_title(transaction: Transaction, status: Status?) -> Text {
   name = transaction_name(transaction)
@@ -14,10 +14,11 @@ pub fn column_title(transaction: Transaction, status: Status?) -> Text {
   }
 }
 
-// A step, with the value that it saw if it's a read.
+// A step, with the value that it saw if it's a read, or its result if it has a formula.
 pub fn cell_text(outcome: Outcome, row: Row) -> Text {
-  text = notation.action_text(outcome.example.steps[row].action)
-  if outcome.reads.get(row) is some(seen) { "{text} → {seen.value}" } else { text }
+  action = outcome.example.steps[row].action
+  text = notation.action_text(action)
+  if action is :read(_) or action.has_formula() { "{text} → {outcome.values[row]}" } else { text }
 }
 
 // Says where the value of a read came from. Returns none for any other row.
@@ -78,4 +79,10 @@ pub fn initial_values_text(example: Example) -> Text {
 
 pub fn refusal(transaction: Transaction) -> Text {
   "{transaction_name(transaction)} can't have a step below its commit or abort."
+}
+
+// The rest of a sentence that begins by saying which write it is.
+pub fn write_problem(write: BadWrite) -> Text {
+  name = write.unknown_name else return "would overflow 64 bits."
+  "would use {name} before {transaction_name(write.transaction)} has read or written it."
 }

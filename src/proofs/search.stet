@@ -166,7 +166,7 @@ spec fn is_numbering(numbers: Map<Item, Size>) -> Bool {
 spec fn describes(problem: Problem, outcome: Outcome) -> Bool {
   problem.initial_values.size == problem.items.size
     and (every number, item in problem.items {
-      problem.initial_values[number] == value_after(outcome.example, [], item)
+      problem.initial_values[number] == value_after(outcome, [], item)
     })
     and (if problem.final_values is some(wanted) {
       wanted.size == problem.items.size
@@ -183,7 +183,7 @@ spec fn is_footprint(outcome: Outcome, items: [Item], footprint: Footprint) -> B
       leaves_only(
         footprint.leaves,
         number,
-        last_write(outcome.example.steps, footprint.transaction, item),
+        last_write(outcome.example.steps, outcome.values, footprint.transaction, item),
       )
     }
 }
@@ -207,7 +207,7 @@ spec fn is_first_read(
       and step.action is :read(item)
       and item == items[fact.0]
       and outcome.reads.get(row)?.value == fact.1
-      and last_write(steps[..row], transaction, item) is none
+      and last_write(steps[..row], outcome.values, transaction, item) is none
   }
 }
 
@@ -225,7 +225,7 @@ spec fn is_apart(problem: Problem, example: Example) -> Bool {
 
 // Whether this is the group's position once the transactions in `done` have run.
 spec fn is_position_after(
-  example: Example,
+  outcome: Outcome,
   problem: Problem,
   done: [Transaction],
   has_run: [Bool],
@@ -236,7 +236,7 @@ spec fn is_position_after(
     and (every index, footprint in problem.footprints {
       has_run[index] == done.has(footprint.transaction)
     })
-    and every number, item in problem.items { values[number] == value_after(example, done, item) }
+    and every number, item in problem.items { values[number] == value_after(outcome, done, item) }
 }
 
 // A matching order of the whole grid, with the other groups left out, finishes this group.
@@ -250,7 +250,7 @@ proof fn order_solves_problem(
 ) {
   require describes(problem, outcome), is_apart(problem, outcome.example)
   require is_matching_order(outcome, order), 0 <= at <= order.size
-  require is_position_after(outcome.example, problem, order[..at], has_run, values)
+  require is_position_after(outcome, problem, order[..at], has_run, values)
   claim can_finish(problem, has_run, values)
   decreases order.size - at
 
@@ -286,11 +286,11 @@ proof fn member_runs(
 ) {
   require describes(problem, outcome), is_apart(problem, outcome.example)
   require is_matching_order(outcome, order), 0 <= at < order.size
-  require is_position_after(outcome.example, problem, order[..at], has_run, values)
+  require is_position_after(outcome, problem, order[..at], has_run, values)
   require 0 <= index < problem.footprints.size, problem.footprints[index].transaction == order[at]
   claim is_ready(problem, has_run, values, index)
   claim is_position_after(
-    outcome.example,
+    outcome,
     problem,
     order[..at + 1],
     has_run.with_item_at(index, true),
@@ -301,13 +301,13 @@ proof fn member_runs(
 
   prove every number, item in problem.items {
     after(problem.footprints[index].leaves, values)[number]
-      == value_after(outcome.example, order[..at + 1], item)
+      == value_after(outcome, order[..at + 1], item)
   } by {
     after_one_item(
       problem.footprints[index].leaves,
       values,
       number,
-      last_write(outcome.example.steps, order[at], item),
+      last_write(outcome.example.steps, outcome.values, order[at], item),
     )
   }
 }
@@ -328,19 +328,19 @@ proof fn outsider_runs(
 ) {
   require is_apart(problem, outcome.example)
   require is_matching_order(outcome, order), 0 <= at < order.size
-  require is_position_after(outcome.example, problem, order[..at], has_run, values)
+  require is_position_after(outcome, problem, order[..at], has_run, values)
   require every footprint in problem.footprints { footprint.transaction != order[at] }
-  claim is_position_after(outcome.example, problem, order[..at + 1], has_run, values)
+  claim is_position_after(outcome, problem, order[..at + 1], has_run, values)
 
   prove every item in problem.items {
-    last_write(outcome.example.steps, order[at], item) is none
+    last_write(outcome.example.steps, outcome.values, order[at], item) is none
   } by {
-    last_write_is_a_step(outcome.example.steps, order[at], item)
+    last_write_is_a_step(outcome.example.steps, outcome.values, order[at], item)
   }
 }
 
-proof fn last_write_is_a_step(steps: [Step], transaction: Transaction, item: Item) {
-  claim last_write(steps, transaction, item) is none or any step in steps {
+proof fn last_write_is_a_step(steps: [Step], values: [Int], transaction: Transaction, item: Item) {
+  claim last_write(steps, values, transaction, item) is none or any step in steps {
     step.transaction == transaction and step.action is :write(written, _) and written == item
   }
 }
