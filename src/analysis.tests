@@ -232,3 +232,19 @@ test "a search that gives up claims neither answer, unless another group settles
   anomaly = "31 read z; 32 write z=1; 32 commit; 31 read z; 31 commit"
   expect verdict_for("{samples.hard_search(30)}; {anomaly}") is :not_serializable(_)
 }
+
+test "with formulas, the links and the verdict are those of their results typed as numbers" {
+  for seed in 0..2000 {
+    example = model.formula_example(u64(seed))
+    (analysis, typed) = (analyze(example), analyze(model.with_results(example)))
+    expect analysis.links == typed.links and analysis.verdict == typed.verdict
+
+    // The model works the formulas out afresh in each order.
+    orders = model.matching_orders(example)
+    expect if analysis.verdict.order() is some(order) {
+      orders.has(order)
+    } else {
+      orders.is_empty()
+    }
+  }
+}

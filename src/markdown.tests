@@ -59,7 +59,7 @@ fn export_of(example: Example) -> Text { write(analysis.analyze(example)) }
 fn example_in(text: Str) -> Example { parse(text).outcome.example }
 
 test "an export reads back as the same example" (seed: u64) {
-  example = model.random_example(seed)
+  example = each(model.random_example(seed), model.formula_example(seed))
   expect example_in(export_of(example)) == example
 }
 

@@ -1,9 +1,10 @@
 // A slow, plain database, written from the spec's words, and random examples to try it on. It uses
-// the program's types, and none of its logic.
+// the program's types, and none of its logic, except that the examples are made by its parser.
 import random
 import ./dependency { Cell, Kind, Link }
 import ./example { Action, Example, Isolation, Item, Row, Step, Transaction }
 import ./formula { Formula }
+import ./notation
 
 const items: List<Item> = ["x", "y", "z"]
 
@@ -392,4 +393,43 @@ pub fn random_formula(edit rng: random.Rng, names: [Item], value_count: Int, dep
       "{first}{symbol}{random_formula(edit rng, names, value_count, depth - 1)}"
     }
   }
+}
+
+// A random example in which most writes have a formula. One may overflow, and a few have a name
+// that their transaction may not know.
+pub fn wild_example(seed: u64) -> Example {
+  var example = random_example(seed), rng = random.new(seed +% 1)
+  var steps = copy example.steps
+  value_count = 2 + rng.below(4)
+  for row, step in example.steps {
+    :write(item, _) = step.action else continue
+    above = example.steps[..row].filter(other => other.transaction == step.transaction)
+    names = if rng.below(30) == 0 { items } else { above.filter_map(other => other.action.item()) }
+    text = random_formula(edit rng, names, value_count, depth: 2)
+    steps[row].action = notation.parse_write("{item}={text}")
+  }
+
+  example.set_steps(steps)
+  example
+}
+
+// A wild example in which every write has a value.
+pub fn formula_example(seed: u64) -> Example {
+  var rng = random.new(seed)
+  loop {
+    example = wild_example(u64(rng.below(1 << 40)))
+    _ = run_interleaved(example) catch NoValue(_) { continue }
+    return example
+  }
+}
+
+// The same grid, with each result typed as a number.
+pub fn with_results(example: Example) -> Example {
+  var typed = copy example, steps = copy example.steps
+  for row, value in run_interleaved(example).written {
+    if steps[row].action is :write(item, _) { steps[row].action = plain_write(item, value) }
+  }
+
+  typed.set_steps(steps)
+  typed
 }

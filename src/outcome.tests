@@ -38,3 +38,27 @@ test "reads and final values agree with a plain database" (seed: u64) {
   expect expected.reads.all((row, value) => outcome.values[row] == value)
   expect expected.values.all((item, value) => (outcome.final_values.get(item) else 0) == value)
 }
+
+test "formulas give what they do in a plain database, or fail at the same write" {
+  var kinds = Map<Text, Int>()
+  for seed in 0..3000 {
+    example = model.wild_example(u64(seed))
+    expected = model.run_interleaved(example) catch model.NoValue(bad) {
+      _ = run(example) catch write {
+        expect write.row == bad.row and write.transaction == example.steps[bad.row].transaction
+        kinds.increment(if write.unknown_name is none { "overflow" } else { "name" })
+        continue
+      }
+
+      panic("a write with no value was accepted")
+    }
+
+    outcome = run(example)
+    expect expected.reads.all((row, value) => outcome.values[row] == value)
+    expect expected.written.all((row, value) => outcome.values[row] == value)
+    expect expected.values.all((item, value) => (outcome.final_values.get(item) else 0) == value)
+    kinds.increment("accepted")
+  }
+
+  expect kinds.size == 3 and kinds.all((_, count) => count >= 100)
+}

@@ -653,3 +653,30 @@ test "a write can't be moved above its read, or away from it" {
   var app = app_for("2 read x; 2 write y=x")
   expect refusal_of(edit app, each("kK", "kH", "kL")).starts_with("The write in row 2 would use x")
 }
+
+const formula_keys = "h j j k k l g G H J K L c a d m u U rx\r ry\r wx=x+y\r wy=x*x\r wx=-x\r "
+  + "wy=3\r \r-x\r \r*4294967296\r \r\x15commit\r i\x15x=4294967296\r i\x15y=2\r"
+
+test "after any edit, each write has what its formula gives in a plain database" (seed: u64) {
+  var rng = random.new(seed), app = App.new(analysis.analyze(model.formula_example(seed)))
+  groups = formula_keys.split(' ').list()
+  for _ in 0..30 {
+    (before, keys) = (copy app.example(), groups[rng.below(groups.size)])
+    _ = type_into(edit app, keys, (40, 12))
+    if app.notice is some(:refused(reason)) {
+      expect app.example() == before
+
+      // Unless the write is the one that was typed, the row that's named has it on the screen.
+      if reason.strip_prefix("The write in row ") is some(rest) {
+        row = (rest.cut(' ').0.to_int() else panic("no row is named")) - 1
+        is_typed = app.prompt is some(:write | :change_step) and row == app.row
+        expect is_typed or before.steps[row].action.has_formula()
+      }
+    }
+
+    app.cancel_prompt()
+    for row, value in model.run_interleaved(app.example()).written {
+      expect cell(app, row + 1).ends_with(" {value}")
+    }
+  }
+}
