@@ -18,6 +18,7 @@ pub type Outcome {
   pub readonly reads: Map<Row, Seen>,
   // In the order in which they took effect, which is by commit and then by row.
   pub readonly writes: List<CommittedWrite>,
+  pub readonly initial_values: Map<Item, Int>,
   pub readonly final_values: Map<Item, Int>,
 }
   claim @values.size == @example.steps.size
@@ -38,6 +39,10 @@ pub type Outcome {
   }
 
   claim lists_committed_writes(@example.steps, @writes, @example.steps.size, 0)
+
+  // Just the items that the example names have an initial value, which is 0 unless it's given.
+  claim every item: Item { @initial_values.has(item) == @example.names(item) }
+  claim every item, value in @initial_values { value == (@example.initial_values.get(item) else 0) }
 
   // Just the items that the example names have a final value, which is the latest one committed.
   claim every item: Item { @final_values.has(item) == @example.names(item) }
@@ -74,7 +79,14 @@ pub fn run(example: Example) -> Outcome {
     if step.action.item() is some(item) { known[item] = value }
   }
 
-  Outcome { example, values, reads, writes, final_values: final_values_of(example, values, writes) }
+  Outcome {
+    example,
+    values,
+    reads,
+    writes,
+    initial_values: Map.of(example.items(), item => (item, example.initial_value(item))),
+    final_values: final_values_of(example, values, writes),
+  }
 }
 
 fn final_values_of(example: Example, values: [Int], writes: [CommittedWrite]) -> Map<Item, Int> {

@@ -1,11 +1,11 @@
 // Looks for a serial order by values alone. A cycle of dependencies doesn't rule one out, since a
 // write may be overwritten unread, or repeat a value. The problem is NP-complete, so a search of
 // many transactions may give up.
-part proofs/search
+part proofs/numbers, proofs/search
 
 import ./example { Example, Item, Row, Step, Transaction }
 import ./outcome { Outcome }
-import ./serial { is_matching_order, last_write, value_after, value_left }
+import ./serial { is_matching_order }
 
 // A search of this many transactions, or fewer, never gives up.
 const always_decided = 8
@@ -65,6 +65,7 @@ pub fn find_order(
   prove every order: List<Transaction> {
     if is_matching_order(outcome, order) { can_finish(problem, start.has_run, start.values) }
   } by {
+    formulas_give_the_same_numbers(outcome, order)
     order_solves_problem(outcome, problem, order, 0, start.has_run, start.values)
   }
 

@@ -249,7 +249,7 @@ proof fn order_solves_problem(
   values: [Int],
 ) {
   require describes(problem, outcome), is_apart(problem, outcome.example)
-  require is_matching_order(outcome, order), 0 <= at <= order.size
+  require matches_as_numbers(outcome, order), 0 <= at <= order.size
   require is_position_after(outcome, problem, order[..at], has_run, values)
   claim can_finish(problem, has_run, values)
   decreases order.size - at
@@ -285,7 +285,7 @@ proof fn member_runs(
   index: Int,
 ) {
   require describes(problem, outcome), is_apart(problem, outcome.example)
-  require is_matching_order(outcome, order), 0 <= at < order.size
+  require matches_as_numbers(outcome, order), 0 <= at < order.size
   require is_position_after(outcome, problem, order[..at], has_run, values)
   require 0 <= index < problem.footprints.size, problem.footprints[index].transaction == order[at]
   claim is_ready(problem, has_run, values, index)
@@ -327,7 +327,7 @@ proof fn outsider_runs(
   values: [Int],
 ) {
   require is_apart(problem, outcome.example)
-  require is_matching_order(outcome, order), 0 <= at < order.size
+  require matches_as_numbers(outcome, order), 0 <= at < order.size
   require is_position_after(outcome, problem, order[..at], has_run, values)
   require every footprint in problem.footprints { footprint.transaction != order[at] }
   claim is_position_after(outcome, problem, order[..at + 1], has_run, values)
