@@ -3,6 +3,7 @@ import graph { Graph }
 import ./dependency { Link }
 import ./example { Example, Row, Transaction }
 import ./outcome { Outcome }
+import ./runs { Run }
 import ./search { Ignored }
 import ./serial
 
@@ -25,7 +26,9 @@ pub type Analysis {
   pub readonly outcome: Outcome,
   pub readonly links: List<Link>,
   pub readonly verdict: Verdict,
+  pub readonly runs: List<Run>,
 }
+  claim every run in @runs { runs.is_true_run(@outcome, run) }
   claim every link in @links { dependency.is_actual(@outcome, link) }
   claim every link: Link {
     if dependency.is_actual(@outcome, link) { @links.has(link) }
@@ -75,7 +78,7 @@ pub fn analyze(example: Example) -> Analysis {
     panic("the serial order doesn't reproduce the interleaving")
   }
 
-  Analysis { outcome, links, verdict }
+  Analysis { runs: runs.list(outcome), outcome, links, verdict }
 }
 
 fn decide(outcome: Outcome, links: [Link]) -> Verdict {

@@ -9,7 +9,7 @@ import ./wording
 // What the line of text that's being typed is for.
 pub type Prompt = read | write | change_step | initial_values
 
-pub type Dialog = help | dependencies | confirm_replace | confirm_new | confirm_quit
+pub type Dialog = help | dependencies | runs | confirm_replace | confirm_new | confirm_quit
 pub type Notice = done(Text) | refused(Text)
 
 // An example, and where the cursor was in it.

@@ -72,6 +72,35 @@ fn run_in_order(example: Example, order: [Transaction]) -> Observed {
   run_rows(example, rows)
 }
 
+// The lines that `o` lists.
+pub fn one_at_a_time(example: Example) -> List<Text> {
+  actual = run_interleaved(example)
+  named = items.filter(item => {
+    example.initial_values.has(item) or example.steps.any(step => step.action.item() == item)
+  })
+
+  committed = committed_in(example)
+  orders = if committed.size > 4 { [committed] } else { permutations(committed).sorted() }
+  orders.filter(order => not order.is_empty()).map(order => {
+    names = order.map(transaction => "T{transaction + 1}").join(", ")
+    serial = run_in_order(example, order) catch NoValue(bad) {
+      return "{names}: row {bad.row + 1} would overflow"
+    }
+
+    wrong_rows = serial.reads.keys().filter(row => serial.reads[row] != actual.reads[row])
+    remark = if wrong_rows.min() is some(row) {
+      "row {row + 1} would read {serial.reads[row]}, not {actual.reads[row]}"
+    } else if serial.values != actual.values {
+      "the final values differ"
+    } else {
+      "matches"
+    }
+
+    values = named.map(item => "{item} = {serial.values[item]}").join(", ")
+    if named.is_empty() { "{names}: {remark}" } else { "{names}: {values}; {remark}" }
+  })
+}
+
 // A value that an order gets wrong: that of the read in this row, or else the item's final one.
 pub data Miss { item: Item, row: Row? }
 

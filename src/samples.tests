@@ -45,6 +45,13 @@ pub fn example_of(
   example
 }
 
+// T1 to T5 read x, and then each adds 1, beginning with T5, which ends with this step.
+pub fn five_counters(end: Str) -> Text {
+  var script = "1 read x; 2 read x; 3 read x; 4 read x; 5 read x; 5 write x=x+1; 5 {end}"
+  for number in reverse 1..=4 { script.add("; {number} write x=x+1; {number} commit") }
+  script
+}
+
 // T1 sees x and y differ, though everyone else sets them alike, so no serial order matches. But the
 // search only finds that out after it has tried the other transactions in every combination.
 pub fn hard_search(transaction_count: Int) -> Text {

@@ -24,6 +24,7 @@ const key_guide = """
   u U              undo, redo
   n                start a new example
   Tab              list every dependency
+  o                list what each one-at-a-time order would give
   e                export
   q                quit
 
@@ -117,6 +118,7 @@ fn handle_key(edit app: App, edit document: Document, key: Key) -> Bool {
     :char('U') => app.redo()
     :char('m') => app.toggle_isolation()
     :tab => app.dialog = :dependencies
+    :char('o') => app.dialog = :runs
     :char('?') => app.dialog = :help
     :char('e') => export(edit app, edit document, may_replace: false)
     :char('q') if document.is_behind(app.example()) => app.dialog = :confirm_quit
@@ -150,16 +152,8 @@ fn show_dialog(edit app: App, edit document: Document, dialog: Dialog) {
       ui.text(key_guide)
       closing_keys(edit app)
     })
-    :dependencies => ui.dialog(
-      "dependencies",
-      "Dependencies",
-      width: :percent(95),
-      height: :percent(90),
-      () => {
-        dependency_list(app.analysis)
-        closing_keys(edit app)
-      },
-    )
+    :dependencies => list_dialog(edit app, "Dependencies", dependency_list)
+    :runs => list_dialog(edit app, "One at a time", run_list)
     :confirm_replace => ui.dialog("replace", "Replace the file?", () => {
       ui.text("{document.name} has text that exporting would lose.")
       if ui.is_pressed(:char('y'), help: "replace it") {
@@ -192,6 +186,20 @@ fn may_leave(edit app: App, edit document: Document, anyway: Str) -> Bool {
 
   closing_keys(edit app)
   false
+}
+
+fn list_dialog(edit app: App, title: Str, list: fn(Analysis)) {
+  ui.dialog(title, title, width: :percent(95), height: :percent(90), () => {
+    list(app.analysis)
+    closing_keys(edit app)
+  })
+}
+
+fn run_list(analysis: Analysis) {
+  ui.scroll_list("runs", max(analysis.runs.size, 1), at => {
+    if at == 0 and wording.runs_note(analysis) is some(note) { ui.text(note) }
+    if analysis.runs.get(at) is some(run) { ui.text(wording.run_text(analysis.outcome, run)) }
+  })
 }
 
 // All that the main screen may have had to cut short. The cycle's links come first.

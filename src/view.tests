@@ -160,7 +160,7 @@ test "every kind of edit can be undone and redone" {
 }
 
 const key_groups =
-  "h j k l g G H J K L c a d m n ny u U ? \t rx\r ry\r wx=1\r wy=2\r i \r \r7\r é \x1b"
+  "h j k l g G H J K L c a d m n ny u U ? \t o rx\r ry\r wx=1\r wy=2\r i \r \r7\r é \x1b"
 
 test "whatever is typed, on any size of screen, the verdict is that of the grid" (
   choices: [u8],
@@ -679,4 +679,54 @@ test "after any edit, each write has what its formula gives in a plain database"
       expect cell(app, row + 1).ends_with(" {value}")
     }
   }
+}
+
+// The lines of the one-at-a-time list that are on the screen.
+fn listed_runs(screen: Str) -> List<Text> {
+  without_scrollbar = screen.replace("┃", "")
+  parts = without_scrollbar.split_text("│").map(part => "{part.trim()}")
+  parts.filter(part => part.starts_with("T") and part.contains(": x = "))
+}
+
+test "o lists what each order would give, and follows each edit" {
+  var app = deposit_app()
+  screen = screen_of(edit app, "o")
+  expect screen.contains("T1, T2: balance = 130; row 2 would read 110, not 100")
+  expect screen.contains("T2, T1: balance = 130; row 1 would read 120, not 100")
+  expect not screen.contains("more than four")
+  expect screen_of(edit app, "{escape}gjJJo").contains("T1, T2: balance = 130; matches")
+}
+
+test "o's list closes as Tab's does, takes no other keys, and is mentioned by ?" {
+  expect example_after("", "oc{each(escape, "n")}a") == example_of("1 abort")
+  expect screen_after("", "?").contains("o                list what each one-at-a-time order")
+}
+
+test "o says so if nothing has committed" {
+  screen = screen_after("1 read x; 1 abort", "o")
+  expect screen.contains("One at a time") and screen.contains("│ Nothing has committed yet.")
+}
+
+test "with more than four committed transactions, o lists only the order of commits" {
+  screen = screen_after(samples.five_counters("commit"), "o")
+  expect listed_runs(screen) == ["T5, T4, T3, T2, T1: x = 5; row 1 would read 4, not 0"]
+  expect screen.contains("With more than four committed transactions, only the order of commits")
+}
+
+test "all 24 orders of four can be reached in a short terminal" {
+  (script, key) = (samples.five_counters("abort"), each("\x1b[B", "\x1b[6~"))
+  var seen = List<Text>()
+  for presses in 0..24 {
+    screen = frame_after(script, "o" + key.repeat(presses), (80, 12)).text()
+    for line in listed_runs(screen) { seen.push_unique(line) }
+  }
+
+  expect seen.size == 24 and seen.is_sorted()
+  expect seen[0] == "T1, T2, T3, T4: x = 4; row 2 would read 1, not 0"
+}
+
+test "the end of a line that's taller than the list can be reached" {
+  script = List.filled_by(100, at => "1 write item{at}=1").join("; ") + "; 1 commit"
+  expect not frame_after(script, "o", (80, 12)).text().contains("matches")
+  expect frame_after(script, "o" + "\x1b[B".repeat(30), (80, 12)).text().contains("matches")
 }

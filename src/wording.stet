@@ -1,9 +1,11 @@
 // The words that the screen and the export share.
-import ./analysis { Cycle, Verdict }
+import ./analysis { Analysis, Cycle, Verdict }
 import ./dependency { Link }
 import ./example { Example, Row, Status, Transaction }
 import ./notation { row_name, transaction_name }
 import ./outcome { BadWrite, Outcome }
+import ./runs { Run }
+import ./serial { Comparison }
 
 pub fn column_title(transaction: Transaction, status: Status?) -> Text {
   name = transaction_name(transaction)
@@ -71,6 +73,34 @@ pub fn link_text(outcome: Outcome, link: Link) -> Text {
   }
 
   "{from} -{link.kind.label}→ {to}: {cause}, and {row_name(link.to.row)} {effect}"
+}
+
+// What has to be said above the runs, if they aren't every order.
+pub fn runs_note(analysis: Analysis) -> Str? {
+  first = analysis.runs.first() else return "Nothing has committed yet."
+  if first.order.size <= runs.max_reordered { return none }
+  "With more than four committed transactions, only the order of commits is listed."
+}
+
+// Returns text such as "T1, T2: x = 130; row 2 would read 110, not 100".
+pub fn run_text(outcome: Outcome, run: Run) -> Text {
+  order = run.order.map(transaction_name).join(", ")
+  match run.ending {
+    :overflow(row) => "{order}: {row_name(row)} would overflow"
+    :finished(values, comparison) => {
+      ends = if values.is_empty() { "" } else { "{notation.values_text(values)}; " }
+      "{order}: {ends}{comparison_text(outcome, comparison)}"
+    }
+  }
+}
+
+fn comparison_text(outcome: Outcome, comparison: Comparison) -> Text {
+  match comparison {
+    :wrong_read(read) =>
+      "{row_name(read.row)} would read {read.value}, not {outcome.values[read.row]}"
+    :wrong_final_values => "the final values differ"
+    :matches => "matches"
+  }
 }
 
 pub fn initial_values_text(example: Example) -> Text {
