@@ -75,10 +75,7 @@ fn run_in_order(example: Example, order: [Transaction]) -> Observed {
 // The lines that `o` lists.
 pub fn one_at_a_time(example: Example) -> List<Text> {
   actual = run_interleaved(example)
-  named = items.filter(item => {
-    example.initial_values.has(item) or example.steps.any(step => step.action.item() == item)
-  })
-
+  named = named_items(example)
   committed = committed_in(example)
   orders = if committed.size > 4 { [committed] } else { permutations(committed).sorted() }
   orders.filter(order => not order.is_empty()).map(order => {
@@ -98,6 +95,32 @@ pub fn one_at_a_time(example: Example) -> List<Text> {
 
     values = named.map(item => "{item} = {serial.values[item]}").join(", ")
     if named.is_empty() { "{names}: {remark}" } else { "{names}: {values}; {remark}" }
+  })
+}
+
+// What the screen's Final line shows.
+pub fn final_line(example: Example) -> Text {
+  committed = committed_in(example)
+  parts = named_items(example).map(item => {
+    value = run_interleaved(example).values[item]
+    ends: List<Int?> = permutations(committed).map(order => {
+      serial = run_in_order(example, order) catch NoValue(_) { return none }
+      serial.values[item]
+    })
+
+    if committed.size <= 4 and Set.of(ends).keys() is [some(only)] and only != value {
+      "{item} = {value} ({only} one at a time)"
+    } else {
+      "{item} = {value}"
+    }
+  })
+
+  parts.join(", ")
+}
+
+fn named_items(example: Example) -> List<Item> {
+  items.filter(item => {
+    example.initial_values.has(item) or example.steps.any(step => step.action.item() == item)
   })
 }
 

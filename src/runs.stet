@@ -1,5 +1,5 @@
 // The one-at-a-time runs that are listed, to show what should have happened.
-import ./example { Transaction }
+import ./example { Item, Transaction }
 import ./outcome { Outcome }
 import ./serial { Ending, has_each_commit_once, is_ending, is_matching_order }
 
@@ -38,4 +38,18 @@ fn orders_of(transactions: [Transaction]) -> List<List<Transaction>> {
   }
 
   orders
+}
+
+// The value that every order ends the item with, if `runs` has every order and they agree. A run
+// that overflows has no final values, so it agrees with none.
+pub fn agreed_value(runs: [Run], item: Item) -> Int? {
+  first = try runs.first()
+  if first.order.size > max_reordered { return none }
+  value = try first.final_value(item)
+  if runs.all(run => run.final_value(item) == value) { value } else { none }
+}
+
+fn Run.final_value(self, item: Item) -> Int? {
+  :finished(values, _) = @ending else return none
+  values.get(item)
 }

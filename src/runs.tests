@@ -58,3 +58,16 @@ test "the lines are those of the model" {
 
   expect counts.size == kinds.size and counts.all((_, count) => count >= 10)
 }
+
+test "the Final line is that of the model" {
+  set_time_limit(120s)
+  var with_both = 0
+  for seed in 0..3000 {
+    example = model.formula_example(u64(seed))
+    line = wording.final_values_text(analysis.analyze(example))
+    expect line == model.final_line(example)
+    if line.contains("one at a time") { with_both += 1 }
+  }
+
+  expect with_both >= 10
+}

@@ -77,9 +77,7 @@ fn main_screen(app: App, document: Document, width: Size, height: Size) {
     (edit frame) => grid.draw(edit frame, app),
   )
 
-  if room.shows(:final_values) {
-    field("Final", notation.values_text(app.analysis.outcome.final_values))
-  }
+  if room.shows(:final_values) { field("Final", wording.final_values_text(app.analysis)) }
 
   if room.shows(:upper_rule) { ui.separator() }
   verdict_panel(app.analysis, room)

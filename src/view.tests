@@ -730,3 +730,17 @@ test "the end of a line that's taller than the list can be reached" {
   expect not frame_after(script, "o", (80, 12)).text().contains("matches")
   expect frame_after(script, "o" + "\x1b[B".repeat(30), (80, 12)).text().contains("matches")
 }
+
+test "the Final line also has the value that every order agrees on, if that's another" {
+  (script, initial, shown): (Text, Text, Text) = each(
+    (samples.lost_deposit, "balance=100", "balance = 120 (130 one at a time)"),
+    (samples.lost_deposit, "a=1, z=2", "a = 1, balance = 20 (30 one at a time), z = 2"),
+    (samples.stale_read, "", "x = 5, y = 1, z = 6"),
+    (samples.near_overflow, samples.just_below_half, "x = 4611686018427387904"),
+    (samples.five_counters("commit"), "", "x = 1"),
+    (samples.five_counters("abort"), "", "x = 1 (4 one at a time)"),
+  )
+
+  var app = app_with(script, initial)
+  expect screen_of(edit app, "").lines().any(line => line.trim() == "Final     {shown}")
+}

@@ -103,6 +103,19 @@ fn comparison_text(outcome: Outcome, comparison: Comparison) -> Text {
   }
 }
 
+// Returns text such as "x = 120 (130 one at a time), y = 5".
+pub fn final_values_text(analysis: Analysis) -> Text {
+  parts = analysis.outcome.final_values.map((item, value) => {
+    if runs.agreed_value(analysis.runs, item) is some(agreed) and agreed != value {
+      "{item} = {value} ({agreed} one at a time)"
+    } else {
+      "{item} = {value}"
+    }
+  })
+
+  parts.join(", ")
+}
+
 pub fn initial_values_text(example: Example) -> Text {
   notation.values_text(Map.of(example.items(), item => (item, example.initial_value(item))))
 }
