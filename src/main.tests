@@ -218,7 +218,7 @@ const first_deposit = "write balance = balance + 10 → 110"
 
 test "an export keeps its formulas, and is exported again unchanged, with no question" {
   text = export_deposit()
-  expect text.contains(first_deposit)
+  expect text.contains(first_deposit) and text == shipped_text("lost-deposit.md")
   expect markdown.parse(text).outcome.example
     == samples.example_of(samples.lost_deposit, initial: "balance=100")
   expect run_typing(["e", "q"]) == 0 and exported() == text
@@ -244,4 +244,18 @@ test "a file with a write that no edit could leave is refused, at that write's l
 
   io.save("interleaving.md", text.replace(before, after))
   expect run_typing(["q"]) == 1 and Log.lines.any(logged => logged.contains(message))
+}
+
+test "each example that ships opens, and is exported unchanged with no question" {
+  name = each(
+    "blind-write",
+    "lost-deposit",
+    "lost-update",
+    "read-only-anomaly",
+    "read-skew",
+    "write-skew",
+  )
+  io.save("interleaving.md", shipped_text("{name}.md"))
+  expect run_typing(["e", "q"]) == 0 and Stdout.out.contains("Exported")
+  expect exported() == shipped_text("{name}.md")
 }

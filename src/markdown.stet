@@ -28,6 +28,12 @@ pub fn write(analysis: Analysis) -> Text {
   ]
 
   if analysis.verdict.cycle() is some(cycle) { blocks.push(link_list(outcome, cycle)) }
+  if outcome.example.steps.any(step => step.action.has_formula()) {
+    blocks.push("## One at a time")
+    if wording.runs_note(analysis) is some(note) { blocks.push(note) }
+    if not analysis.runs.is_empty() { blocks.push(run_list(analysis)) }
+  }
+
   if not analysis.links.is_empty() {
     blocks.append(["## Dependencies", link_list(outcome, analysis.links), diagram(analysis)])
   }
@@ -70,6 +76,10 @@ fn table_line(cells: [Text], widths: [Int]) -> Text {
 
 fn link_list(outcome: Outcome, links: [Link]) -> Text {
   links.map(link => "- {wording.link_text(outcome, link)}").join("\n")
+}
+
+fn run_list(analysis: Analysis) -> Text {
+  analysis.runs.map(run => "- {wording.run_text(analysis.outcome, run)}").join("\n")
 }
 
 // A Mermaid graph of the transactions, in which the cycle's arrows are thick.

@@ -56,6 +56,24 @@ test "an export with a serial order, which leaves out what didn't commit" {
 
 fn export_of(example: Example) -> Text { write(analysis.analyze(example)) }
 
+test "only an example with a formula exports the one-at-a-time list" {
+  expect export_of(example_of(samples.lost_deposit, initial: "balance=100")).contains(
+    "\n\n## One at a time\n\n- T1, T2: balance = 130; row 2 would read 110, not 100\n"
+      + "- T2, T1: balance = 130; row 1 would read 120, not 100\n\n"
+  )
+
+  plain = example_of("1 write x=1; 2 write x={each("2", "-2")}; 1 commit; 2 commit")
+  expect not export_of(plain).contains("One at a time")
+}
+
+test "the exported list says so if nothing has committed, or more than four have" {
+  expect export_of(example_of("1 write x=1+1; 1 abort"))
+    .ends_with("## One at a time\n\nNothing has committed yet.\n")
+  expect export_of(example_of(samples.five_counters("commit"))).contains(
+    "order of commits is listed.\n\n- T5, T4, T3, T2, T1: x = 5; row 1 would read 4, not 0\n\n"
+  )
+}
+
 fn example_in(text: Str) -> Example { parse(text).outcome.example }
 
 test "an export reads back as the same example" (seed: u64) {
