@@ -69,6 +69,8 @@ pub spec fn Formula.comes_to(self, known: SpecMap<Item, Int>) -> Int? {
 }
 
 spec fn node_value(nodes: [Node], at: Int, known: SpecMap<Item, Int>) -> Int? {
+  decreases max(at, 0)
+
   match try nodes.get(at) {
     :number(number) => number
     :too_large => none
@@ -85,6 +87,53 @@ spec fn node_value(nodes: [Node], at: Int, known: SpecMap<Item, Int>) -> Int? {
 
       if Int.min_value() <= exact <= Int.max_value() { exact } else { none }
     }
+  }
+}
+
+// Items that a formula doesn't need make no difference to it.
+pub proof fn ignores_other_items(
+  formula: Formula,
+  known: SpecMap<Item, Int>,
+  more: SpecMap<Item, Int>,
+) {
+  require every item: Item {
+    if known.has(item) { more.get(item) == known.get(item) }
+  }
+
+  claim if formula.comes_to(known) is some(value) { formula.comes_to(more) == value }
+
+  node_ignores_other_items(formula.nodes, formula.nodes.size - 1, known, more)
+}
+
+pub spec fn has_same_entries(known: Map<Item, Int>, expected: SpecMap<Item, Int>) -> Bool {
+  every item: Item { known.get(item) == expected.get(item) }
+}
+
+// Nor does the order of the items.
+pub proof fn ignores_order(formula: Formula, known: Map<Item, Int>, expected: SpecMap<Item, Int>) {
+  require has_same_entries(known, expected)
+  claim formula.comes_to(SpecMap.of(known)) == formula.comes_to(expected)
+
+  ignores_other_items(formula, SpecMap.of(known), expected)
+  ignores_other_items(formula, expected, SpecMap.of(known))
+}
+
+proof fn node_ignores_other_items(
+  nodes: [Node],
+  at: Int,
+  known: SpecMap<Item, Int>,
+  more: SpecMap<Item, Int>,
+) {
+  require every item: Item {
+    if known.has(item) { more.get(item) == known.get(item) }
+  }
+
+  claim if node_value(nodes, at, known) is some(value) { node_value(nodes, at, more) == value }
+  decreases max(at, 0)
+
+  if nodes.get(at) is some(:operation(left, _, right)) and left < at and right < at {
+    node_ignores_other_items(nodes, left, known, more)
+    node_ignores_other_items(nodes, right, known, more)
   }
 }
 

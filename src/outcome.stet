@@ -1,5 +1,6 @@
 // Runs the steps as they're interleaved: what each read sees, and what's left at the end.
 import ./example { Example, Item, Row, Step, Transaction }
+import ./formula { ignores_order }
 
 // `source` is the row of the write that was seen, or none for the initial value.
 pub data Seen { value: Int, source: Row? }
@@ -58,6 +59,12 @@ pub fn run(example: Example) -> Outcome {
   for row, step in example.steps {
     invariant values.size == row
     invariant every above in 0..row { has_right_value(example, values, reads, above) }
+    invariant every transaction: Transaction {
+      every item: Item {
+        known_to.get(transaction)?.get(item)
+          == last_known(example.steps[..row], values, transaction).get(item)
+      }
+    }
 
     edit known = known_to.get_or_insert(step.transaction, Map())
     value = match step.action {
@@ -67,10 +74,17 @@ pub fn run(example: Example) -> Outcome {
         reads[row] = seen
         seen.value
       }
-      :write(_, formula) => formula.work_out(known) else fail BadWrite {
-        row,
-        transaction: step.transaction,
-        unknown_name: formula.unknown_name(known),
+      :write(_, formula) => {
+        proof ignores_order(
+          formula,
+          known,
+          last_known(example.steps[..row], values, step.transaction),
+        )
+        formula.work_out(known) else fail BadWrite {
+          row,
+          transaction: step.transaction,
+          unknown_name: formula.unknown_name(known),
+        }
       }
       :commit | :abort => 0
     }

@@ -4,7 +4,8 @@
 part proofs/numbers, proofs/search
 
 import ./example { Example, Item, Row, Step, Transaction }
-import ./outcome { Outcome }
+import ./formula
+import ./outcome { Outcome, last_known }
 import ./serial { is_matching_order }
 
 // A search of this many transactions, or fewer, never gives up.

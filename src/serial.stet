@@ -1,5 +1,8 @@
 // What it means to run transactions one at a time, and how such a run compares with the grid.
+part proofs/serial
+
 import ./example { Example, Item, Row, Step, Transaction }
+import ./formula { has_same_entries, ignores_order }
 import ./outcome { Outcome }
 
 // A read in a run that doesn't see what it saw in the grid.
@@ -107,7 +110,7 @@ pub spec fn is_ending(outcome: Outcome, order: [Transaction], ending: Ending) ->
         and values_at(outcome, order[..at], order[at], row + 1) is none
     }
     :finished(values, comparison) => values_after(outcome, order) is some(left)
-      and (every item: Item { values.get(item) == left.get(item) })
+      and has_same_entries(values, left)
       and match comparison {
         :wrong_read(read) =>
           is_wrong_read(outcome, order, read) and has_same_reads(outcome, order, read.row)
@@ -130,15 +133,32 @@ pub fn replay(outcome: Outcome, order: [Transaction]) -> Ending {
   claim (result is :finished(_, :matches)) == has_same_values(outcome, order)
 
   var values = copy outcome.initial_values, topmost: WrongRead? = none
-  for transaction in order {
+  for at, transaction in order {
+    invariant values_after(outcome, order[..at]) is some(found) and has_same_entries(values, found)
+    invariant is_topmost(outcome, order, at, 0, topmost)
+
     for row, step in outcome.example.steps {
+      invariant values_at(outcome, order[..at], transaction, row) is some(left)
+        and has_same_entries(values, left)
+      invariant is_topmost(outcome, order, at, row, topmost)
+
       if step.transaction != transaction { continue }
       match step.action {
         :read(item) => if values[item] != outcome.values[row]
             and (topmost is not some(other) or row < other.row) {
           topmost = WrongRead { row, value: values[item] }
         }
-        :write(item, formula) => values[item] = formula.work_out(values) else return :overflow(row)
+        :write(item, formula) => {
+          proof ignores_order(
+            formula,
+            values,
+            values_at(outcome, order[..at], transaction, row) else SpecMap<Item, Int>(),
+          )
+          values[item] = formula.work_out(values) else {
+            proof overflow_ends_the_run(outcome, order, at, row + 1)
+            return :overflow(row)
+          }
+        }
         :commit | :abort => {}
       }
     }

@@ -62,4 +62,75 @@ spec fn last_write(steps: [Step], values: [Int], transaction: Transaction, item:
 proof fn formulas_give_the_same_numbers(outcome: Outcome, order: [Transaction]) {
   require is_matching_order(outcome, order)
   claim matches_as_numbers(outcome, order)
+
+  prove every at in 0..order.size {
+    every row in 0..outcome.example.steps.size {
+      has_same_read(outcome, order[..at], order[at], row)
+    }
+  } by {
+    same_after(outcome, order, at)
+    same_at(outcome, order[..at], order[at], row)
+    prove serial.has_same_read(outcome, order[..at], order[at], row)
+  }
+
+  same_after(outcome, order, order.size)
+}
+
+// Whether the run afresh leaves the values that the grid's numbers do.
+spec fn is_same_after(outcome: Outcome, earlier: [Transaction]) -> Bool {
+  serial.values_after(outcome, earlier) is some(values) and every item: Item {
+    if outcome.example.names(item) { values.get(item) == value_after(outcome, earlier, item) }
+  }
+}
+
+proof fn same_after(outcome: Outcome, order: [Transaction], at: Int) {
+  require is_matching_order(outcome, order), 0 <= at <= order.size
+  claim is_same_after(outcome, order[..at])
+  decreases at
+
+  if at > 0 {
+    same_after(outcome, order, at - 1)
+    same_at(outcome, order[..at - 1], order[at - 1], outcome.example.steps.size)
+  }
+}
+
+// The same holds at each row of the next transaction, which also knows what it did in the grid.
+proof fn same_at(outcome: Outcome, earlier: [Transaction], transaction: Transaction, row: Int) {
+  require is_same_after(outcome, earlier), 0 <= row <= outcome.example.steps.size
+  require every above in 0..row { serial.has_same_read(outcome, earlier, transaction, above) }
+  claim is_same_at(outcome, earlier, transaction, row)
+  decreases row
+
+  if row == 0 { return }
+  same_at(outcome, earlier, transaction, row - 1)
+  steps = outcome.example.steps
+  prove serial.has_same_read(outcome, earlier, transaction, row - 1)
+  if steps[row - 1].transaction == transaction
+      and steps[row - 1].action is :write(_, written)
+      and serial.values_at(outcome, earlier, transaction, row - 1) is some(values) {
+    known = last_known(steps[..row - 1], outcome.values[..row - 1], transaction)
+    formula.ignores_other_items(written, known, values)
+    prove written.comes_to(values) == outcome.values[row - 1]
+  }
+}
+
+spec fn is_same_at(
+  outcome: Outcome,
+  earlier: [Transaction],
+  transaction: Transaction,
+  row: Int,
+) -> Bool {
+  steps = outcome.example.steps
+  0 <= row <= steps.size
+    and serial.values_at(outcome, earlier, transaction, row) is some(values)
+    and (every item: Item {
+      found = value_after(outcome, earlier, item)
+      if outcome.example.names(item) {
+        values.get(item) == value_left(steps[..row], outcome.values, transaction, item, found)
+      }
+    })
+    and every item: Item {
+      known = last_known(steps[..row], outcome.values[..row], transaction)
+      if known.has(item) { values.get(item) == known.get(item) }
+    }
 }
