@@ -1,7 +1,7 @@
 // Decides whether the interleaving matches a one-at-a-time order.
 import graph { Graph }
 import ./dependency { Link }
-import ./example { Example, Row, Transaction }
+import ./example { Example, Item, Row, Transaction }
 import ./outcome { Outcome }
 import ./runs { Run }
 import ./search { Ignored }
@@ -29,6 +29,7 @@ pub type Analysis {
   pub readonly runs: List<Run>,
 }
   claim every run in @runs { runs.is_true_run(@outcome, run) }
+  claim runs.has_the_orders(@outcome, @runs)
   claim every link in @links { dependency.is_actual(@outcome, link) }
   claim every link: Link {
     if dependency.is_actual(@outcome, link) { @links.has(link) }
@@ -46,6 +47,23 @@ pub type Analysis {
       | :undecided(cycle) {
         is_closed(cycle) and every link in cycle { dependency.is_actual(@outcome, link) }
       }
+
+// The harm: a value is never said to be the one-at-a-time one if some order would end with another.
+pub proof fn agreed_value_is_certain(analysis: Analysis, item: Item, order: Order) {
+  require is_permutation(order, runs.commit_order(analysis.outcome))
+  claim if runs.agreed_value(analysis.runs, item) is some(value) {
+    serial.values_after(analysis.outcome, order) is some(values) and values.get(item) == value
+  }
+
+  if runs.agreed_value(analysis.runs, item) is some(value) {
+    prove analysis.runs.size > 0 and analysis.runs[0].order.size <= 4
+    prove any run in analysis.runs { run.order == order }
+    if analysis.runs.first_where(run => run.order == order) is some(run) {
+      prove run.ending is :finished(values, _) and values.get(item) == value
+      prove serial.is_ending(analysis.outcome, order, run.ending)
+    }
+  }
+}
 
 // Whether each link leads to the transaction that the next one leaves, and the last to the first.
 spec fn is_closed(cycle: [Link]) -> Bool {

@@ -52,6 +52,7 @@ pub type Outcome {
 // Fails at the topmost write that has no value.
 pub fn run(example: Example) -> Outcome {
   claim if succeeds { identical(result.example, example) }
+  claim if fails BadWrite(write) { is_bad_write(example, write.row) }
 
   writes = committed_writes(example.steps)
   var values = List<Int>(), reads = Map<Row, Seen>()
@@ -182,6 +183,19 @@ spec fn has_right_value(example: Example, values: [Int], reads: Map<Row, Seen>, 
       formula.comes_to(known) == values[row]
     }
     :commit | :abort => true
+  }
+}
+
+// Whether the row's formula has no value, once every row above it has the right one.
+spec fn is_bad_write(example: Example, row: Int) -> Bool {
+  any values: List<Int> {
+    any reads: Map<Row, Seen> {
+      values.size == row
+        and (every above in 0..row { has_right_value(example, values, reads, above) })
+        and example.steps.get(row) is some(step)
+        and step.action is :write(_, formula)
+        and formula.comes_to(last_known(example.steps[..row], values, step.transaction)) is none
+    }
   }
 }
 

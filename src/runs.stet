@@ -16,9 +16,27 @@ pub spec fn is_true_run(outcome: Outcome, run: Run) -> Bool {
     and (run.ending is :finished(_, :matches)) == is_matching_order(outcome, run.order)
 }
 
+// Whether one to four transactions have committed, and every order of them is there, or else
+// there's just the order of commits, if any.
+pub spec fn has_the_orders(outcome: Outcome, runs: [Run]) -> Bool {
+  commits = commit_order(outcome)
+  if commits.size == 0 { return runs.size == 0 }
+  if commits.size > 4 { return runs.size == 1 and runs[0].order == commits }
+  (every run in runs { run.order.size == commits.size }) and every order: List<Transaction> {
+    if is_permutation(order, commits) {
+      any run in runs { run.order == order }
+    }
+  }
+}
+
+pub spec fn commit_order(outcome: Outcome) -> [Transaction] {
+  outcome.example.steps.filter(step => step.action is :commit).map(step => step.transaction)
+}
+
 // The runs are sorted by their transactions' numbers. There are none if nothing has committed.
 pub fn list(outcome: Outcome) -> List<Run> {
   claim every run in result { is_true_run(outcome, run) }
+  claim has_the_orders(outcome, result)
 
   committed = outcome.example.committed()
   if committed.is_empty() { return [] }
@@ -28,13 +46,33 @@ pub fn list(outcome: Outcome) -> List<Run> {
 
 fn orders_of(transactions: [Transaction]) -> List<List<Transaction>> {
   claim every order in result { is_permutation(order, transactions) }
+  claim every order: List<Transaction> {
+    if is_permutation(order, transactions) { result.has(order) }
+  }
 
   if transactions.is_empty() { return [[]] }
   var orders = List<List<Transaction>>()
   for at, first in transactions {
+    invariant every order in orders { is_permutation(order, transactions) }
+    invariant every order: List<Transaction> {
+      if is_permutation(order, transactions) and transactions[..at].has(order[0]) {
+        orders.has(order)
+      }
+    }
+
     var others = copy transactions
     _ = others.remove(at)
-    for rest in orders_of(others) { orders.push([first] + rest) }
+    rests = orders_of(others)
+    longer: List<List<Transaction>> = rests.map(rest => [first] + rest)
+    prove every order: List<Transaction> {
+      if is_permutation(order, transactions) and order[0] == first { longer.has(order) }
+    } by {
+      prove order == [first] + order[1..]
+      prove is_permutation(order[1..], others)
+      prove rests.has(order[1..])
+    }
+
+    orders.append(longer)
   }
 
   orders
@@ -43,6 +81,13 @@ fn orders_of(transactions: [Transaction]) -> List<List<Transaction>> {
 // The value that every order ends the item with, if `runs` has every order and they agree. A run
 // that overflows has no final values, so it agrees with none.
 pub fn agreed_value(runs: [Run], item: Item) -> Int? {
+  claim every value: Int {
+    (result == value)
+      == (runs.size > 0 and runs[0].order.size <= 4 and every run in runs {
+        run.ending is :finished(values, _) and values.get(item) == value
+      })
+  }
+
   first = try runs.first()
   if first.order.size > max_reordered { return none }
   value = try first.final_value(item)
