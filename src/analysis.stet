@@ -54,15 +54,6 @@ pub proof fn agreed_value_is_certain(analysis: Analysis, item: Item, order: Orde
   claim if runs.agreed_value(analysis.runs, item) is some(value) {
     serial.values_after(analysis.outcome, order) is some(values) and values.get(item) == value
   }
-
-  if runs.agreed_value(analysis.runs, item) is some(value) {
-    prove analysis.runs.size > 0 and analysis.runs[0].order.size <= 4
-    prove any run in analysis.runs { run.order == order }
-    if analysis.runs.first_where(run => run.order == order) is some(run) {
-      prove run.ending is :finished(values, _) and values.get(item) == value
-      prove serial.is_ending(analysis.outcome, order, run.ending)
-    }
-  }
 }
 
 // Whether each link leads to the transaction that the next one leaves, and the last to the first.

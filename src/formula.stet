@@ -115,7 +115,6 @@ pub proof fn ignores_order(formula: Formula, known: Map<Item, Int>, expected: Sp
   claim formula.comes_to(SpecMap.of(known)) == formula.comes_to(expected)
 
   ignores_other_items(formula, SpecMap.of(known), expected)
-  ignores_other_items(formula, expected, SpecMap.of(known))
 }
 
 proof fn node_ignores_other_items(

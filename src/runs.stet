@@ -53,7 +53,6 @@ fn orders_of(transactions: [Transaction]) -> List<List<Transaction>> {
   if transactions.is_empty() { return [[]] }
   var orders = List<List<Transaction>>()
   for at, first in transactions {
-    invariant every order in orders { is_permutation(order, transactions) }
     invariant every order: List<Transaction> {
       if is_permutation(order, transactions) and transactions[..at].has(order[0]) {
         orders.has(order)
@@ -67,8 +66,6 @@ fn orders_of(transactions: [Transaction]) -> List<List<Transaction>> {
     prove every order: List<Transaction> {
       if is_permutation(order, transactions) and order[0] == first { longer.has(order) }
     } by {
-      prove order == [first] + order[1..]
-      prove is_permutation(order[1..], others)
       prove rests.has(order[1..])
     }
 

@@ -68,6 +68,7 @@ proof fn formulas_give_the_same_numbers(outcome: Outcome, order: [Transaction]) 
       has_same_read(outcome, order[..at], order[at], row)
     }
   } by {
+    // The two runs agree up to this transaction, and then up to this row.
     same_after(outcome, order, at)
     same_at(outcome, order[..at], order[at], row)
     prove serial.has_same_read(outcome, order[..at], order[at], row)
@@ -104,13 +105,11 @@ proof fn same_at(outcome: Outcome, earlier: [Transaction], transaction: Transact
   if row == 0 { return }
   same_at(outcome, earlier, transaction, row - 1)
   steps = outcome.example.steps
-  prove serial.has_same_read(outcome, earlier, transaction, row - 1)
   if steps[row - 1].transaction == transaction
       and steps[row - 1].action is :write(_, written)
       and serial.values_at(outcome, earlier, transaction, row - 1) is some(values) {
     known = last_known(steps[..row - 1], outcome.values[..row - 1], transaction)
     formula.ignores_other_items(written, known, values)
-    prove written.comes_to(values) == outcome.values[row - 1]
   }
 }
 

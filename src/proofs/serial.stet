@@ -29,8 +29,6 @@ proof fn overflow_ends_the_run(outcome: Outcome, order: [Transaction], at: Int, 
   if values_after(outcome, order[..at]) is some(found) {
     later_rows_fail(outcome.example.steps, order[at], found, row)
   }
-
-  later_transactions_fail(outcome, order, at + 1)
 }
 
 proof fn later_rows_fail(
@@ -44,12 +42,4 @@ proof fn later_rows_fail(
   decreases steps.size - row
 
   if row < steps.size { later_rows_fail(steps, transaction, found, row + 1) }
-}
-
-proof fn later_transactions_fail(outcome: Outcome, order: [Transaction], at: Int) {
-  require 0 <= at <= order.size, values_after(outcome, order[..at]) is none
-  claim values_after(outcome, order) is none
-  decreases order.size - at
-
-  if at < order.size { later_transactions_fail(outcome, order, at + 1) }
 }
