@@ -24,6 +24,17 @@ def ring(transactions):
         yield column, "commit"
 
 
+def lost_deposits(transactions, deposits):
+    yield from ((column, "read x") for column in range(transactions))
+    for column in range(transactions):
+        yield from [(column, "write x = x + 1")] * deposits
+        yield column, "commit"
+
+
+def deep_formula(depth):
+    return [(0, "read x"), (0, f"write x = {'(' * depth}x{' + 1)' * depth}"), (0, "commit")]
+
+
 def wait_for(terminal, word):
     output = b""
     while word not in output:
@@ -59,3 +70,6 @@ def check(name, steps, verdict):
 check("long.md", one_at_a_time(8, 625), "in the order T1, T2, T3, T4, T5, T6, T7, T8.")
 check("wide.md", one_at_a_time(300, 2), "T298, T299, T300.")
 check("ring.md", ring(300), "The offending cycle is T1 → T300 → T299")
+check("deposits.md", lost_deposits(4, 1000), "T4, T3, T2, T1: x = 4000; row 1 would read 3000")
+check("crowd.md", lost_deposits(300, 1), "T299, T300: x = 300; row 2 would read 1, not 0")
+check("deep.md", deep_formula(200_000), "T1: x = 200000; matches")
