@@ -37,7 +37,7 @@ To make the example above, type this, where ⏎ is Enter:
 | `m` | Switch between the latest committed values and a snapshot from the transaction's start |
 | `i` | Set the initial values, which are otherwise 0 |
 | `u` `U` `n` | Undo, redo, start a new example. Like `q`, `n` asks first about work that hasn't been exported |
-| Tab, `?` | List every dependency, or every key |
+| Tab, `o`, `?` | List every dependency, what each one-at-a-time order would give, or every key |
 | `e` `q` | Export to the file, as Markdown with a Mermaid graph, or quit |
 
 It works in a pane as short as 12 rows. The cycle's links then make way for the grid, and Tab lists
@@ -53,18 +53,43 @@ stop after a fraction of a second for each such group, and say "Undecided".
 An export has a cell for every row and column, and is kept in memory. So 2,000 transactions of three
 steps make a file of 200 MB, and take 500 to 700 MB to open and export.
 
+## Formulas
+A write may hold a formula in place of a number. Type `w` `balance=balance+10⏎`, and the cell shows
+`write balance = balance + 10 → 110`. A formula has whole numbers, names, `+`, `-`, `*`, a leading
+minus and parentheses. `*` binds tighter, and otherwise it goes left to right.
+
+A name stands for the value that this transaction last read or wrote for that item, above this row.
+It isn't a read, so it sees nothing newer and adds no link. Results follow every edit, and the
+verdict is that of the same grid with each result typed as a number. An edit is refused, with the
+write's row and the reason, if it would leave a name that its transaction hasn't read or written
+above it, or any value on the way to a result outside 64 bits.
+
+## One at a time
+`o` lists what each order of the committed transactions would give, with their formulas worked out
+afresh. examples/lost-deposit.md ends with a balance of 120, and its list is:
+
+    T1, T2: balance = 130; row 2 would read 110, not 100
+    T2, T1: balance = 130; row 1 would read 120, not 100
+
+A line ends with the topmost read that differs, or else "the final values differ", or else "matches".
+If a run leaves 64 bits, its line names the first write to do so. With more than four committed
+transactions, only the order of commits is listed. With up to four, if every order ends an item with
+the same value and the grid ends with another, the Final line has both, as in
+`balance = 120 (130 one at a time)`. An example with a formula exports the list too.
+
 ## Editing a file by hand
 You can change the lines `- Reads see:` and `- Initial values:`, and add, remove or change the
 grid's rows, with one step in each. You can also write notes above or below the grid. All else is
-worked out again, including the number after a read's `→`, which you can leave out. Rows and columns
-count by position, so the rows' numbers, "(open)", "(aborted)" and titles such as "Teller" are
-ignored. Keep the title "Row", by which the grid is found. An export doesn't keep notes or titles,
-and asks before it replaces them.
+worked out again, including the number after a read's or a formula's `→`, which you can leave out.
+Rows and columns count by position, so the rows' numbers, "(open)", "(aborted)" and titles such as
+"Teller" are ignored. Keep the title "Row", by which the grid is found. An export doesn't keep notes
+or titles, and asks before it replaces them.
 
 A file is refused, with exit code 1, the line's number and what to mend, if:
 - A blank line splits the grid. The first blank line ends it, so the next line with any text can't
   begin with `|`. A table of notes needs a heading or other text above it.
-- A cell has `→` and isn't a read, or has anything after it but a whole number.
+- A cell has `→` and isn't a read or a formula, or has anything after it but a whole number.
+- A formula has a name that its transaction hasn't read or written above it, or leaves 64 bits.
 - A title begins with `T` and a number that isn't its column's.
 
 ## What's proved, checked and tested
@@ -72,6 +97,9 @@ A file is refused, with exit code 1, the line's number and what to mend, if:
 - A read sees its transaction's own latest write. If there's none, it sees the latest value
   committed before the read (or before the transaction's start, with snapshots), or else the initial
   value. It never sees another transaction's uncommitted write.
+- A write's value is its formula, worked out exactly from what its own transaction last read or
+  wrote, with every value on the way inside 64 bits. Working a grid out fails only at a write that
+  has no such value. Turning your text into a formula's operations is only tested.
 - Every item that a step or an initial value names ends with its latest committed value.
 - Each link, in a cycle or not, joins two actual cells of two different committed transactions, and
   points the right way. In a `wr` link, the read saw that very write. A `ww` or `rw` link leads to
@@ -81,6 +109,13 @@ A file is refused, with exit code 1, the line's number and what to mend, if:
 - A search of up to 8 transactions never gives up. Which ones count as linked is only tested, and
   so is that "Undecided" is said only after a search has given up.
 - No transaction has a step below its commit or abort.
+
+**Proved about the one-at-a-time list:** with one to four committed transactions it has every order,
+and with more just the order of commits. Each has the final values and the topmost differing read,
+or the first write to overflow, that running it with its formulas worked out afresh gives. It
+matches exactly when that run gives every committed read and the final values. The value that the
+Final line is given as the one-at-a-time one is one that every order ends with. Putting all that into
+words is only tested, and so is that the orders are sorted, with none twice.
 
 **Proved about the file:** nothing but opening and exporting reaches a file, and opening only reads.
 An export is told to replace other work only when `y` has been pressed. Whether a file holds other
@@ -98,7 +133,8 @@ That the parts are drawn in those rows, with the cursor's row among them, is onl
 **Checked on every call,** so a bug would cause a panic, and not a wrong verdict:
 - Before a serial order is offered, it's replayed. It's proved that this can't be skipped, and that
   it accepts an order exactly when that has each committed transaction once, and running them one at
-  a time gives all their reads and the final values. src/serial.stet defines such a run.
+  a time, with their formulas worked out afresh, gives all their reads and the final values.
+  src/serial.stet defines such a run.
 - Before a group of linked transactions is searched, it's checked that no other committed
   transaction writes its items. Given that, it's proved that "Not serializable" is said only when no
   order matches.
@@ -110,6 +146,9 @@ That the parts are drawn in those rows, with the cursor's row among them, is onl
 - Which cycle is blamed. The proofs allow any. On random grids, a plain model checks that its group
   has no order, that each of its reads and items has a part in that, and that it's a shortest one
   if those will do. Which order is offered, if several match, is tested on examples.
+- Reading and showing a formula, the row and the reason that a refusal names, and that a refused edit
+  changes nothing. A plain model works formulas out from their text, on random grids, after random
+  edits and in every order.
 - The rest of what comes after the verdict: the screen and its keys, undo, the text of the export and
   reading it back. Exporting is tested with random edits, other people's notes, several programs at
   once, and crashes. Opening is tested on random grids with the slips that a hand makes.
@@ -118,10 +157,11 @@ That the parts are drawn in those rows, with the cursor's row among them, is onl
 | In src/ | What it has |
 |-|-|
 | example, notation | The grid, and how its steps are written |
-| outcome | What each read sees, and the final values |
+| formula | A write's formula: reading it, showing it and working it out |
+| outcome | What each read sees, what each write stores, and the final values |
 | dependency, search, analysis | The links, the search for an order, and the verdict |
-| serial | What a one-at-a-time run is, and the check of an order |
-| proofs/search | Why the search misses no order |
+| serial, runs | What a one-at-a-time run is, the check of an order, and the runs that `o` lists |
+| proofs/ | Why a replay ends as it says, and why the search misses no order |
 | app, view, layout, grid, arrows | Editing, the keys and the screen |
 | wording, markdown, document | The sentences, the export's format and its file |
 | model.tests | A slow, plain database that the tests compare with |

@@ -1,4 +1,4 @@
-// The export: the grid, its verdict and its dependencies, as Markdown, which can be read back.
+// The export: the grid and what's worked out from it, as Markdown, which can be read back.
 import ./analysis { Analysis }
 import ./dependency { Link }
 import ./example { Example, Isolation, Step }
