@@ -164,7 +164,8 @@ pub fn parse(text: Str) -> Formula? {
   Formula { text: parser.text, nodes: parser.nodes }
 }
 
-fn is_number(text: Str) -> Bool {
+// Whether it's a lone number, of any size.
+pub fn is_number(text: Str) -> Bool {
   unsigned = text.trim_prefix("-")
   not unsigned.is_empty() and unsigned.trim_chars(digits).is_empty()
 }

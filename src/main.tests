@@ -237,7 +237,7 @@ test "a file with a write that no edit could leave is refused, at that write's l
     (first_deposit, "write balance = 110 → 110", "Line 11: Only a read or a formula"),
     (first_deposit, "write balance = - 5 → -5", "Line 11: Only a read or a formula"),
     (first_deposit, "write balance = balance → 1, commit", "Line 11: Only a whole number"),
-    (first_deposit, "write balance = balance commit", "Line 11: Write a 64-bit whole number"),
+    (first_deposit, "write balance = balance commit", "Line 11: Write a whole number"),
     ("{text.lines()[8]}\n", "", "Line 10: This write would use balance before T1 has read"),
     ("balance + 20", "balance * {Int.max_value()}", "Line 13: This write would overflow"),
   )

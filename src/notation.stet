@@ -8,7 +8,7 @@ pub table NotationError | message: Str {
   bad_name              | "A name is letters, digits and _, and begins with a letter."
   no_value              | "Give a name and a value, as in x = 5."
   bad_value             | "A value is a whole number that fits in 64 bits."
-  bad_formula           | "Write a 64-bit whole number, or a formula with names, +, -, * and ( )."
+  bad_formula           | "Write a whole number, or a formula of numbers, names, +, -, * and ( )."
   bad_action            | "A cell holds read, write, commit or abort."
 }
 
@@ -42,7 +42,15 @@ fn parse_assignment(text: Str) -> (Item, Int) {
 pub fn parse_write(text: Str) -> Action {
   (name, some(rest)) = text.cut('=') else fail NotationError.no_value
   item = parse_item(name)
-  :write(item, Frozen.of(formula.parse(rest) else fail NotationError.bad_formula))
+  written = formula.parse(rest) else {
+    fail if formula.is_number(rest.trim()) {
+      NotationError.bad_value
+    } else {
+      NotationError.bad_formula
+    }
+  }
+
+  :write(item, Frozen.of(written))
 }
 
 pub fn parse_action(text: Str) -> Action {
@@ -81,6 +89,7 @@ test "each mistake has its own message" {
   expect parse_assignment("x") fails :no_value
   expect parse_assignment(each("x=", "x=1.5", "x=9223372036854775808")) fails :bad_value
   expect parse_write("x") fails :no_value
-  expect parse_write(each("x=", "x=1.5", "x=9223372036854775808", "x=x+")) fails :bad_formula
+  expect parse_write(each("x=", "x=1.5", "x=x+")) fails :bad_formula
+  expect parse_write("x = 9223372036854775808") fails :bad_value
   expect parse_action(each("", "read", "commit x", "delete x")) fails :bad_action
 }
