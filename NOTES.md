@@ -18,6 +18,9 @@ None.
 10. A write's value is its formula worked out from what its own transaction last read or wrote,
     after any edit.
 11. A line of the one-at-a-time list says "matches" exactly when its order does what rule 3 says.
+12. A cell's lines, joined by single spaces without their indents, are exactly its text.
+13. No name or number in a cell is shown in part without `…`.
+14. The terminal's width changes nothing in the example, its verdict or its export.
 
 ## Other rules that a user would notice
 - A row holds one step, so no two steps happen at once.
@@ -66,7 +69,18 @@ None.
   example stays on the screen, whatever the answer.
 - From 12 rows up, the screen has the columns' titles, the cursor's row, the verdict's first line,
   and any prompt or notice. From 14 rows up it has three rows of the grid, or all if there are fewer.
-  The cycle's links give way first, and a line then says that Tab lists them. If that line or a
-  notice that wraps needs more room, the two dividing lines go next, then the final values, the
-  initial values, the verdict's second line and the top line. Only then is a notice cut short.
+  The cycle's links give way first, and a line then says that Tab lists them. If that line, a notice
+  that wraps or a wrapped row needs more room, the two dividing lines go next, then the final values,
+  the initial values, the verdict's second line and the top line. Only then is a wrapped row cut
+  short, and after that a notice.
+- Room is made in that way for all of the cursor's row and, from 14 rows up, for up to three lines of
+  each of the other two. The cursor's row comes first, so if it leaves fewer than two lines, there
+  are fewer than three rows.
+- The grid scrolls down by whole rows, so a line or more may be left blank below them. Only the three
+  rows at the cursor are ever cut short. Such a cell shows its first lines, then `…`, and then its
+  last line, if it has room for two. Enter and the export have all of it.
+- A piece that can't be broken needs room for its indent too. If it makes its column wider than the
+  others, every cell in that column uses that width.
+- A line's indent isn't part of its text, so a side of the view that cuts only the indent adds no
+  `…`. Nor does one that cuts a title or an arrow, and nor does a dialog that covers part of a cell.
 - Ctrl-C and signals never ask, and lose what hasn't been exported.
