@@ -89,8 +89,16 @@ fn draw_column(
     line = header_rows + row - top
     frame.put(column.left + column.width, line, "│", rule_style)
     style = Style { dim: status is some(:aborted) }
-    frame.put(column.left + 1, line, text_in(app, row, transaction), style)
+    put_marking_cuts(edit frame, column.left + 1, line, text_in(app, row, transaction), style)
   }
+}
+
+// Where a side of the frame cuts the text, the character at the cut becomes "…".
+fn put_marking_cuts(edit frame: Frame, left: Int, line: Int, text: Str, style: Style) {
+  end = left + text.char_count()
+  frame.put(left, line, text, style)
+  if left < 0 < end { frame.put(0, line, "…", style) }
+  if left < frame.columns < end { frame.put(frame.columns - 1, line, "…", style) }
 }
 
 fn draw_arrows(edit frame: Frame, app: App, columns: [Column], top: Row, shown_rows: Int) {
@@ -112,10 +120,9 @@ fn draw_arrows(edit frame: Frame, app: App, columns: [Column], top: Row, shown_r
 
 // This comes last, since an arrow may pass through the cursor's cell.
 fn draw_cursor(edit frame: Frame, app: App, column: Column, top: Row) {
-  text = text_in(app, app.row, app.column)
-  frame.put(column.left, header_rows + app.row - top, " {text}".pad_end(column.width), Style {
-    reverse: true,
-  })
+  (line, style) = (header_rows + app.row - top, Style { reverse: true })
+  frame.put(column.left, line, " ".repeat(column.width), style)
+  put_marking_cuts(edit frame, column.left + 1, line, text_in(app, app.row, app.column), style)
 }
 
 fn text_in(app: App, row: Row, transaction: Transaction) -> Text {

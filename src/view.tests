@@ -270,6 +270,19 @@ fn grid_rows(edit app: App, width: Int) -> List<List<Char>> {
   lines[4..4 + app.example().steps.size].map(line => copy line[5..])
 }
 
+// What a view from `left` to `end` shows of a whole line, which has `text` in one of its cells.
+fn cut_line(line: [Char], text: Str, left: Int, end: Int) -> List<Char> {
+  chars = text.char_list()
+  start = List
+      .filled_by(line.size, at => at)
+      .first_where(at => line[at..].first_items(chars.size) == chars)
+    else panic("it has no such text")
+  var part = copy line[left..end]
+  if start < left < start + chars.size { part[0] = '…' }
+  if start < end < start + chars.size { part[end - left - 1] = '…' }
+  part
+}
+
 test "→ brings into view all of the grid and the arrows that a wide screen shows" {
   seed = each(0..30)
   width = 30 + 2 * seed
@@ -280,8 +293,11 @@ test "→ brings into view all of the grid and the arrows that a wide screen sho
     part = grid_rows(edit app, width)
     for left in 0..=is_seen.size - part[0].size {
       end = left + part[0].size
-      if whole.map(row => copy row[left..end]) == part {
-        for at in left..end { is_seen[at] = true }
+      if List.filled_by(whole.size, row => cut_line(whole[row], cell(app, row + 1), left, end))
+          == part {
+        for at in left..end {
+          if part.all(row => row[at - left] != '…') { is_seen[at] = true }
+        }
       }
     }
 
@@ -289,6 +305,14 @@ test "→ brings into view all of the grid and the arrows that a wide screen sho
   }
 
   for at, was_seen in is_seen { expect was_seen or whole.all(row => row[at] == ' ') }
+}
+
+test "a side of the view that cuts a cell leaves … at the cut, under the cursor too" {
+  script = "1 write x=1234567; 2 write x=1234567"
+  expect frame_after(script, "g", (23, 24)).text().contains("  1 │ write x = 1234567\n")
+  expect frame_after(script, "g", (22, 24)).text().contains("  1 │ write x = 12345…\n")
+  expect ui.highlighted_text(frame_after(script, "g", (22, 24))).trim() == "write x = 12345…"
+  expect frame_after(script, "ll", (36, 24)).text().contains("  1 │…567 │")
 }
 
 // The lines of the screen that have a row of the grid.
@@ -527,7 +551,7 @@ test "the whole screen, at 24 rows" {
         │ T1           │ T2           │ T3
     ────┼──────────────┼──────────────┼── more ▶
       9 │              │ commit       │
-     10 │              │              │ write k3
+     10 │              │              │ write k…
      11 │              │              │ commit
      12 │              │              │
      13 │              │              │
