@@ -485,3 +485,20 @@ pub fn with_results(example: Example) -> Example {
   typed.set_steps(steps)
   typed
 }
+
+// A cell's lines, with their indents. Each is the longest that fits, or else the shortest.
+pub fn wrap(text: Str, width: Int) -> List<Text> {
+  var words = text.split(' ').list(), lines = List<Text>()
+  while not words.is_empty() {
+    indent = if lines.is_empty() { "" } else { "  " }
+    counts = List
+      .filled_by(words.size, at => at + 1)
+      .filter(count => words[count - 1] is not "=" | "→" | "+" | "-" | "*")
+    count = counts.filter(count => (indent + words[..count].join(" ")).char_count() <= width).max()
+      else counts[0]
+    lines.push(indent + words[..count].join(" "))
+    words.remove_range(0, count)
+  }
+
+  lines
+}
