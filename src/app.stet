@@ -3,8 +3,9 @@ import ./analysis { Analysis }
 import ./arrows { Arrow }
 import ./example { Action, Example, Row, Step, Transaction }
 import ./notation { NotationError }
-import ./outcome { BadWrite }
+import ./outcome { BadWrite, Outcome }
 import ./wording
+import ./wrapping { Extent }
 
 // What the line of text that's being typed is for.
 pub type Prompt = read | write | change_step | initial_values
@@ -18,6 +19,8 @@ data Version { example: Example, example_number: Int, row: Row, column: Transact
 pub type App {
   pub readonly analysis: Frozen<Analysis>,
   pub readonly arrows: Frozen<List<Arrow>>,
+  // What each column needs, including the spare one.
+  pub readonly extents: Frozen<List<Extent>>,
   // Which example this is. Edits keep the number, and each new example gets one of its own.
   pub readonly example_number: Int = 0,
   last_number: Int = 0,
@@ -37,6 +40,7 @@ pub type App {
 pub fn App.new(analysis: Analysis) -> App {
   App {
     arrows: Frozen.of(arrows.lay_out(analysis)),
+    extents: Frozen.of(measure_columns(analysis.outcome)),
     analysis: Frozen.of(analysis),
     row: analysis.outcome.example.steps.size,
   }
@@ -44,8 +48,20 @@ pub fn App.new(analysis: Analysis) -> App {
 
 pub fn App.example(self) -> read Example { @analysis.outcome.example }
 
-// An empty grid has two columns, to show what it's for.
-pub fn App.column_count(self) -> Size { max(@example().transaction_count() + 1, 2) }
+pub fn App.column_count(self) -> Size { @extents.size }
+
+fn measure_columns(outcome: Outcome) -> List<Extent> {
+  // An empty grid has two columns, to show what it's for.
+  var extents = List.filled(max(outcome.example.transaction_count() + 1, 2), Extent {})
+  for column, edit extent in extents { extent.make_room_for(notation.transaction_name(column)) }
+  for row, step in outcome.example.steps {
+    // Leaving room for the longest title stops a column from jumping when its status changes.
+    extents[step.transaction].make_room_for(wording.column_title(step.transaction, :aborted))
+    extents[step.transaction].make_room_for(wording.cell_text(outcome, row))
+  }
+
+  extents
+}
 
 // Moves the cursor as near to this cell as the grid allows.
 pub fn App.move_to(edit self, row: Int, column: Int) {
@@ -241,5 +257,6 @@ fn App.restore(edit self, version: Version) {
 fn App.display(edit self, take analysis: Analysis) {
   @analysis = Frozen.of(analysis)
   @arrows = Frozen.of(arrows.lay_out(@analysis))
+  @extents = Frozen.of(measure_columns(@analysis.outcome))
   @pan = 0
 }

@@ -43,8 +43,9 @@ pub fn width(arrows: [Arrow]) -> Int {
   (farthest.lane + 1) * lane_width
 }
 
-// Where one row is drawn: its line of the frame, the end of its cell's text, and the first lane.
-pub data Place { line: Int, text_end: Int, lanes_left: Int }
+// Where one row is drawn: its last line of the frame, how many it has above that, the end of its
+// cell's text, and the first lane.
+pub data Place { line: Int, lines_above: Size = 0, text_end: Int, lanes_left: Int }
 
 // `cycle_style` marks the cycle. The arrows at the cursor's row stand out from the rest.
 pub fn draw_row(
@@ -71,7 +72,13 @@ pub fn draw_row(
   for arrow in passing {
     text = arrow.text_at(row, is_crossed: arrow.lane < farthest)
     right = place.lanes_left + (arrow.lane + 1) * lane_width
-    frame.put(right - text.char_count(), place.line, text, arrow.style(cursor, cycle_style))
+    style = arrow.style(cursor, cycle_style)
+    frame.put(right - text.char_count(), place.line, text, style)
+    if span(arrow.link).0 < row {
+      for line in place.line - place.lines_above..place.line {
+        frame.put(right - 1, line, "│", style)
+      }
+    }
   }
 }
 

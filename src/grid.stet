@@ -3,59 +3,107 @@ import extra/tui { Frame, Style }
 import ./app { App }
 import ./arrows
 import ./example { Row, Transaction }
-import ./notation
+import ./scrolling { first_shown }
 import ./wording
+import ./wrapping
 
 // The row of titles, and the rule below it.
 pub const header_rows = 2
+const neighbor_lines = 3
 const rule_style = Style { dim: true }
 
 // Where a column's cells begin, and how wide they are. A rule follows each column.
 data Column { left: Int, width: Int }
 
+// A row that's in view: the line of the frame on which it begins, and its cell's lines. The spare
+// row has no transaction, and one empty line.
+data ShownRow { row: Row, transaction: Transaction?, top: Int, lines: List<Text> }
+
 pub fn draw(edit frame: Frame, app: App) {
-  row_count = app.example().steps.size + 1
-  margin = max("{row_count}".size, 2) + 3
-  shown_rows = min(row_count, max(frame.rows - header_rows, 0))
-  top = first_shown(app.row, shown_rows, row_count)
+  margin = margin_width(app)
+  var columns = lay_out(app, frame.columns)
+  rows = shown_rows(app, columns, max(frame.rows - header_rows, 0))
 
   // The row numbers stay put while the rest scrolls sideways.
   var body = Frame.new((max(frame.columns - margin, 0), frame.rows))
-  var columns = lay_out(app)
   scroll_sideways(edit columns, app, body.columns)
   for transaction, column in columns {
     if column.left < body.columns and column.left + column.width >= 0 {
-      draw_column(edit body, app, transaction, column, top, shown_rows)
+      draw_column(edit body, app, transaction, column, rows)
     }
   }
 
-  draw_arrows(edit body, app, columns, top, shown_rows)
-  if shown_rows > 0 { draw_cursor(edit body, app, columns[app.column], top) }
-  frame.put_frame(margin, 0, body)
-  draw_margin(edit frame, app, margin, top, shown_rows)
-}
-
-// Keeps `focus` in the middle, without scrolling past either end.
-fn first_shown(focus: Int, shown: Int, total: Int) -> Int {
-  (focus - shown / 2).clamp(0, max(total - shown, 0))
-}
-
-fn lay_out(app: App) -> List<Column> {
-  var widths = List.filled_by(app.column_count(), column => notation.transaction_name(column).size)
-  for row, step in app.example().steps {
-    // Leaving room for the longest title stops a column from jumping when its status changes.
-    title = wording.column_title(step.transaction, :aborted)
-    text = wording.cell_text(app.analysis.outcome, row)
-    widths[step.transaction] = max(widths[step.transaction], max(title.size, text.char_count()))
+  draw_arrows(edit body, app, columns, rows)
+  if rows.first_where(shown => shown.row == app.row) is some(shown) {
+    draw_cursor(edit body, app, columns[app.column], shown)
   }
 
+  frame.put_frame(margin, 0, body)
+  draw_margin(edit frame, app, margin, rows)
+}
+
+// The lines that wrapping adds to the `count` rows at the cursor. Only the cursor's row has to be
+// whole, so a huge cell beside it doesn't take over the screen.
+pub fn wrapped_lines(app: App, screen_width: Size, count: Size) -> Size {
+  columns = lay_out(app, screen_width)
+  top = first_shown(app.row, count, row_count(app))
+  var added = 0
+  for row in top..min(top + count, row_count(app)) {
+    size = cell_lines(app, columns, row).size
+    added += (if row == app.row { size } else { min(size, neighbor_lines) }) - 1
+  }
+
+  added
+}
+
+fn row_count(app: App) -> Size { app.example().steps.size + 1 }
+
+fn margin_width(app: App) -> Size { max("{row_count(app)}".size, 2) + 3 }
+
+fn lay_out(app: App, screen_width: Size) -> List<Column> {
+  // Each column has a space on either side of its text, and a rule.
+  room = screen_width - margin_width(app) - 3 * app.extents.size - arrows.width(app.arrows)
   var columns = List<Column>(), left = 0
-  for width in widths {
+  for width in wrapping.widths(app.extents, room) {
     columns.push(Column { left, width: width + 2 })
     left += width + 3
   }
 
   columns
+}
+
+fn cell_lines(app: App, columns: [Column], row: Row) -> List<Text> {
+  step = app.example().steps.get(row) else return [""]
+  text = wording.cell_text(app.analysis.outcome, row)
+  wrapping.lines(text, columns[step.transaction].width - 2).map(line => "{line}")
+}
+
+fn shown_rows(app: App, columns: [Column], room: Size) -> List<ShownRow> {
+  // Each row takes a line at least, so no others could be in view.
+  (first, end) = (max(app.row - room, 0), min(app.row + room + 1, row_count(app)))
+  cells = List.filled_by(end - first, at => cell_lines(app, columns, first + at))
+  var rows = List<ShownRow>(), top = header_rows
+  for at, size in scrolling.share_lines(cells.map(lines => lines.size), app.row - first, room) {
+    if size == 0 { continue }
+    transaction = app.example().steps.get(first + at)?.transaction
+    rows.push(ShownRow { row: first + at, transaction, top, lines: cut_short(cells[at], size) })
+    top += size
+  }
+
+  rows
+}
+
+// The last line stays if it can, since it has the result and meets the arrows.
+fn cut_short(lines: [Text], size: Size) -> List<Text> {
+  if lines.size <= size { return copy lines }
+  var kept = copy lines[..max(size - 1, 1)]
+  kept[kept.size - 1].add("…")
+  if size > 1 { kept.push(lines[lines.size - 1]) }
+  kept
+}
+
+fn Column.text_left(self, line: Size) -> Int {
+  @left + 1 + if line == 0 { 0 } else { wrapping.indent }
 }
 
 fn right_edge(columns: [Column]) -> Int {
@@ -76,8 +124,7 @@ fn draw_column(
   app: App,
   transaction: Transaction,
   column: Column,
-  top: Row,
-  shown_rows: Int,
+  rows: [ShownRow],
 ) {
   status = app.example().status(transaction)
   title_style = Style { bold: status is not none, dim: status is none }
@@ -85,11 +132,21 @@ fn draw_column(
   frame.put(column.left + column.width, 0, "│", rule_style)
   frame.put(column.left, 1, "─".repeat(column.width) + "┼", rule_style)
 
-  for row in top..top + shown_rows {
-    line = header_rows + row - top
-    frame.put(column.left + column.width, line, "│", rule_style)
-    style = Style { dim: status is some(:aborted) }
-    put_marking_cuts(edit frame, column.left + 1, line, text_in(app, row, transaction), style)
+  for shown in rows {
+    draw_rule(edit frame, column.left + column.width, shown)
+    if shown.transaction == transaction {
+      draw_cell(edit frame, column, shown, Style { dim: status is some(:aborted) })
+    }
+  }
+}
+
+fn draw_rule(edit frame: Frame, left: Int, shown: ShownRow) {
+  for at in 0..shown.lines.size { frame.put(left, shown.top + at, "│", rule_style) }
+}
+
+fn draw_cell(edit frame: Frame, column: Column, shown: ShownRow, style: Style) {
+  for at, text in shown.lines {
+    put_marking_cuts(edit frame, column.text_left(at), shown.top + at, text, style)
   }
 }
 
@@ -101,16 +158,16 @@ fn put_marking_cuts(edit frame: Frame, left: Int, line: Int, text: Str, style: S
   if left < frame.columns < end { frame.put(frame.columns - 1, line, "…", style) }
 }
 
-fn draw_arrows(edit frame: Frame, app: App, columns: [Column], top: Row, shown_rows: Int) {
-  steps = app.example().steps
+fn draw_arrows(edit frame: Frame, app: App, columns: [Column], rows: [ShownRow]) {
   is_offending = app.analysis.verdict is :not_serializable(_)
   cycle_style = Style { color: if is_offending { :red } else { :yellow }, bold: true }
   lanes_left = right_edge(columns)
-  for row in top..min(top + shown_rows, steps.size) {
-    text = wording.cell_text(app.analysis.outcome, row)
-    text_end = columns[steps[row].transaction].left + 1 + text.char_count()
-    place = arrows.Place { line: header_rows + row - top, text_end, lanes_left }
-    arrows.draw_row(edit frame, app.arrows, row, place, app.row, cycle_style)
+  for shown in rows {
+    transaction = shown.transaction else continue
+    last = shown.lines.size - 1
+    text_end = columns[transaction].text_left(last) + shown.lines[last].char_count()
+    place = arrows.Place { line: shown.top + last, lines_above: last, text_end, lanes_left }
+    arrows.draw_row(edit frame, app.arrows, shown.row, place, app.row, cycle_style)
   }
 
   if lanes_left + arrows.width(app.arrows) > frame.columns {
@@ -119,24 +176,21 @@ fn draw_arrows(edit frame: Frame, app: App, columns: [Column], top: Row, shown_r
 }
 
 // This comes last, since an arrow may pass through the cursor's cell.
-fn draw_cursor(edit frame: Frame, app: App, column: Column, top: Row) {
-  (line, style) = (header_rows + app.row - top, Style { reverse: true })
-  frame.put(column.left, line, " ".repeat(column.width), style)
-  put_marking_cuts(edit frame, column.left + 1, line, text_in(app, app.row, app.column), style)
+fn draw_cursor(edit frame: Frame, app: App, column: Column, shown: ShownRow) {
+  style = Style { reverse: true }
+  for at in 0..shown.lines.size {
+    frame.put(column.left, shown.top + at, " ".repeat(column.width), style)
+  }
+
+  if shown.transaction == app.column { draw_cell(edit frame, column, shown, style) }
 }
 
-fn text_in(app: App, row: Row, transaction: Transaction) -> Text {
-  has_step = app.example().steps.get(row)?.transaction == transaction
-  if has_step { wording.cell_text(app.analysis.outcome, row) } else { "" }
-}
-
-fn draw_margin(edit frame: Frame, app: App, margin: Int, top: Row, shown_rows: Int) {
+fn draw_margin(edit frame: Frame, app: App, margin: Int, rows: [ShownRow]) {
   frame.put(margin - 1, 0, "│", rule_style)
   frame.put(0, 1, "─".repeat(margin - 1) + "┼", rule_style)
-  for row in top..top + shown_rows {
-    line = header_rows + row - top
-    style = Style { bold: row == app.row, dim: row != app.row }
-    frame.put(0, line, "{row + 1}".pad_start(margin - 2), style)
-    frame.put(margin - 1, line, "│", rule_style)
+  for shown in rows {
+    style = Style { bold: shown.row == app.row, dim: shown.row != app.row }
+    frame.put(0, shown.top, "{shown.row + 1}".pad_start(margin - 2), style)
+    draw_rule(edit frame, margin - 1, shown)
   }
 }

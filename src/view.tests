@@ -174,6 +174,7 @@ test "whatever is typed, on any size of screen, the verdict is that of the grid"
     expect app.row <= app.example().steps.size and app.column < app.column_count()
     expect app.analysis.verdict == analysis.analyze(app.example()).verdict
     expect app.arrows.value == arrows.lay_out(app.analysis)
+    expect app.extents.value == App.new(app.analysis).extents.value
   }
 }
 
@@ -308,11 +309,11 @@ test "→ brings into view all of the grid and the arrows that a wide screen sho
 }
 
 test "a side of the view that cuts a cell leaves … at the cut, under the cursor too" {
-  script = "1 write x=1234567; 2 write x=1234567"
-  expect frame_after(script, "g", (23, 24)).text().contains("  1 │ write x = 1234567\n")
-  expect frame_after(script, "g", (22, 24)).text().contains("  1 │ write x = 12345…\n")
-  expect ui.highlighted_text(frame_after(script, "g", (22, 24))).trim() == "write x = 12345…"
-  expect frame_after(script, "ll", (36, 24)).text().contains("  1 │…567 │")
+  script = "1 write x=123456; 2 write x=123456"
+  expect frame_after(script, "g", (22, 24)).text().contains("  1 │ write x = 123456\n")
+  expect frame_after(script, "g", (21, 24)).text().contains("  1 │ write x = 1234…\n")
+  expect ui.highlighted_text(frame_after(script, "g", (21, 24))).trim() == "write x = 1234…"
+  expect frame_after(script, "ll", (35, 24)).text().contains("  1 │…456 │")
 }
 
 // The lines of the screen that have a row of the grid.
@@ -767,4 +768,96 @@ test "the Final line also has the value that every order agrees on, if that's an
 
   var app = app_with(script, initial)
   expect screen_of(edit app, "").lines().any(line => line.trim() == "Final     {shown}")
+}
+
+// The grid's lines, from its titles down to its last row, in a terminal that's 40 rows tall.
+fn grid_lines(edit app: App, keys: Str, width: Int = 80) -> List<Text> {
+  lines = type_into(edit app, keys, (width, 40)).text().lines().map(line => "{line.trim_end()}")
+  lines.filter(line => line.first_bytes(15).contains("│") or line.contains("─┼"))
+}
+
+fn grid_text(edit app: App, keys: Str, width: Int = 80) -> Text {
+  grid_lines(edit app, keys, width).join("\n")
+}
+
+fn highlighted_lines(frame: Frame) -> List<Text> {
+  ui.highlighted_text(frame).lines().map(line => "{line.trim()}")
+}
+
+test "the lost deposit is wrapped to fit 80 columns, wherever the cursor is" {
+  var app = shipped_app("lost-deposit.md")
+  expect grid_text(edit app, "l".repeat(each(0..6))) == """
+        │ T1                           │ T2                           │ T3 │
+    ────┼──────────────────────────────┼──────────────────────────────┼────┼
+      1 │ read balance → 100           │                              │    │
+      2 │                              │ read balance → 100 ─────────────────rw╮
+      3 │ write balance = balance + 10 │                              │    │   │
+        │   → 110 ────────────────────────────────────────────────────────────◀┴─ww╮
+      4 │ commit                       │                              │    │       │
+      5 │                              │ write balance = balance + 20 │    │       │
+        │                              │   → 120 ─────────────────────────────────◀╯
+      6 │                              │ commit                       │    │
+      7 │                              │                              │    │
+    """
+
+  titles = grid_lines(edit app, "")[..2].join("\n")
+  for row in 0..7 {
+    expect grid_text(edit app, "g" + "j".repeat(row)).starts_with(titles)
+  }
+}
+
+// The lines of each step's cell, for a grid that isn't scrolled.
+fn drawn_cells(edit app: App, width: Int = 80) -> List<List<Text>> {
+  var cells = List<List<Text>>()
+  for line in grid_lines(edit app, "G", width)[2..] {
+    parts = line.split_text("│").map(part => "{part}")
+    if not parts[0].is_blank() { cells.push([]) }
+    step = app.example().steps.get(cells.size - 1) else return cells[..cells.size - 1]
+    cells[cells.size - 1].push(parts[step.transaction + 1].cut_text("─").0[1..].trim_end())
+  }
+
+  panic("the spare row isn't in view")
+}
+
+// The number of each row that's wrapped, and its lines with "/" between them.
+fn wrapped_rows(edit app: App, width: Int = 80) -> List<Text> {
+  var rows = List<Text>()
+  for row, lines in drawn_cells(edit app, width) {
+    if lines.size > 1 { rows.push("{row + 1}: {lines.join("/")}") }
+  }
+
+  rows
+}
+
+test "the widths follow the terminal's, and an example that fits isn't wrapped" {
+  var app = shipped_app("lost-deposit.md")
+  narrow = drawn_cells(edit app)
+  expect drawn_cells(edit app, 91) == narrow
+  expect wrapped_rows(edit app, 92).is_empty()
+  expect grid_text(edit app, "", 92) == grid_text(edit app, "", 200)
+
+  app = shipped_app(
+    each(
+      "blind-write.md",
+      "lost-update.md",
+      "read-only-anomaly.md",
+      "read-skew.md",
+      "write-skew.md",
+    )
+  )
+  expect grid_text(edit app, "") == grid_text(edit app, "", 200)
+}
+
+test "a wrapped cell is one row to the cursor, and its export isn't wrapped" {
+  io.save("a.md", samples.shipped_text("lost-deposit.md"))
+  var (file, opened) = document.open("a.md", "a.md")
+  var app = App.new(opened)
+  both: List<Text> = ["write balance = balance + 10", "→ 110"]
+  expect highlighted_lines(type_with(edit app, edit file, "gjj", (80, 40))) == both
+  expect highlighted_lines(type_with(edit app, edit file, "j", (80, 40))) == ["commit"]
+  expect highlighted_lines(type_with(edit app, edit file, "k", (80, 40))) == both
+  _ = type_with(edit app, edit file, "\r", (80, 40))
+  expect app.typed == "write balance = balance + 10"
+  expect type_with(edit app, edit file, "{escape}e", (80, 40)).text().contains("Exported to a.md")
+  expect io.read_text("a.md") == samples.shipped_text("lost-deposit.md")
 }

@@ -42,7 +42,7 @@ fn ends_with_sign(bytes: [u8]) -> Bool {
 }
 
 // How wide a column's text is with nothing wrapped, and with every break taken.
-pub data Extent { whole: Size, least: Size }
+pub data Extent { whole: Size = 0, least: Size = 0 }
 
 pub fn Extent.make_room_for(edit self, text: Str) {
   @whole = max(@whole, text.char_count())

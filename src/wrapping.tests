@@ -29,7 +29,7 @@ test "any cell is wrapped as the plain model wraps it" (seed: u64) {
 }
 
 test "a column keeps room for its widest piece, with its indent" {
-  var extent = Extent { whole: 0, least: 0 }
+  var extent = Extent {}
   extent.make_room_for("read x → 9223372036854775807")
   extent.make_room_for("commit")
   expect extent == Extent { whole: 28, least: 23 }
