@@ -502,3 +502,19 @@ pub fn wrap(text: Str, width: Int) -> List<Text> {
 
   lines
 }
+
+// How wide each column's text is, given its cells and the room that they have between them.
+pub fn column_widths(columns: [List<Text>], room: Int) -> List<Int> {
+  widest = columns.flat_map(cells => cells.map(text => text.char_count())).max() else 0
+  for limit in reverse 16..=max(widest, 16) {
+    widths = columns.map(cells => {
+      whole = cells.map(text => text.char_count()).max() else 0
+      piece = cells.flat_map(text => wrap(text, 0)).map(line => line.char_count()).max() else 0
+      if whole <= limit { whole } else { max(limit, piece) }
+    })
+
+    if widths.sum() <= room or limit == 16 { return widths }
+  }
+
+  panic("16 is always taken")
+}

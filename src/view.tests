@@ -861,3 +861,140 @@ test "a wrapped cell is one row to the cursor, and its export isn't wrapped" {
   expect type_with(edit app, edit file, "{escape}e", (80, 40)).text().contains("Exported to a.md")
   expect io.read_text("a.md") == samples.shipped_text("lost-deposit.md")
 }
+
+fn snapshot_app(script: Str, initial: Str) -> App {
+  App.new(analysis.analyze(example_of(script, :snapshot, initial)))
+}
+
+test "a write skew is wrapped before its minus, and other arrows run past a wrapped row" {
+  reads = "1 read checking; 1 read savings; 2 read checking; 2 read savings"
+  writes = "1 write checking=checking-150; 2 write savings=savings-150"
+  var app = snapshot_app("{reads}; {writes}; 1 commit; 2 commit", "checking=100, savings=100")
+  expect grid_lines(edit app, "")[3..11].join("\n") == """
+      2 │ read savings → 100 ────────────────────────────────────────────────────rw╮
+      3 │                              │ read checking → 100 ────────────────rw╮   │
+      4 │                              │ read savings → 100           │    │   │   │
+      5 │ write checking = checking    │                              │    │   │   │
+        │   - 150 → -50 ──────────────────────────────────────────────────────◀╯   │
+      6 │                              │ write savings = savings      │    │       │
+        │                              │   - 150 → -50 ───────────────────────────◀╯
+      7 │ commit                       │                              │    │
+    """
+}
+
+const read_only_anomaly = "2 read checking; 2 read savings; 1 read savings; "
+  + "1 write savings=savings+20; 1 commit; 3 read checking; 3 read savings; 3 commit; "
+  + "2 write checking=checking-11; 2 commit"
+
+test "three transactions with formulas fit 80 columns" {
+  var app = snapshot_app(read_only_anomaly, "")
+  expect wrapped_rows(edit app)
+    == ["4: write savings/  = savings + 20/  → 20", "9: write checking/  = checking - 11/  → -11"]
+  expect not grid_text(edit app, "").contains("more ▶")
+}
+
+fn long_sum(terms: Int) -> App {
+  app_with("1 read x; 1 write y=x{"+x".repeat(terms - 1)}", "x=1")
+}
+
+test "a long formula takes all the room that there is" {
+  var app = long_sum(30)
+  expect wrapped_rows(edit app) == ["2: write y = x{" + x".repeat(14)}/ {" + x".repeat(15)} → 30"]
+}
+
+test "a number is never broken, and is whole while the cursor is on it" {
+  var app = app_with("1 read x; 2 read x; 3 read x", "x={Int.max_value()}")
+  expect grid_text(edit app, "").contains("more ▶")
+  for keys in ["g", "jl", "jl"] {
+    expect highlighted_lines(type_into(edit app, keys, (80, 40)))
+      == ["read x", "→ 9223372036854775807"]
+  }
+
+  expect grid_text(edit app, "").contains("│…372036854775807 │")
+}
+
+// One line of the grid, without its row's number, and the part of a cell's text that's on it.
+data PlainLine { chars: List<Char>, text: Text }
+
+// The lines of the grid's steps before any scrolling, if the terminal is this wide. The arrows'
+// lanes are taken from a screen on which nothing is wrapped.
+fn plain_grid(edit app: App, width: Int) -> List<PlainLine> {
+  steps = copy app.example().steps
+  var columns = List.filled_by(app.column_count(), column => List.filled(1, "T{column + 1}"))
+  for row, step in steps {
+    columns[step.transaction].push("T{step.transaction + 1}_(aborted)")
+    columns[step.transaction].push(cell(app, row + 1))
+  }
+
+  lanes_size = arrows.width(app.arrows)
+  widths = model.column_widths(columns, width - 5 - 3 * columns.size - lanes_size)
+  lanes_left = model.column_widths(columns, 9999).sum() + 3 * columns.size
+  var lines = List<PlainLine>()
+  for row, wide in grid_rows(edit app, 5 + lanes_left + lanes_size) {
+    (column, lanes) = (steps[row].transaction, copy wide[lanes_left..])
+    wrapped = model.wrap(cell(app, row + 1), widths[column])
+    for at, text in wrapped {
+      cells = List.filled_by(widths.size, other => if other == column { text } else { "" })
+      var chars = List
+        .filled_by(widths.size, other => " {cells[other].pad_end(widths[other])} │")
+        .join("")
+        .char_list()
+      if at < wrapped.size - 1 {
+        chars.append(lanes.map(char => if char is '│' | '╯' | '┴' { '│' } else { ' ' }))
+      } else {
+        text_end = widths[..column].sum() + 3 * column + 1 + text.char_count()
+        if lanes.has('─') {
+          for x in text_end + 1..chars.size { chars[x] = '─' }
+        }
+
+        chars.extend(lanes)
+      }
+
+      lines.push(PlainLine { chars, text: text.trim() })
+    }
+  }
+
+  lines
+}
+
+// Whether the screen has those lines, at some distance from their left, with "…" at each cut.
+fn shows_plain_grid(edit app: App, lines: [PlainLine], width: Int) -> Bool {
+  screen = type_into(edit app, "", (width, lines.size + 20))
+    .text()
+    .lines()[4..4 + lines.size]
+    .map(line => copy line.pad_end(width).char_list()[5..])
+  total = lines.first()?.chars.size else return true
+  size = min(total, width - 5)
+  List.filled_by(total - size + 1, left => left).any(left => {
+    List.filled_by(lines.size, at => at).all(at => {
+      screen[at][..size] == cut_line(lines[at].chars, lines[at].text, left, left + size)
+    })
+  })
+}
+
+test "at any width, each line of a cell is whole, out of view, or has … where it's cut" {
+  script = List.filled_by(6, at => "{at + 1} read balance").join("; ")
+  var app = app_with(script, "balance=1000000")
+  width = each(40..=80)
+  lines = plain_grid(edit app, width)
+  expect lines.map(line => line.text).join("/")
+    == List.filled(6, "read balance/→ 1000000").join("/")
+  for column in 0..=6 {
+    for row in [column, 6] {
+      app.move_to(row, column)
+      expect shows_plain_grid(edit app, lines, width)
+    }
+  }
+}
+
+test "any grid is drawn as the plain model wraps it, at any width" (seed: u64) {
+  var rng = random.new(seed), app = App.new(analysis.analyze(model.formula_example(seed)))
+  (before, width) = (markdown.write(app.analysis), 20 + rng.below(130))
+  lines = plain_grid(edit app, width)
+  for _ in 0..app.column_count() + 2 {
+    expect shows_plain_grid(edit app, lines, width)
+    app.move_right()
+  }
+
+  expect markdown.write(app.analysis) == before
+}
