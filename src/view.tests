@@ -998,3 +998,50 @@ test "any grid is drawn as the plain model wraps it, at any width" (seed: u64) {
 
   expect markdown.write(app.analysis) == before
 }
+
+test "a short terminal has all of the cursor's wrapped row, and three whole rows from 14 up" {
+  var app = each(deposit_app(), snapshot_app(read_only_anomaly, ""))
+  (height, cells) = (each(12..=20), drawn_cells(edit app))
+  for row, step in copy app.example().steps {
+    app.move_to(row, step.transaction)
+    frame = type_into(edit app, "", (80, height))
+    expect highlighted_lines(frame) == cells[row].map(line => "{line.trim()}")
+    expect shown_rows(frame).has(row + 1)
+      and shown_rows(frame).size >= if height < 14 { 1 } else { 3 }
+    expect frame.text().contains("Not serializable") and frame.text().contains("q quit")
+    if height >= 14 {
+      lines = frame.text().lines().filter(line => line.first_bytes(7).ends_with("│"))
+      expect lines.size - 1 == shown_rows(frame).sum(number => cells.get(number - 1)?.size else 1)
+    }
+  }
+}
+
+test "whatever is typed among wrapped rows, the cursor's row is in view and whole" (seed: u64) {
+  var rng = random.new(seed), app = App.new(analysis.analyze(model.formula_example(seed)))
+  groups = formula_keys.split(' ').list()
+  for _ in 0..20 {
+    _ = type_into(edit app, groups[rng.below(groups.size)] + escape)
+    (width, height) = (40 + rng.below(60), 12 + rng.below(10))
+    whole = highlighted_lines(type_into(edit app, "", (width, 80)))
+    frame = type_into(edit app, "", (width, height))
+    expect shown_rows(frame).has(app.row + 1) and frame.text().contains(" r read")
+    if whole.size <= 4 {
+      expect highlighted_lines(frame) == whole
+      if height >= 14 {
+        expect shown_rows(frame).size >= min(3, app.example().steps.size + 1)
+      }
+    }
+  }
+}
+
+test "a cell that's taller than the screen shows its first lines, … and its result" {
+  var app = long_sum(1000)
+  lines = highlighted_lines(type_into(edit app, "k", (80, each(12, 24))))
+  expect lines[0].starts_with("write y = x + x") and lines[lines.size - 1].ends_with("+ x → 1000")
+  expect lines[lines.size - 2].ends_with("+ x…") and lines.count(line => line.contains("…")) == 1
+
+  // Beside the cursor, it doesn't crowd out the rest of the screen.
+  frame = type_into(edit app, each("k", "j"))
+  expect shown_rows(frame) == [1, 2, 3]
+  expect ["Reads see", "Final", "+ x…", "→ 1000"].all(text => frame.text().contains(text))
+}
