@@ -34,6 +34,15 @@ pub fn share_out(height: Size, cycle_size: Size, notice_size: Size, wrapped_line
     notice_size.clamp(1, 6) <= result.status_rows <= max(notice_size, 1)
   }
 
+  // Wrapped rows get their lines before the extras or the links do, and no more than they need.
+  claim if height >= 12 and (result.extras_left_out < extra_count or result.link_rows > 1) {
+    result.grid_rows >= wrapped_lines + if height >= 14 { 3 } else { 1 }
+  }
+
+  claim if result.extras_left_out > 0 {
+    result.grid_rows <= wrapped_lines + if height >= 14 { 3 } else { 1 }
+  }
+
   // The links give way first.
   claim if result.link_rows > 1 {
     result.extras_left_out == 0

@@ -8,6 +8,9 @@ pub fn first_shown(focus: Int, shown: Int, total: Int) -> Int {
 // Shares `room` lines among rows that would take `sizes` lines. A row that gets none is out of
 // view.
 pub fn share_lines(sizes: [Size], cursor: Size, room: Size) -> List<Size> {
+  claim result.size == sizes.size and result.sum() <= room
+  claim result[cursor] == min(sizes[cursor], room)
+
   var given = List.filled(sizes.size, Size(0))
   given[cursor] = min(sizes[cursor], room)
   var left = room - given[cursor]
@@ -16,7 +19,13 @@ pub fn share_lines(sizes: [Size], cursor: Size, room: Size) -> List<Size> {
   count = if left >= 2 { min(3, sizes.size) } else { 1 }
   var top = first_shown(cursor, count, sizes.size), end = top + count
   for _ in 0..room {
+    invariant given.size == sizes.size and given.sum() + left <= room and left >= 0
+    invariant given[cursor] == min(sizes[cursor], room) and (left == 0 or sizes[cursor] <= room)
+
     for row in top..end {
+      invariant given.size == sizes.size and given.sum() + left <= room and left >= 0
+      invariant given[cursor] == min(sizes[cursor], room) and (left == 0 or sizes[cursor] <= room)
+
       if left > 0 and given[row] < sizes[row] {
         given[row] += 1
         left -= 1
@@ -26,6 +35,10 @@ pub fn share_lines(sizes: [Size], cursor: Size, room: Size) -> List<Size> {
 
   // Any others are whole, and keep the cursor in the middle.
   loop {
+    invariant given.size == sizes.size and given.sum() + left <= room and left >= 0
+    invariant given[cursor] == min(sizes[cursor], room) and (left == 0 or sizes[cursor] <= room)
+    invariant top <= cursor < end
+
     fits_above = top > 0 and sizes[top - 1] <= left
     fits_below = end < sizes.size and sizes[end] <= left
     if not fits_above and not fits_below { return given }

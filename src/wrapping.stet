@@ -8,9 +8,17 @@ const narrowest = 16
 
 // Returns the lines without their indents. Each takes as much as fits, and at least one piece.
 pub fn lines(text: Str, width: Int) -> List<Str> {
+  claim result.join(" ") == text
+  claim every at in 0..result.size - 1 { not is_sign_last(result[at].bytes) }
+
   var done = List<Str>(), start = 0, end = piece_end(text, 0)
   var used = text[..end].char_count()
   while end < text.size {
+    invariant start <= end <= text.size
+    invariant end == text.size or (text[end] == ' ' and not is_sign_last(text.bytes[..end]))
+    invariant every line in done { not is_sign_last(line.bytes) }
+    invariant text.bytes[..start] == if done.is_empty() { [] } else { done.join(" ").bytes + [' '] }
+
     next = piece_end(text, end + 1)
     size = text[end + 1..next].char_count()
     if used + 1 + size <= width {
@@ -25,6 +33,14 @@ pub fn lines(text: Str, width: Int) -> List<Str> {
 
   done.push(text[start..])
   done
+}
+
+spec fn is_sign_last(line: [u8]) -> Bool {
+  line.ends_with("=")
+    or line.ends_with("→")
+    or line.ends_with("+")
+    or line.ends_with("-")
+    or line.ends_with("*")
 }
 
 // The first space from `start` on at which a line may break, or else the end of the text.
@@ -53,10 +69,24 @@ pub fn Extent.make_room_for(edit self, text: Str) {
 
 // Narrows the widest columns to one width: the largest at which they add up to no more than `room`.
 pub fn widths(extents: [Extent], room: Int) -> List<Size> {
+  claim result.size == extents.size
+  claim every at, width in result {
+    width >= extents[at].least and width >= min(extents[at].whole, 16)
+  }
+
+  claim if extents.sum(extent => narrowed(extent, 16)) <= room { result.sum() <= room }
+  claim if extents.sum(extent => max(extent.whole, extent.least)) <= room {
+    every at, width in result { width >= extents[at].whole }
+  }
+
   widest = extents.map(extent => extent.whole).max() else 0
   var limit = narrowest
   while limit < widest and extents.sum(extent => extent.within(limit + 1)) <= room { limit += 1 }
   extents.map(extent => extent.within(limit))
+}
+
+spec fn narrowed(extent: Extent, limit: Int) -> Int {
+  max(if extent.whole <= limit { extent.whole } else { limit }, extent.least)
 }
 
 fn Extent.within(self, limit: Size) -> Size { max(min(@whole, limit), @least) }
