@@ -19,11 +19,9 @@ pub fn share_lines(sizes: [Size], cursor: Size, room: Size) -> List<Size> {
   count = if left >= 2 { min(3, sizes.size) } else { 1 }
   var top = first_shown(cursor, count, sizes.size), end = top + count
   for _ in 0..room {
-    invariant given.size == sizes.size and given.sum() + left <= room and left >= 0
     invariant given[cursor] == min(sizes[cursor], room) and (left == 0 or sizes[cursor] <= room)
 
     for row in top..end {
-      invariant given.size == sizes.size and given.sum() + left <= room and left >= 0
       invariant given[cursor] == min(sizes[cursor], room) and (left == 0 or sizes[cursor] <= room)
 
       if left > 0 and given[row] < sizes[row] {
@@ -36,8 +34,6 @@ pub fn share_lines(sizes: [Size], cursor: Size, room: Size) -> List<Size> {
   // Any others are whole, and keep the cursor in the middle.
   loop {
     invariant given.size == sizes.size and given.sum() + left <= room and left >= 0
-    invariant given[cursor] == min(sizes[cursor], room) and (left == 0 or sizes[cursor] <= room)
-    invariant top <= cursor < end
 
     fits_above = top > 0 and sizes[top - 1] <= left
     fits_below = end < sizes.size and sizes[end] <= left

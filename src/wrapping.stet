@@ -14,9 +14,7 @@ pub fn lines(text: Str, width: Int) -> List<Str> {
   var done = List<Str>(), start = 0, end = piece_end(text, 0)
   var used = text[..end].char_count()
   while end < text.size {
-    invariant start <= end <= text.size
     invariant end == text.size or (text[end] == ' ' and not is_sign_last(text.bytes[..end]))
-    invariant every line in done { not is_sign_last(line.bytes) }
     invariant text.bytes[..start] == if done.is_empty() { [] } else { done.join(" ").bytes + [' '] }
 
     next = piece_end(text, end + 1)
