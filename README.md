@@ -53,6 +53,21 @@ stop after a fraction of a second for each such group, and say "Undecided".
 An export has a cell for every row and column, and is kept in memory. So 2,000 transactions of three
 steps make a file of 200 MB, and take 500 to 700 MB to open and export.
 
+## Wide cells
+If the grid and its arrows are wider than the terminal, the widest columns are narrowed to one width
+at which it all fits, and their cells are wrapped:
+
+```
+  3 │ write balance = balance + 10 │                              │    │   │
+    │   → 110 ────────────────────────────────────────────────────────────◀┴─ww╮
+```
+
+A wrapped cell is still one row, and its arrows meet its last line. A line breaks only at a space, and
+never right after `=`, `→` or an operator. No column is narrowed to less than 16 characters, or than
+a piece that can't be broken. A grid that's still too wide scrolls sideways, and `…` marks where the
+view cuts a cell. A cell that's too tall for the screen has `…` where lines are left out. Exports
+aren't wrapped.
+
 ## Formulas
 A write may hold a formula in place of a number. Type `w` `balance=balance+10⏎`, and the cell shows
 `write balance = balance + 10 → 110`. A formula has whole numbers, names, `+`, `-`, `*`, a leading
@@ -130,6 +145,14 @@ the `y` answered. Ctrl-C and signals never ask.
 The grid is given at least one below its titles, or three from 14 rows up, and a cycle at least one.
 That the parts are drawn in those rows, with the cursor's row among them, is only tested.
 
+**Proved about wrapping:** a cell's lines, joined by single spaces, are exactly its text, and no line
+but the last ends with `=`, `→` or an operator. Given each column's measurements, none is narrowed if
+they all fit, none is narrowed below 16 characters or its widest piece, and they fit the room if they
+would at 16. The rows in view are given no more lines than the grid has, and the cursor's row gets
+all that it needs of those. Measuring the columns and the room, that the width is the largest and
+each line takes as much as fits, and the drawing, with its `…` and arrows, are only tested. They're
+compared with a plain model, on random grids at random widths.
+
 **Checked on every call,** so a bug would cause a panic, and not a wrong verdict:
 - Before a serial order is offered, it's replayed. It's proved that this can't be skipped, and that
   it accepts an order exactly when that has each committed transaction once, and running them one at
@@ -163,5 +186,6 @@ That the parts are drawn in those rows, with the cursor's row among them, is onl
 | serial, runs | What a one-at-a-time run is, the check of an order, and the runs that `o` lists |
 | proofs/ | Why a replay ends as it says, and why the search misses no order |
 | app, view, layout, grid, arrows | Editing, the keys and the screen |
+| wrapping, scrolling | A cell's lines and the columns' widths, and which rows are in view |
 | wording, markdown, document | The sentences, the export's format and its file |
-| model.tests | A slow, plain database that the tests compare with |
+| model.tests | A slow, plain database, and plain wrapping, that the tests compare with |
