@@ -108,50 +108,59 @@ A file is refused, with exit code 1, the line's number and what to mend, if:
 - A title begins with `T` and a number that isn't its column's.
 
 ## What's proved, checked and tested
+The proofs are about the grid that the program holds, and what it works out from that. Turning your
+keys or your file into that grid, and the results into words and drawings, is only tested.
+
 **Proved,** for every grid:
 - A read sees its transaction's own latest write. If there's none, it sees the latest value
   committed before the read (or before the transaction's start, with snapshots), or else the initial
   value. It never sees another transaction's uncommitted write.
 - A write's value is its formula, worked out exactly from what its own transaction last read or
-  wrote, with every value on the way inside 64 bits. Working a grid out fails only at a write that
-  has no such value. Turning your text into a formula's operations is only tested.
+  wrote. Working a grid out fails only if a formula has a name with no such value, or leaves 64 bits.
 - Every item that a step or an initial value names ends with its latest committed value.
 - Each link, in a cycle or not, joins two actual cells of two different committed transactions, and
   points the right way. In a `wr` link, the read saw that very write. A `ww` or `rw` link leads to
-  the next version after the one that was written or read, where a version is a transaction's last
-  write of the item, and versions are ordered by commit. No such link is missing.
+  the next version after the one that was written or read. A version is a transaction's last write
+  of the item, and versions are ordered by commit. No such link is missing, except that a read of a
+  transaction's own write has none.
 - The links of a reported cycle close into a loop.
-- A search of up to 8 transactions never gives up. Which ones count as linked is only tested, and
-  so is that "Undecided" is said only after a search has given up.
+- The search for an order never gives up on 8 transactions or fewer. Which ones are searched together
+  is only tested, and so is that "Undecided" is said only after a search has given up.
 - No transaction has a step below its commit or abort.
 
-**Proved about the one-at-a-time list:** with one to four committed transactions it has every order,
-and with more just the order of commits. Each has the final values and the topmost differing read,
-or the first write to overflow, that running it with its formulas worked out afresh gives. It
-matches exactly when that run gives every committed read and the final values. The value that the
-Final line is given as the one-at-a-time one is one that every order ends with. Putting all that into
-words is only tested, and so is that the orders are sorted, with none twice.
+**Proved about the one-at-a-time list:**
+- With one to four committed transactions it has every order, and with more just the order of
+  commits. That they're sorted, with none twice, is only tested.
+- Each order's final values and topmost differing read, or its first write to overflow, are what
+  running it gives, with its formulas worked out afresh.
+- An order "matches" exactly when its run gives every committed read and the final values.
+- Every order ends with the value that's worked out for the Final line's "one at a time".
 
-**Proved about the file:** nothing but opening and exporting reaches a file, and opening only reads.
-An export is told to replace other work only when `y` has been pressed. Whether a file holds other
-work is only tested.
+**Proved about your file and your work:**
+- Nothing but opening and exporting reaches a file, and opening only reads.
+- An export gets permission to replace other work only when you press `y`. That it notices other
+  work, and stops if it has no permission, is only tested.
+- `q` quits, and `n` starts a new example, only if you press `y`, or the example on the screen was
+  found to be the one last opened or exported, or (for `n`) it has no steps and all its initial
+  values are 0. That comparison is only tested. It doesn't look at the file, which something else may
+  have changed since. Ctrl-C and signals never ask.
 
-**Proved about your work:** `q` quits, and `n` starts a new example, only if the one on the screen has
-been compared with the last export and found the same, or `y` has been pressed, or (for `n`) it has
-no steps and all its initial values are 0. That comparison is only tested, and so is which question
-the `y` answered. Ctrl-C and signals never ask.
+In both rules about `y`, which question it answered is only tested.
 
-**Proved about the screen:** from 12 rows up, the rows that its parts are given add up to its height.
-The grid is given at least one below its titles, or three from 14 rows up, and a cycle at least one.
-That the parts are drawn in those rows, with the cursor's row among them, is only tested.
+**Proved about the screen and wrapping:**
+- In a terminal of 12 lines or more, the lines given to the screen's parts add up to its height. The
+  grid gets at least one below its titles, or three from 14 up, and a cycle gets at least one. A
+  wrapped row may take all of the grid's lines.
+- The rows in view share no more lines than the grid has, and the cursor's row gets its lines first.
+- A cell's lines, joined by single spaces, are exactly its text. No line but the last ends with `=`,
+  `→` or an operator.
+- No column is narrowed if they all fit, and none below 16 characters or its widest piece. If they
+  would fit at 16, they're made to fit.
 
-**Proved about wrapping:** a cell's lines, joined by single spaces, are exactly its text, and no line
-but the last ends with `=`, `→` or an operator. Given each column's measurements, none is narrowed if
-they all fit, none is narrowed below 16 characters or its widest piece, and they fit the room if they
-would at 16. The rows in view are given no more lines than the grid has, and the cursor's row gets
-all that it needs of those. Measuring the columns and the room, that the width is the largest and
-each line takes as much as fits, and the drawing, with its `…` and arrows, are only tested. They're
-compared with a plain model, on random grids at random widths.
+Measuring the columns and the room for them is only tested. So is that the columns are as wide as
+they can be, that each line takes as much as fits, and that the cursor's row, the arrows and each `…`
+are drawn where they should be. Tests compare the wrapped grid with a plain model, on random grids at
+random widths.
 
 **Checked on every call,** so a bug would cause a panic, and not a wrong verdict:
 - Before a serial order is offered, it's replayed. It's proved that this can't be skipped, and that
