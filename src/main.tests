@@ -169,9 +169,9 @@ test "Alt-Backspace at a prompt doesn't turn the rest of the name into commands"
   expect run_typing(["rx\r", "wcount", "\x1b\x7f", "qty=5\r", "\x03"]) == 130
 }
 
-// examples/lost-update.md with these lines, counted from 1, in place of its own.
-fn lost_update_with(changes: [(Int, Str)]) -> Text {
-  var lines = shipped_text("lost-update.md").lines().map(line => "{line}")
+// A file in examples/ with these lines, counted from 1, in place of its own.
+fn shipped_with(name: Str, changes: [(Int, Str)]) -> Text {
+  var lines = shipped_text(name).lines().map(line => "{line}")
   for (number, line) in changes { lines[number - 1] = line }
   lines.join("\n") + "\n"
 }
@@ -186,14 +186,14 @@ test "a table that would open as a different example is refused, with its line a
     (7, "| Row | T1 | T21 |", "Line 7: The column titled T21 is T2"),
   )
 
-  edited = lost_update_with([(number, line)])
+  edited = shipped_with("lost-update.md", [(number, line)])
   io.save("interleaving.md", edited)
   expect run_typing(["q"]) == 1 and exported() == edited
   expect Log.lines.any(logged => logged.contains(message))
 }
 
 test "other titles, wrong numbers and a table of notes don't change the example" {
-  edited = lost_update_with([
+  edited = shipped_with("lost-update.md", [
     (7, "| Row | Teller | T2 (open) |"),
     (9, "| 1 | read balance → -7 | |"),
     (10, "| 1 | | read balance → |"),
@@ -258,4 +258,59 @@ test "each example that ships opens, and is exported unchanged with no question"
   io.save("interleaving.md", shipped_text("{name}.md"))
   expect run_typing(["e", "q"]) == 0 and Stdout.out.contains("Exported")
   expect exported() == shipped_text("{name}.md")
+}
+
+// A file in examples/ with more lines above the one that has this number.
+fn shipped_adding(name: Str, number: Int, added: Str) -> Text {
+  shipped_with(name, [(number, "{added}\n{shipped_text(name).lines()[number - 1]}")])
+}
+
+// Opens a file that has to be refused and left alone, and returns what the program says.
+fn refusal_of(text: Str) -> Text {
+  io.save("interleaving.md", text)
+  if run_typing(["e", "y", "q"]) != 1 or exported() != text { panic("it wasn't refused") }
+  Log.lines.join("\n")
+}
+
+// Opens a file, and returns the export that replaces it.
+fn export_over(text: Str) -> Text {
+  io.save("interleaving.md", text)
+  if run_typing(["e", "y", "q"]) != 0 { panic("it didn't open") }
+  exported()
+}
+
+test "a draft in a comment is refused, above the grid or below it" {
+  draft = "<!-- First draft:\n\n| Row | T1 |\n|-|-|\n| 1 | read alice |\n| 2 | commit |\n\n-->\n"
+  (above, number, grid) = each((7, 18, "lines 9 to 12"), (18, 22, "lines 7 to 16"))
+  message = refusal_of(shipped_adding("write-skew.md", above, draft))
+  expect message.contains("Line {number}: This looks like a row") and message.contains(grid)
+}
+
+test "a note between two rows is refused, at the row below it" {
+  note = each("Bob commits too.", "### Bob commits too")
+  row = each("| 8   |  | commit  |", "8 | | commit", "| | | commit |")
+  message = refusal_of(shipped_with("write-skew.md", [(16, "\n{note}\n\n{row}")]))
+  expect message.contains("Line 19: This looks like a row") and message.contains("lines 7 to 15")
+}
+
+const table_of_notes = """
+
+  ## Notes
+
+  | Row | Note |
+  |-|-|
+  | 5 | write skew begins here |
+  | 8 | commit comes too late |
+  | Level | read committed |
+
+  """
+
+test "a table of notes may mention steps" {
+  expect export_over(shipped_text("write-skew.md") + table_of_notes)
+    == shipped_text("write-skew.md")
+}
+
+test "a table of notes is refused if it has a row's number and a whole step" {
+  expect refusal_of(shipped_text("write-skew.md") + table_of_notes + "| 8 | commit |\n")
+    .contains("Line 43: This looks like a row")
 }
