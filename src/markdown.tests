@@ -291,6 +291,90 @@ test "a grid opens with every step that it holds, under its own title, or is ref
   }
 }
 
+// A line of a file that a person has added to, and what it is to them.
+type Meaning = titles | row(Int, Action) | other
+data HandLine { text: Text, meaning: Meaning = :other }
+
+fn plain_lines(text: Str) -> List<HandLine> {
+  text.split('\n').map(line => HandLine { text: line })
+}
+
+fn file_of(lines: [HandLine]) -> Text { lines.map(line => line.text).join("\n") }
+
+// A step as a row, in any of the ways that Markdown and README.md allow.
+fn hand_row(step: Step, edit rng: random.Rng) -> HandLine {
+  start = pick(edit rng, ["| 8 |", "|12|", "    | 007 |", "\t| -1 |", "3 |", "| |", "||"])
+  has_result = step.action is :read(_) or step.action.has_formula()
+  result = if has_result { pick(edit rng, ["", " →", " → 5", "→-7"]) } else { "" }
+  end = pick(edit rng, ["", "|", " | |  "])
+  cells = "{" |".repeat(step.transaction)} {notation.action_text(step.action)}{result}"
+  HandLine { text: start + cells + end, meaning: :row(step.transaction, step.action) }
+}
+
+fn hand_grid(steps: [Step], edit rng: random.Rng) -> List<HandLine> {
+  var lines: List<HandLine> = [HandLine { text: "| Row | T1 |", meaning: :titles }]
+  lines.append(plain_lines("|-|-|"))
+  for step in steps { lines.push(hand_row(step, edit rng)) }
+  lines
+}
+
+const notes = [
+  "Bob commits too.",
+  "commit",
+  "| commit |",
+  "| 5 | write skew begins here |",
+  "| 8 | commit → too late |",
+  "| | read x, then abort |",
+  "| Level | read committed |",
+  "1 | 2",
+]
+
+// A note, a row or a whole draft, below some text or in a comment or a code block.
+fn hand_block(edit rng: random.Rng) -> List<HandLine> {
+  steps = copy model.random_example(u64(rng.below(1000))).steps.first_items(rng.below(3))
+  content = match rng.below(4) {
+    0 => hand_grid(steps, edit rng)
+    1 => steps.map(step => hand_row(step, edit rng))
+    else => plain_lines(notes[rng.below(notes.size)])
+  }
+
+  frames = [("<!--", "-->"), ("```", "```"), ("## Notes", ""), ("Before:\n", "")]
+  (opening, closing) = frames[rng.below(frames.size)]
+  plain_lines("\n{opening}") + content + plain_lines("\n{closing}\n")
+}
+
+test "a file opens with every step that's written as a row, or names the topmost that's left out" {
+  seed = u64(each(0..500))
+  var rng = random.new(seed), example = model.formula_example(seed)
+  var lines = plain_lines(export_of(example).cut_text("\n| Row").0)
+  lines.append(hand_grid(example.steps, edit rng))
+
+  // From the bottom up, so that no block lands in another. Titles and their dashes stay together.
+  for at in reverse 0..=lines.size {
+    if rng.below(10) == 0 and lines.get(at - 1)?.meaning is not some(:titles) {
+      lines = lines[..at] + hand_block(edit rng) + lines[at..]
+    }
+  }
+
+  // The grid is the first table titled Row, and ends at a blank line.
+  first = lines.find_where(line => line.meaning is :titles) else panic("it has no grid")
+  size = lines[first..].find_where(line => line.text.is_empty()) else (lines.size - first)
+  var written = List<(Int, Action)>(), left_out = List<Int>()
+  for at, line in lines {
+    :row(transaction, action) = line.meaning else continue
+    written.push((transaction, action))
+    if not first <= at < first + size { left_out.push(at + 1) }
+  }
+
+  opened = example_in(file_of(lines)) catch Unreadable(problem) {
+    expect not left_out.is_empty() and problem.line_number == left_out[0]
+    expect problem.reason.contains("lines {first + 1} to {first + size}")
+    return
+  }
+
+  expect steps_in(opened) == written
+}
+
 const shipped = embed "../examples/"
 
 test "each file in examples/ is just what exporting it would write" {
