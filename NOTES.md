@@ -12,7 +12,7 @@ None.
 4. I'm told that no order matches only when none does.
 5. Each link in a reported cycle points to two actual cells, and the links close into a loop.
 6. What I export is the example on my screen, and exporting never silently replaces other work.
-7. A file opens with every step that its grid holds, or is refused.
+7. A file opens with every step that's written as a row, anywhere in it, or is refused.
 8. Neither `n` nor `q` takes away an example that I haven't exported without asking me.
 9. From 12 rows up, the row that my next key would edit is in view, unless a dialog covers it.
 10. A write's value is its formula worked out from what its own transaction last read or wrote,
@@ -58,6 +58,8 @@ None.
 - A file that isn't an example is refused, with exit code 1. So are two kinds that would break rule
   7: one with a step in place of a row's number, and one in which the blank line after the grid is
   followed by a row that leaves out its first `|`, such as `5 | | commit`.
+- Outside the grid, a cell is a whole step only if nothing but a whole number follows its `→`. So
+  `| 8 | commit → too late |` is a note. A mistake inside the grid is named before a row outside it.
 - Exporting asks first if the file holds anything but this example's last export, such as added
   notes, or another example. `n` begins another, and undo and redo can go from one to the other.
 - An export may be huge if there are thousands of transactions. There's no limit on its size.

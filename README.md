@@ -97,10 +97,16 @@ You can change the lines `- Reads see:` and `- Initial values:`, and add, remove
 grid's rows, with one step in each. You can also write notes above or below the grid. All else is
 worked out again, including the number after a read's or a formula's `→`, which you can leave out.
 Rows and columns count by position, so the rows' numbers, "(open)", "(aborted)" and titles such as
-"Teller" are ignored. Keep the title "Row", by which the grid is found. An export doesn't keep notes
-or titles, and asks before it replaces them.
+"Teller" are ignored. Keep the title "Row", since the first table that has it is the grid. An export
+doesn't keep notes or titles, and asks before it replaces them.
+
+A file holds one example, and a line in a comment or a code block counts like any other. So keep a
+draft in a file of its own.
 
 A file is refused, with exit code 1, the line's number and what to mend, if:
+- A line outside the grid looks like a row: it has cells split by `|`, the first is a whole number or
+  empty, and a later one is a whole step, with or without its `→`. A table of notes may have
+  `| 8 | commit comes too late |`, but not `| 8 | commit |`.
 - A blank line splits the grid. The first blank line ends it, so the next line with any text can't
   begin with `|`. A table of notes needs a heading or other text above it.
 - A cell has `→` and isn't a read or a formula, or has anything after it but a whole number.
@@ -183,7 +189,8 @@ random widths.
   edits and in every order.
 - The rest of what comes after the verdict: the screen and its keys, undo, the text of the export and
   reading it back. Exporting is tested with random edits, other people's notes, several programs at
-  once, and crashes. Opening is tested on random grids with the slips that a hand makes.
+  once, and crashes. Opening is tested on random grids with the slips that a hand makes, and with
+  notes and drafts anywhere in the file.
 
 ## The code
 | In src/ | What it has |

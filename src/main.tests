@@ -203,7 +203,7 @@ test "other titles, wrong numbers and a table of notes don't change the example"
     (14, "| 1 | | commit |"),
   ])
 
-  io.save("interleaving.md", edited + "\n| Row | Note |\n|-|-|\n| 4 | commit |\n")
+  io.save("interleaving.md", edited + "\n| Row | Note |\n|-|-|\n| 4 | commit early |\n")
   expect run_typing(["e", "y", "q"]) == 0 and exported() == shipped_text("lost-update.md")
 }
 
@@ -284,6 +284,11 @@ test "a draft in a comment is refused, above the grid or below it" {
   (above, number, grid) = each((7, 18, "lines 9 to 12"), (18, 22, "lines 7 to 16"))
   message = refusal_of(shipped_adding("write-skew.md", above, draft))
   expect message.contains("Line {number}: This looks like a row") and message.contains(grid)
+}
+
+test "a second grid is refused at its first row, even with no text above it" {
+  message = refusal_of(shipped_adding("write-skew.md", 7, "| Row | T1 |\n|-|-|\n| 1 | commit |\n"))
+  expect message.contains("Line 13: This looks like a row") and message.contains("lines 7 to 9")
 }
 
 test "a note between two rows is refused, at the row below it" {

@@ -135,15 +135,7 @@ pub fn parse(text: Str) -> Analysis {
     fail mistake(header_at + 2 + refusal.row, wording.refusal(refusal.transaction))
   }
 
-  end = header_at + 2 + steps.size
-  if lines[end..].find_where(line => not line.is_blank()) is some(gap)
-      and is_row(lines[end + gap]) {
-    fail mistake(
-      end + gap,
-      "Remove the blank lines above this row or, if it begins a table of notes, put a heading there.",
-    )
-  }
-
+  check_notes(lines, header_at, header_at + 2 + steps.size)
   analysis.analyze(example) catch write {
     fail mistake(header_at + 2 + write.row, "This write {wording.write_problem(write)}")
   }
@@ -173,8 +165,38 @@ fn check_titles(line: Str, at: Size) {
   }
 }
 
+// The grid is the lines from `start` to `end`. Any other that's meant as a row would be lost.
+fn check_notes(lines: [Str], start: Size, end: Size) {
+  next = lines[end..].find_where(line => not line.is_blank()).map(gap => end + gap)
+  above = lines[..start].find_where(is_row_with_step)
+  below = lines[end..].find_where(is_row_with_step).map(gap => end + gap)
+  split = if next is some(at) and could_continue_grid(lines[at]) { next } else { none }
+  stray = above else below else split else return
+  advice = if stray == next {
+    "Remove the blank lines above this row or, if it begins a table of notes, put a heading there."
+  } else {
+    "This looks like a row, but it's outside the grid. Join it to the grid, or reword or remove it."
+  }
+
+  fail mistake(stray, "{advice} The grid was found on lines {start + 1} to {end}.")
+}
+
+// Whether it's a row wherever it stands. A note may mention a step, so only a whole one counts.
+fn is_row_with_step(line: Str) -> Bool {
+  cells = cells_of(line)
+  (cells[0].is_blank() or is_whole_number(cells[0])) and cells[1..].any(is_whole_step)
+}
+
+fn is_whole_step(cell: Str) -> Bool {
+  (text, result) = cell.cut_text("→")
+  _ = notation.parse_action(text) catch _ { return false }
+  may_follow_arrow(result else "")
+}
+
+fn may_follow_arrow(text: Str) -> Bool { text.is_blank() or is_whole_number(text.trim()) }
+
 // Markdown lets a row leave out its first |. Then it's told from a note by what its cells hold.
-fn is_row(line: Str) -> Bool {
+fn could_continue_grid(line: Str) -> Bool {
   (before, some(_)) = line.cut('|') else return false
   if before.is_blank() { return true }
   cells = cells_of(line)
@@ -205,7 +227,7 @@ fn parse_step(line: Str, at: Size) -> Step {
       fail mistake(at, "Only a read or a formula has a →. Remove it, and what follows it.")
     }
 
-    if not (value.is_blank() or is_whole_number(value.trim())) {
+    if not may_follow_arrow(value) {
       fail mistake(at, "Only a whole number may follow →. Give each step a row of its own.")
     }
   }

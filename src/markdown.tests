@@ -233,7 +233,7 @@ fn HandTable.edit_harmlessly(edit self, edit rng: random.Rng) {
     "Step | Note\n",
     "1 | 2\n",
   ])
-  @below = "\n{heading}| Row | T2 |\n|-|-|\n| 1 | commit |\n"
+  @below = "\n{heading}| Row | T2 |\n|-|-|\n| 1 | commit first |\n"
 }
 
 test "a grid that's edited only where that's allowed opens with the same steps" (seed: u64) {
