@@ -319,3 +319,22 @@ test "a table of notes is refused if it has a row's number and a whole step" {
   expect refusal_of(shipped_text("write-skew.md") + table_of_notes + "| 8 | commit |\n")
     .contains("Line 43: This looks like a row")
 }
+
+const snapshot_line = "- Reads see: a snapshot from the transaction's start"
+
+test "a second line for the mode is refused, even if it agrees or is in a comment" {
+  name = each("read-skew.md", "write-skew.md")
+  message = refusal_of(shipped_adding(name, 3, "<!-- The fix:\n{snapshot_line}\n-->\n"))
+  expect message.contains(`Line 7: Line 4 begins "- Reads see:" too.`)
+}
+
+test "a second line of initial values is refused" {
+  lines = "- Initial values: alice = 1\n- Initial values: bob = 1"
+  expect refusal_of(shipped_with("write-skew.md", [(4, lines)]))
+    .contains(`Line 5: Line 4 begins "- Initial values:" too.`)
+}
+
+test "a file holds one example" {
+  expect refusal_of(shipped_text("write-skew.md") + shipped_text("read-skew.md"))
+    .contains("Line 37: Line 3 begins")
+}
