@@ -375,6 +375,40 @@ test "a file opens with every step that's written as a row, or names the topmost
   expect steps_in(opened) == written
 }
 
+test "a file opens with the only mode and initial values that it gives, or names the second" {
+  seed = u64(each(0..200))
+  var rng = random.new(seed), example = model.random_example(seed)
+  var lines = plain_lines(export_of(example))
+
+  // The line is another example's, or else the same again. It goes beside any blank line.
+  label = each("- Reads see:", "- Initial values:")
+  other = export_of(model.random_example(seed + u64(rng.below(2))))
+  setting = other.lines().first_where(line => line.starts_with(label)) else panic("it has none")
+  added = pick(edit rng, [
+    setting,
+    "<!--\n{setting}\n\n-->",
+    "```\n{setting}\n\n```",
+    "{label} what?",
+    "Try {setting}",
+    "> {setting}",
+  ])
+
+  gaps = List.filled_by(lines.size, at => at).filter(at => lines[at].text.is_empty())
+  gap = gaps[rng.below(gaps.size)]
+  lines = lines[..gap] + plain_lines("\n{added}") + lines[gap..]
+  given = List
+    .filled_by(lines.size, at => at + 1)
+    .filter(number => { lines[number - 1].text.starts_with(label) })
+
+  opened = example_in(file_of(lines)) catch Unreadable(problem) {
+    expect given.size == 2 and problem.line_number == given[1]
+    expect problem.reason.starts_with("Line {given[0]} ")
+    return
+  }
+
+  expect given.size == 1 and opened == example
+}
+
 const shipped = embed "../examples/"
 
 test "each file in examples/ is just what exporting it would write" {
