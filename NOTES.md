@@ -21,6 +21,7 @@ None.
 12. A cell's lines, joined by single spaces without their indents, are exactly its text.
 13. No name or number in a cell is shown in part without `…`.
 14. The terminal's width changes nothing in the example, its verdict or its export.
+15. A file opens with its one mode and all its initial values, or is refused.
 
 ## Other rules that a user would notice
 - A row holds one step, so no two steps happen at once.
@@ -60,6 +61,7 @@ None.
   followed by a row that leaves out its first `|`, such as `5 | | commit`.
 - Outside the grid, a cell is a whole step only if nothing but a whole number follows its `→`. So
   `| 8 | commit → too late |` is a note. A mistake inside the grid is named before a row outside it.
+- A line that's indented or quoted doesn't begin with a setting's label, so it isn't a setting.
 - Exporting asks first if the file holds anything but this example's last export, such as added
   notes, or another example. `n` begins another, and undo and redo can go from one to the other.
 - An export may be huge if there are thousands of transactions. There's no limit on its size.

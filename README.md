@@ -107,6 +107,7 @@ A file is refused, with exit code 1, the line's number and what to mend, if:
 - A line outside the grid looks like a row: it has cells split by `|`, the first is a whole number or
   empty, and a later one is a whole step, with or without its `→`. A table of notes may have
   `| 8 | commit comes too late |`, but not `| 8 | commit |`.
+- Two lines begin `- Reads see:`, or two begin `- Initial values:`, even if they agree.
 - A blank line splits the grid. The first blank line ends it, so the next line with any text can't
   begin with `|`. A table of notes needs a heading or other text above it.
 - A cell has `→` and isn't a read or a formula, or has anything after it but a whole number.
@@ -190,7 +191,7 @@ random widths.
 - The rest of what comes after the verdict: the screen and its keys, undo, the text of the export and
   reading it back. Exporting is tested with random edits, other people's notes, several programs at
   once, and crashes. Opening is tested on random grids with the slips that a hand makes, and with
-  notes and drafts anywhere in the file.
+  notes, drafts and second settings anywhere in the file.
 
 ## The code
 | In src/ | What it has |

@@ -141,10 +141,17 @@ pub fn parse(text: Str) -> Analysis {
   }
 }
 
-// Returns the index of the line that begins with `label`, and the rest of that line.
+// Returns the index of the only line that begins with `label`, and the rest of that line.
 fn find_setting(lines: [Str], label: Str) -> (Size, Text) {
   at = lines.find_where(line => line.starts_with(label))
     else fail Unreadable { line_number: none, reason: "It has no line that begins \"{label}\"." }
+
+  if lines[at + 1..].find_where(line => line.starts_with(label)) is some(gap) {
+    fail mistake(
+      at + 1 + gap,
+      "Line {at + 1} begins \"{label}\" too. A file holds one example, so reword or remove one of them.",
+    )
+  }
 
   (at, lines[at].trim_prefix(label).trim())
 }
