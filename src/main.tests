@@ -338,3 +338,32 @@ test "a file holds one example" {
   expect refusal_of(shipped_text("write-skew.md") + shipped_text("read-skew.md"))
     .contains("Line 37: Line 3 begins")
 }
+
+test "the initial values may go on over the lines below" {
+  values = each(
+    " alice = 1,\n  bob = 1",
+    " alice = 1,\nbob = 1",
+    " alice = 1, bob =\n  1",
+    "\n  alice = 1, bob = 1",
+  )
+
+  text = shipped_with("write-skew.md", [(4, "- Initial values:{values}")])
+  expect export_over(text.replace("\n", each("\n", "\r\n"))) == shipped_text("write-skew.md")
+}
+
+test "lines of initial values that aren't one list are refused, at the first" {
+  (values, last) = each(
+    (" alice = 1\n  bob = 1", 5),
+    ("\n  - alice = 1\n  - bob = 1", 6),
+    (" alice = 1, bob = 1\n0", 5),
+    (" alice = 1, bob = 1\nBoth are on call.", 5),
+  )
+
+  message = refusal_of(shipped_with("write-skew.md", [(4, "- Initial values:{values}")]))
+  expect message.contains("Line 4: ") and message.contains("go on to line {last}")
+}
+
+test "the grid's titles may follow the initial values at once" {
+  text = shipped_text("write-skew.md").replace("- Final values: alice = 0, bob = 0\n\n", "")
+  expect text.lines()[4].starts_with("| Row") and export_over(text) == shipped_text("write-skew.md")
+}
