@@ -1,5 +1,5 @@
 import random
-import ./example { Action }
+import ./example { Action, Item }
 import ./model
 import ./samples { example_of, lost_update }
 
@@ -407,6 +407,31 @@ test "a file opens with the only mode and initial values that it gives, or names
   }
 
   expect given.size == 1 and opened == example
+}
+
+test "a file opens with all its initial values, however they're wrapped, or is refused at them" {
+  var rng = random.new(u64(each(0..300))), example = example_of(lost_update)
+  values = Map.of_pairs(List.filled_by(1 + rng.below(5), at => (Item("k{at}"), rng.below(19) - 9)))
+  example.set_initial_values(values)
+
+  // Any space may become a line's end, and now and then a comma or another word goes missing.
+  var words = notation.values_text(values).replace(",", " ,").split(' ').list()
+  is_damaged = rng.below(4) == 0
+  if is_damaged { _ = words.remove(rng.below(words.size)) }
+  var setting = "- Initial values:"
+  for word in words {
+    setting.add(pick(edit rng, [" ", " ", " ", "\n", "\n  ", " \r\n\t"]) + word)
+  }
+
+  grid = export_of(example).cut_text("\n\n| Row").1 else panic("it has no grid")
+  ending = pick(edit rng, ["", "\nx = 5\n", " \t\nx = 5\n", "- Try x = 5\nx = 6\n", "#Grid\n"])
+  text = "- Reads see: the latest committed values\n{setting}\n{ending}| Row{grid}"
+  opened = example_in(text) catch Unreadable(problem) {
+    expect is_damaged and problem.line_number == 2
+    return
+  }
+
+  expect not is_damaged and opened == example
 }
 
 const shipped = embed "../examples/"
