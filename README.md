@@ -100,6 +100,9 @@ Rows and columns count by position, so the rows' numbers, "(open)", "(aborted)" 
 "Teller" are ignored. Keep the title "Row", since the first table that has it is the grid. An export
 doesn't keep notes or titles, and asks before it replaces them.
 
+The initial values go on over the lines below, up to a blank line, the grid's titles, or an
+unindented line that begins with `- ` or `#`. They're read as one line, joined by spaces.
+
 A file holds one example, and a line in a comment or a code block counts like any other. So keep a
 draft in a file of its own.
 
@@ -108,6 +111,8 @@ A file is refused, with exit code 1, the line's number and what to mend, if:
   empty, and a later one is a whole step, with or without its `→`. A table of notes may have
   `| 8 | commit comes too late |`, but not `| 8 | commit |`.
 - Two lines begin `- Reads see:`, or two begin `- Initial values:`, even if they agree.
+- The initial values aren't one list, such as `x = 1, y = 2`. So a note below them needs a blank line
+  above it.
 - A blank line splits the grid. The first blank line ends it, so the next line with any text can't
   begin with `|`. A table of notes needs a heading or other text above it.
 - A cell has `→` and isn't a read or a formula, or has anything after it but a whole number.
@@ -190,8 +195,8 @@ random widths.
   edits and in every order.
 - The rest of what comes after the verdict: the screen and its keys, undo, the text of the export and
   reading it back. Exporting is tested with random edits, other people's notes, several programs at
-  once, and crashes. Opening is tested on random grids with the slips that a hand makes, and with
-  notes, drafts and second settings anywhere in the file.
+  once, and crashes. Opening is tested on random grids with the slips that a hand makes, with
+  notes, drafts and second settings anywhere in the file, and with wrapped initial values.
 
 ## The code
 | In src/ | What it has |

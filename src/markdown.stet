@@ -1,7 +1,7 @@
 // The export: the grid and what's worked out from it, as Markdown, which can be read back.
 import ./analysis { Analysis }
 import ./dependency { Link }
-import ./example { Example, Isolation, Step }
+import ./example { Example, Isolation, Item, Step }
 import ./notation { begins_with_action, transaction_name }
 import ./outcome { Outcome }
 import ./wording
@@ -110,14 +110,11 @@ pub fn parse(text: Str) -> Analysis {
     fail mistake(isolation_at, "Reads see {choices}.")
   }
 
-  (initial_at, values) = find_setting(lines, initial_label)
-  example.set_initial_values(notation.parse_values(values) catch e {
-    fail mistake(initial_at, e.message)
-  })
-
+  (initial_at, first_values) = find_setting(lines, initial_label)
   header_at = lines.find_where(line => cells_of(line).first() == "Row")
     else fail Unreadable { line_number: none, reason: "It has no table that begins with Row." }
 
+  example.set_initial_values(parse_initial_values(lines, initial_at, first_values, header_at))
   if not (lines.get(header_at + 1) is some(rule)
       and rule.contains("-")
       and rule.trim_chars(rule_chars).is_empty()) {
@@ -154,6 +151,28 @@ fn find_setting(lines: [Str], label: Str) -> (Size, Text) {
   }
 
   (at, lines[at].trim_prefix(label).trim())
+}
+
+// They begin with `first`, on the line `start`, and may go on below it, as a list's item does in
+// Markdown.
+fn parse_initial_values(lines: [Str], start: Size, first: Str, header_at: Size) -> Map<Item, Int> {
+  var text = "{first}", end = start + 1
+  while end != header_at and lines.get(end) is some(line) and not ends_item(line) {
+    text.add(" {line}")
+    end += 1
+  }
+
+  notation.parse_values(text) catch e {
+    if end == start + 1 { fail mistake(start, e.message) }
+    fail mistake(
+      start,
+      "{e.message} The initial values go on to line {end}, so put commas between them, and a blank line above any note.",
+    )
+  }
+}
+
+fn ends_item(line: Str) -> Bool {
+  line.is_blank() or line.starts_with("- ") or line.starts_with("#")
 }
 
 fn cells_of(line: Str) -> List<Str> {

@@ -1,5 +1,5 @@
 import random
-import ./example { Action, Item }
+import ./example { Action }
 import ./model
 import ./samples { example_of, lost_update }
 
