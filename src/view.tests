@@ -1045,3 +1045,31 @@ test "a cell that's taller than the screen shows its first lines, … and its re
   expect shown_rows(frame) == [1, 2, 3]
   expect ["Reads see", "Final", "+ x…", "→ 1000"].all(text => frame.text().contains(text))
 }
+
+// T1 to T5 each read the balance, and then each in turn adds 10 and commits.
+fn five_deposits() -> App {
+  reads = List.filled_by(5, at => "{at + 1} read balance")
+  writes = List.filled_by(5, at => "{at + 1} write balance=balance+10; {at + 1} commit")
+  app_with((reads + writes).join("; "), "balance=1000")
+}
+
+test "after scrolling to the arrows, Enter shows the cell that it edits" {
+  var app = five_deposits()
+  at_first_read = grid_text(edit app, "g")
+  expect ["│ T1 ", "  1 │ read balance ", "│   → 1000 "].all(text => at_first_read.contains(text))
+
+  at_arrows = grid_text(edit app, "l".repeat(12))
+  expect not at_arrows.contains("T1")
+  for keys in ["\r", escape, "jk"] { expect grid_text(edit app, keys) == at_first_read }
+  expect grid_text(edit app, "l".repeat(12)) == at_arrows
+}
+
+test "the cell that Enter edits isn't cut, in a terminal that has room for it" {
+  var app = shipped_app("lost-deposit.md")
+  for keys in ["gllll\r", "\r"] {
+    screen = type_into(edit app, keys, (50, 24)).text()
+    expect screen.contains("  1 │ read balance ") and screen.contains("│   → 100 ")
+  }
+
+  expect app.prompt is none and app.example() == deposit_app().example()
+}
