@@ -36,6 +36,8 @@ pub type App {
   undoable: List<Frozen<Version>> = [],
   redoable: List<Frozen<Version>> = [],
 }
+  // The view only leaves the cursor behind in the spare column, where it has no step to show.
+  claim @pan == 0 or @column >= @extents.size - 1
 
 pub fn App.new(analysis: Analysis) -> App {
   App {

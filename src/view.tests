@@ -1073,3 +1073,24 @@ test "the cell that Enter edits isn't cut, in a terminal that has room for it" {
 
   expect app.prompt is none and app.example() == deposit_app().example()
 }
+
+test "whatever is typed, however far the view has scrolled, the cursor's step is in view" {
+  seed = u64(each(0..40))
+  var rng = random.new(seed)
+  var app = App.new(analysis.analyze(model.formula_example(seed)))
+  groups = "{formula_keys} {viewing_keys}".split(' ').map(keys => "{keys}")
+  for _ in 0..30 {
+    scrolling = if rng.below(2) == 0 { "{escape}{escape}" + "l".repeat(20) } else { "" }
+    keys = scrolling + groups[rng.below(groups.size)]
+    (width, height) = (45 + rng.below(40), 12 + rng.below(10))
+    lines = highlighted_lines(type_into(edit app, keys, (width, height)))
+    if app.dialog is not none or app.example().steps.get(app.row)?.transaction != app.column {
+      continue
+    }
+
+    // Each of these screens is wide enough for any piece, and tall enough for four lines.
+    whole = highlighted_lines(type_into(edit app, "", (width, 80)))
+    expect whole.join(" ") == cell(app, app.row + 1)
+    expect if whole.size <= 4 { lines == whole } else { lines[0] == whole[0] }
+  }
+}
