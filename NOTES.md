@@ -22,6 +22,8 @@ None.
 13. No name or number in a cell is shown in part without `…`.
 14. The terminal's width changes nothing in the example, its verdict or its export.
 15. A file opens with its one mode and all its initial values, or is refused.
+16. From 12 rows up, the step under the cursor is in view, and whole if there's room, unless a dialog
+    covers it.
 
 ## Other rules that a user would notice
 - A row holds one step, so no two steps happen at once.

@@ -163,6 +163,8 @@ In both rules about `y`, which question it answered is only tested.
 - In a terminal of 12 lines or more, the lines given to the screen's parts add up to its height. The
   grid gets at least one below its titles, or three from 14 up, and a cycle gets at least one. A
   wrapped row may take all of the grid's lines.
+- Scrolling on to the farther arrows lasts only while the cursor is in the last column. That this is
+  the spare one is only tested.
 - The rows in view share no more lines than the grid has, and the cursor's row gets its lines first.
 - A cell's lines, joined by single spaces, are exactly its text. No line but the last ends with `=`,
   `→` or an operator.
@@ -170,9 +172,9 @@ In both rules about `y`, which question it answered is only tested.
   would fit at 16, they're made to fit.
 
 Measuring the columns and the room for them is only tested. So is that the columns are as wide as
-they can be, that each line takes as much as fits, and that the cursor's row, the arrows and each `…`
-are drawn where they should be. Tests compare the wrapped grid with a plain model, on random grids at
-random widths.
+they can be, that each line takes as much as fits, and that the cursor's row and step, the arrows and
+each `…` are drawn where they should be. Tests compare the wrapped grid with a plain model, on random
+grids at random widths, and read the cursor's step from the screen after random keys.
 
 **Checked on every call,** so a bug would cause a panic, and not a wrong verdict:
 - Before a serial order is offered, it's replayed. It's proved that this can't be skipped, and that

@@ -110,7 +110,7 @@ pub fn App.begin_step(edit self, prompt: Prompt) {
 
 pub fn App.begin_change(edit self) {
   step = @example().steps.get(@row) else return
-  @column = step.transaction
+  @move_to(@row, step.transaction)
   @ask(:change_step, notation.action_text(@example().steps[@row].action))
 }
 
