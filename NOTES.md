@@ -57,20 +57,24 @@ None.
 - The offending cycle comes from a group of linked transactions that has no order. It's a shortest
   one once the reads and items that aren't needed to show that are set aside, so a harmless cycle
   isn't blamed. Other cycles may need mending too. In a group of more than 8, or after 200 tries
-  (fewer on a huge grid), the setting aside may stop early, and a harmless link can still be named.
+  (fewer on a huge grid), the setting aside may stop early, and a harmless link or cycle can still
+  be blamed. The owner has settled this.
 - A file that isn't an example is refused, with exit code 1. So are two kinds that would break rule
   7: one with a step in place of a row's number, and one in which the blank line after the grid is
   followed by a row that leaves out its first `|`, such as `5 | | commit`.
 - Outside the grid, a cell is a whole step only if nothing but a whole number follows its `→`. So
   `| 8 | commit → too late |` is a note. A mistake inside the grid is named before a row outside it.
+- The first table titled "Row" is the grid, even if it's a table of notes. The owner has settled this.
+- An item that's given twice in the initial values takes the later value, in a file or at the prompt.
+  The owner has settled this.
 - A line that's indented or quoted doesn't begin with a setting's label, so it isn't a setting.
 - Exporting asks first if the file holds anything but this example's last export, such as added
   notes, or another example. `n` begins another, and undo and redo can go from one to the other.
 - An export may be huge if there are thousands of transactions. There's no limit on its size.
 - `q` asks if the example on the screen hasn't been exported. So does `n`, unless it has no steps and
   all its initial values are 0.
-- `n` and `q` look only at the example on the screen, and never ask about work that only undo or redo
-  could bring back. The owner has settled this.
+- `n` and `q` look only at the example on the screen. They never look at the file, or ask about work
+  that only undo or redo could bring back. The owner has settled this.
 - At that question, `e` exports first. If that fails, or has to ask about replacing the file, the
   example stays on the screen, whatever the answer.
 - From 12 rows up, the screen has the columns' titles, the cursor's row, the verdict's first line,
@@ -89,4 +93,7 @@ None.
   others, every cell in that column uses that width.
 - A line's indent isn't part of its text, so a side of the view that cuts only the indent adds no
   `…`. Nor does one that cuts a title or an arrow, and nor does a dialog that covers part of a cell.
-- Ctrl-C and signals never ask, and lose what hasn't been exported.
+  A prompt cuts its text with no `…`, and the Final line is cut at the screen's edge, whichever items
+  that hides. The owner has settled how titles, prompts, the Final line and covered cells are cut.
+- Ctrl-C and signals never ask, and lose what hasn't been exported. Ctrl-C ends the program even at a
+  prompt. The owner has settled this.

@@ -48,7 +48,8 @@ An arrow points to the transaction that has to come later, because it reads what
 
 If there's a cycle, the program still looks for an order that gives the same values, as
 examples/blind-write.md has. That search is exact for up to 8 linked transactions. With more, it may
-stop after a fraction of a second for each such group, and say "Undecided".
+stop after a fraction of a second for each such group, and say "Undecided". In a group of more than 8,
+it may also blame a harmless cycle, though "Not serializable" is still right.
 
 An export has a cell for every row and column, and is kept in memory. So 2,000 transactions of three
 steps make a file of 200 MB, and take 500 to 700 MB to open and export.

@@ -1,4 +1,6 @@
 # Reviews
+The bugs in both reviews below have been fixed, and the owner has answered their questions. README.md
+and NOTES.md have the rules as they stand.
 
 ## 2027-01-07, after wrapping
 I ran the built program on a terminal, with:

@@ -84,6 +84,10 @@ test "spaces around a name or a value don't matter" {
   expect parse_values("").is_empty()
 }
 
+test "an item that's given twice takes the later value" {
+  expect values_text(parse_values("x = 1, y = 1, y = 0")) == "x = 1, y = 0"
+}
+
 test "each mistake has its own message" {
   expect parse_item(each("", "2x", "_x", "a b", "a|b", "é")) fails :bad_name
   expect parse_assignment("x") fails :no_value
