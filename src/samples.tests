@@ -16,6 +16,11 @@ pub const just_below_half = "x=4611686018427387903"
 pub const stale_read =
   "1 read x; 2 write x=5; 2 commit; 1 write y=x+1; 1 read x; 1 write z=x+y; 1 commit"
 
+// With snapshots, T3 only reads, and yet closes a cycle.
+pub const read_only_anomaly = "2 read checking; 2 read savings; 1 read savings; "
+  + "1 write savings=savings+20; 1 commit; 3 read checking; 3 read savings; 3 commit; "
+  + "2 write checking=checking-11; 2 commit"
+
 const shipped = embed "../examples/"
 
 // The text of a file in examples/.
@@ -50,6 +55,13 @@ pub fn five_counters(end: Str) -> Text {
   var script = "1 read x; 2 read x; 3 read x; 4 read x; 5 read x; 5 write x=x+1; 5 {end}"
   for number in reverse 1..=4 { script.add("; {number} write x=x+1; {number} commit") }
   script
+}
+
+// Each transaction reads what the one before it writes, so the cycle has this many links.
+pub fn ring(size: Int) -> Text {
+  reads = List.filled_by(size, at => "{at + 1} read k{at}")
+  writes = List.filled_by(size, at => "{at + 1} write k{(at + 1) % size}=1; {at + 1} commit")
+  (reads + writes).join("; ")
 }
 
 // T1 sees x and y differ, though everyone else sets them alike, so no serial order matches. But the

@@ -1,43 +1,16 @@
-// A Session runs the view with no terminal.
 import random
 import system { FakeDisk }
-import extra/tui { Frame }
 import ./arrows
 import ./example { Example }
 import ./markdown
 import ./model
-import ./samples { example_of, lost_update }
+import ./samples { example_of, lost_update, read_only_anomaly, ring }
+import ./screen {
+  Screen, app_for, app_of, cell, deposit_app, erase_line, escape, example_after, formula_keys,
+  open_text, roomy, screen_after, shipped_app, type_into, type_with, viewing_keys,
+}
 
 with Fs, Disk = FakeDisk.new()
-
-const escape = "\x1b"
-const erase_line = "\x15"
-
-fn app_for(script: Str) -> App { App.new(analysis.analyze(example_of(script))) }
-
-fn type_into(edit app: App, keys: Str, size: (Int, Int) = (80, 24)) -> Frame {
-  var file = document.open("example.md", "example.md").0
-  type_with(edit app, edit file, keys, size)
-}
-
-fn type_with(edit app: App, edit file: Document, keys: Str, size: (Int, Int) = (80, 24)) -> Frame {
-  var session = ui.Session.new(size)
-  session.send_keys(keys, uses_alt: false)
-  session.render((edit provider) => with ui.View = edit provider { show(edit app, edit file) })
-}
-
-fn frame_after(script: Str, keys: Str, size: (Int, Int) = (80, 24)) -> Frame {
-  var app = app_for(script)
-  type_into(edit app, keys, size)
-}
-
-fn screen_after(script: Str, keys: Str) -> Text { frame_after(script, keys).text() }
-
-fn example_after(script: Str, keys: Str) -> Example {
-  var app = app_for(script)
-  _ = type_into(edit app, keys)
-  app.example()
-}
 
 test "a lost update can be typed in" {
   expect example_after("", "rx\rlrx\rhwx=1\rlwx = 2\rhclc") == example_of(lost_update)
@@ -74,8 +47,8 @@ test "a mistake at a prompt can be corrected or canceled" {
 
 test "the cursor stays in view in a tall, wide grid" {
   script = List.filled_by(60, at => "{at / 3 + 1} write x={at}").join("; ")
-  expect ui.highlighted_text(frame_after(script, "g")).trim() == "write x = 0"
-  expect ui.highlighted_text(frame_after(script, "k" + "l".repeat(19))).trim() == "write x = 59"
+  expect screen_after(script, "g").highlighted_lines() == ["write x = 0"]
+  expect screen_after(script, "k" + "l".repeat(19)).highlighted_lines() == ["write x = 59"]
 }
 
 test "the verdict follows each edit" {
@@ -105,7 +78,7 @@ test "a read says where its value came from" {
 }
 
 test "each dependency is an arrow between two cells" {
-  lines = screen_after(lost_update, "").lines().map(line => line.trim_end())
+  lines = screen_after(lost_update, "").lines()
   expect lines[2..11].join("\n") == """
         │ T1           │ T2           │ T3 │
     ────┼──────────────┼──────────────┼────┼
@@ -120,9 +93,9 @@ test "each dependency is an arrow between two cells" {
 }
 
 test "arrows that don't fit are marked, and scroll into view" {
-  expect not frame_after(lost_update, "", (48, 24)).text().contains("more ▶")
-  expect frame_after(lost_update, "", (47, 24)).text().contains("more ▶")
-  expect frame_after(lost_update, "ll", (47, 24)).text().contains("◀┴─ww╮")
+  expect not screen_after(lost_update, "", (48, 24)).contains("more ▶")
+  expect screen_after(lost_update, "", (47, 24)).contains("more ▶")
+  expect screen_after(lost_update, "ll", (47, 24)).contains("◀┴─ww╮")
 }
 
 test "Enter changes the step in the cursor's row" {
@@ -184,20 +157,14 @@ test "? shows the keys, which do nothing until it's closed" {
 }
 
 test "Tab lists the links of a cycle that's too long for the main screen" {
-  reads = List.filled_by(6, at => "{at + 1} read k{at}")
-  writes = List.filled_by(6, at => "{at + 1} write k{(at + 1) % 6}=1; {at + 1} commit")
-  script = (reads + writes).join("; ")
-  expect screen_after(script, "").contains("and 3 more links")
-  expect screen_after(script, "\t").contains("T2 -rw→ T1: row 2 reads k1 = 0")
+  expect screen_after(ring(6), "").contains("and 3 more links")
+  expect screen_after(ring(6), "\t").contains("T2 -rw→ T1: row 2 reads k1 = 0")
 }
 
 test "a long path leaves room for what reads see" {
   var app = app_for(""), file = document.open("a.md", "some/folder/{"long".repeat(20)}.md").0
-  var session = ui.Session.new((80, 24))
-  session.send_keys("m")
-  frame =
-    session.render((edit provider) => with ui.View = edit provider { show(edit app, edit file) })
-  expect frame.text().contains("transaction's start") and frame.text().contains("…*")
+  screen = type_with(edit app, edit file, "m")
+  expect screen.contains("transaction's start") and screen.contains("…*")
 }
 
 table Move      | keys: Str {
@@ -261,14 +228,17 @@ test "→ reaches the farthest arrows of four transactions on three items" {
 
   // ← or an edit goes straight back to the cursor.
   keys = each("h", "m", "c")
-  expect screen_after(script, "l".repeat(30) + keys) == screen_after(script, "l".repeat(4) + keys)
+  expect screen_after(script, "l".repeat(30) + keys).text()
+    == screen_after(script, "l".repeat(4) + keys).text()
 }
 
-// The rows of the grid that have steps, without their numbers.
-fn grid_rows(edit app: App, width: Int) -> List<List<Char>> {
-  screen = type_into(edit app, "", (width, 60)).text()
-  lines = screen.lines().map(line => line.pad_end(width).char_list())
-  lines[4..4 + app.example().steps.size].map(line => copy line[5..])
+// The first `count` lines of the rows, without their numbers, padded to the terminal's width. The
+// terminal has to be tall enough to show everything.
+fn row_chars(edit app: App, count: Int, size: (Int, Int)) -> List<List<Char>> {
+  screen = type_into(edit app, "", size)
+  lines = copy screen.row_lines()[..count]
+  if screen.lines()[4..4 + count] != lines { panic("the rows don't begin on the fifth line") }
+  lines.map(line => copy line.pad_end(size.0).char_list()[5..])
 }
 
 // What a view from `left` to `end` shows of a whole line, which has `text` in one of its cells.
@@ -287,11 +257,11 @@ fn cut_line(line: [Char], text: Str, left: Int, end: Int) -> List<Char> {
 test "→ brings into view all of the grid and the arrows that a wide screen shows" {
   seed = each(0..30)
   width = 30 + 2 * seed
-  var app = App.new(analysis.analyze(model.crowded_example(u64(seed), 8)))
-  whole = grid_rows(edit app, 400)
+  var app = app_of(model.crowded_example(u64(seed), 8))
+  whole = row_chars(edit app, app.example().steps.size, (400, 60))
   var is_seen = List.filled(whole[0].size, false)
   for _ in 0..app.column_count() + app.arrows.size {
-    part = grid_rows(edit app, width)
+    part = row_chars(edit app, whole.size, (width, 60))
     for left in 0..=is_seen.size - part[0].size {
       end = left + part[0].size
       if List.filled_by(whole.size, row => cut_line(whole[row], cell(app, row + 1), left, end))
@@ -310,25 +280,17 @@ test "→ brings into view all of the grid and the arrows that a wide screen sho
 
 test "a side of the view that cuts a cell leaves … at the cut, under the cursor too" {
   script = "1 write x=123456; 2 write x=123456"
-  expect frame_after(script, "g", (22, 24)).text().contains("  1 │ write x = 123456\n")
-  expect frame_after(script, "g", (21, 24)).text().contains("  1 │ write x = 1234…\n")
-  expect ui.highlighted_text(frame_after(script, "g", (21, 24))).trim() == "write x = 1234…"
-  expect frame_after(script, "ll", (35, 24)).text().contains("  1 │…456 │")
-}
-
-// The lines of the screen that have a row of the grid.
-fn numbered_lines(frame: Frame) -> List<Text> {
-  frame.text()
-    .lines()
-    .filter(line => line.cut_text("│").0.trim().to_int() is not none)
-    .map(line => "{line}")
+  expect screen_after(script, "g", (22, 24)).contains("  1 │ write x = 123456\n")
+  expect screen_after(script, "g", (21, 24)).contains("  1 │ write x = 1234…\n")
+  expect screen_after(script, "g", (21, 24)).highlighted_lines() == ["write x = 1234…"]
+  expect screen_after(script, "ll", (35, 24)).contains("  1 │…456 │")
 }
 
 test "a grid that's scrolled down shows the same rows as a tall screen" {
-  var app = App.new(analysis.analyze(model.crowded_example(u64(each(0..10)), 8)))
+  var app = app_of(model.crowded_example(u64(each(0..10)), 8))
   keys = "k".repeat(each(0, 8))
-  part = numbered_lines(type_into(edit app, keys, (400, 20)))
-  whole = numbered_lines(type_into(edit app, "", (400, 60)))
+  part = type_into(edit app, keys, (400, 20)).row_lines()
+  whole = type_into(edit app, "", (400, 60)).row_lines()
   expect 0 < part.size < whole.size
   expect part[0] != whole[0] and whole.join("\n").contains(part.join("\n"))
 }
@@ -339,11 +301,11 @@ test "the cycle's links are named and marked, and Tab lists the others too" {
   )
   cycle = ["T2 -ww→ T3: row 6 writes x = 1", "T3 -rw→ T2: row 5 reads x = 0"]
   other = "T1 -wr→ T2: row 1 writes y = 1"
-  screen = type_into(edit app, "").text()
+  screen = type_into(edit app, "")
   expect cycle.all(link => screen.contains(link)) and not screen.contains(other)
   expect app.arrows.all(arrow => arrow.is_in_cycle == (arrow.link.item == "x"))
 
-  list = type_into(edit app, "\t").text()
+  list = type_into(edit app, "\t")
   expect cycle.all(link => list.contains(link)) and list.contains(other)
 }
 
@@ -351,28 +313,26 @@ const unexported = "haven't been exported"
 
 test "n asks about an example that hasn't been exported, and can be undone" {
   var app = app_for(""), file = document.open("a.md", "a.md").0
-  expect type_with(edit app, edit file, "rx\rn").text().contains(unexported)
-  screen = type_with(edit app, edit file, each(escape, "n")).text()
+  expect type_with(edit app, edit file, "rx\rn").contains(unexported)
+  screen = type_with(edit app, edit file, each(escape, "n"))
   expect screen.contains("read x → 0") and not screen.contains(unexported)
 
   _ = type_with(edit app, edit file, "ny")
   expect app.example() == Example.new() and Fs.files.is_empty()
-  expect type_with(edit app, edit file, "u").text().contains("read x → 0")
-  expect type_with(edit app, edit file, "q").text().contains("Quit?")
+  expect type_with(edit app, edit file, "u").contains("read x → 0")
+  expect type_with(edit app, edit file, "q").contains("Quit?")
 }
 
 test "n and e export the example, and then start a new one" {
   var app = app_for(""), file = document.open("a.md", "a.md").0
   _ = type_with(edit app, edit file, "rx\rne")
   expect io.read_text("a.md").contains("read x → 0") and app.example() == Example.new()
-  expect not type_with(edit app, edit file, "n").text().contains(unexported)
+  expect not type_with(edit app, edit file, "n").contains(unexported)
 }
 
 test "n doesn't ask about an example that has just been opened" {
-  io.save("a.md", samples.shipped_text("write-skew.md"))
-  var (file, opened) = document.open("a.md", "a.md")
-  var app = App.new(opened)
-  expect not type_with(edit app, edit file, "n").text().contains(unexported)
+  var (app, file) = open_text(samples.shipped_text("write-skew.md"))
+  expect not type_with(edit app, edit file, "n").contains(unexported)
   expect app.example().steps.is_empty()
 }
 
@@ -383,11 +343,10 @@ test "n asks about initial values with no steps, but not about the mode alone" {
 
 test "the example stays if n's export has to ask about replacing the file" {
   annotated = samples.shipped_text("lost-update.md") + "\nMy notes.\n"
-  io.save("a.md", annotated)
-  var (file, opened) = document.open("a.md", "a.md")
-  var app = App.new(opened), switched = copy opened.outcome.example
+  var (app, file) = open_text(annotated)
+  var switched = copy app.example()
   switched.isolation = :snapshot
-  expect type_with(edit app, edit file, "mne").text().contains("Replace the file?")
+  expect type_with(edit app, edit file, "mne").contains("Replace the file?")
 
   answer = each(escape, "y")
   _ = type_with(edit app, edit file, answer)
@@ -412,7 +371,7 @@ const leaving_keys = "n n n q q e e y \x1b u U m gd Grx\r i\x15x=1\r i\x15\r"
 test "an example is only taken away if it's in the file, it's blank, or I said y when asked" {
   var rng = random.new(u64(each(0..40))), app = app_for(""), file = document.open("a.md", "a.md").0
   groups = leaving_keys.split(' ').list()
-  var screen = "", asked_by = ""
+  var is_asking = false, asked_by = ""
   for _ in 0..60 {
     Fs.free_bytes = 1_000_000
     if rng.below(8) == 0 and io.exists("a.md") {
@@ -423,41 +382,30 @@ test "an example is only taken away if it's in the file, it's blank, or I said y
 
     keys = groups[rng.below(groups.size)]
     (before, number, had_dialog) = (copy app.example(), app.example_number, app.dialog is not none)
-    was_asking = screen.contains(unexported)
+    was_asking = copy is_asking
     is_blank = before.steps.is_empty() and before.initial_values.is_empty()
-    var session = ui.Session.new((80, 24))
-    session.send_keys(keys, uses_alt: false)
-    screen = session
-      .render((edit provider) => with ui.View = edit provider { show(edit app, edit file) })
-      .text()
+    screen = type_with(edit app, edit file, keys)
+    is_asking = screen.contains(unexported)
 
     is_cleared = app.example_number != number and keys != "u" and keys != "U"
     is_saved = before == example_in_file()
-    if is_cleared or session.has_quit() {
-      expect is_saved or is_blank or (was_asking and keys == "y")
-    }
+    if is_cleared or screen.has_quit { expect is_saved or is_blank or (was_asking and keys == "y") }
 
     // Each key does what it's for as soon as it may, and otherwise asks or leaves the example
     // alone.
     if not had_dialog and keys is "n" | "q" {
       asked_by = keys
       may_go = is_saved or (is_blank and keys == "n")
-      expect (is_cleared, session.has_quit()) == (may_go and keys == "n", may_go and keys == "q")
-      expect screen.contains(unexported) == not may_go
+      expect (is_cleared, screen.has_quit) == (may_go and keys == "n", may_go and keys == "q")
+      expect is_asking == not may_go
     } else if was_asking {
       may_go = keys == "y" or (keys == "e" and is_saved)
-      expect (is_cleared, session.has_quit())
+      expect (is_cleared, screen.has_quit)
         == (may_go and asked_by == "n", may_go and asked_by == "q")
     }
 
     if had_dialog and not is_cleared { expect app.example() == before }
   }
-}
-
-fn shipped_app(name: Str) -> App { App.new(markdown.parse(samples.shipped_text(name))) }
-
-fn shown_rows(frame: Frame) -> List<Int> {
-  frame.text().lines().filter_map(line => line.cut_text("│").0.trim().to_int())
 }
 
 test "a short terminal shows the cursor's row, the titles and the verdict" {
@@ -469,56 +417,46 @@ test "a short terminal shows the cursor's row, the titles and the verdict" {
 
   for row in 0..=app.example().steps.size {
     for keys in [if row == 0 { "g" } else { "j" }, "r", escape] {
-      frame = type_into(edit app, keys, (80, height))
-      screen = frame.text()
-      expect shown_rows(frame).has(row + 1) and shown_rows(frame).size >= least_rows
+      screen = type_into(edit app, keys, (80, height))
+      expect screen.row_numbers().has(row + 1) and screen.row_numbers().size >= least_rows
       expect screen.contains("│ T1 ") and screen.contains("│ T2 ")
       expect screen.contains("Not serializable") and screen.contains("Tab lists")
       expect screen.contains("T1 reads:") == (keys == "r")
     }
   }
 
-  list = type_into(edit app, "\t", (80, height)).text()
+  list = type_into(edit app, "\t", (80, height))
   expect links.size >= 2 and links.all(link => list.contains(link))
 }
 
-// Each transaction reads what the one before it writes, so the cycle has this many links.
-fn ring(size: Int) -> Example {
-  reads = List.filled_by(size, at => "{at + 1} read k{at}")
-  writes = List.filled_by(size, at => "{at + 1} write k{(at + 1) % size}=1; {at + 1} commit")
-  example_of((reads + writes).join("; "))
-}
-
 fn without_spaces(text: Str) -> Text { text.words().map(word => "{word}").join("") }
-
-const viewing_keys = "g G j j k k h l \x1b[5~ \x1b[6~ J K d c u e e r w i \r rx\r wx\r r1\r \x1b"
 
 test "from 12 rows up, all that an edit needs is in view, whatever is typed" {
   (height, kind) = (each(12..=25), each(0..8))
   seed = u64(8 * height + kind)
   var rng = random.new(seed)
-  var app = App.new(analysis.analyze(match kind {
+  var app = app_of(match kind {
     0 => Example.new()
     1 => model.random_example(seed)
     2 => model.crowded_example(seed, 6)
-    else => ring(kind - 1)
-  }))
+    else => example_of(ring(kind - 1))
+  })
 
   // A long name makes the notice of an export wrap, onto several rows.
   var file = document.open("a.md", "my folder/".repeat(rng.below(16)) + "a.md").0
   groups = viewing_keys.split(' ').list()
   for _ in 0..25 {
-    frame =
+    screen =
       type_with(edit app, edit file, groups[rng.below(groups.size)], (40 + rng.below(60), height))
-    (screen, rows) = (frame.text(), shown_rows(frame))
+    (titles, rows) = (screen.grid_lines()[0], screen.row_numbers())
     title = " {notation.transaction_name(app.column)} "
     expect rows.has(app.row + 1)
-    expect screen.lines().any(line => line.starts_with("    │") and line.contains(title))
+    expect titles.starts_with("    │") and titles.contains(title)
     expect screen.contains(wording.headline(app.analysis.verdict).first_bytes(30))
     if height >= 14 { expect rows.size >= min(3, app.example().steps.size + 1) }
     if app.prompt is not none { expect screen.contains("Esc cancels") }
     if app.notice is some(:done(text) | :refused(text)) {
-      expect without_spaces(screen).contains(without_spaces(text))
+      expect without_spaces(screen.text()).contains(without_spaces(text))
     }
 
     // No link is left out unmentioned, and none is shown at the cost of anything else.
@@ -538,14 +476,14 @@ test "from 12 rows up, all that an edit needs is in view, whatever is typed" {
 
 test "a notice that's taller than the screen is cut short, and the grid stays" {
   var app = app_for(lost_update), file = document.open("a.md", "folder/".repeat(500) + "a.md").0
-  frame = type_with(edit app, edit file, "e", (80, each(12, 14, 24)))
-  expect shown_rows(frame).has(7) and frame.text().contains("Not serializable")
-  expect frame.text().contains("Exported to") and frame.text().contains("…\n r read")
+  screen = type_with(edit app, edit file, "e", (80, each(12, 14, 24)))
+  expect screen.row_numbers().has(7) and screen.contains("Not serializable")
+  expect screen.contains("Exported to") and screen.contains("…\n r read")
 }
 
 test "the whole screen, at 24 rows" {
-  var app = App.new(analysis.analyze(ring(5)))
-  lines = type_into(edit app, "r", (44, 24)).text().lines().map(line => "{line.trim_end()}")
+  var app = app_for(ring(5))
+  lines = type_into(edit app, "r", (44, 24)).lines()
   expect lines.join("\n") == """
      Reads see the latest committe…    example.…
      Initial   k0 = 0, k1 = 0, k2 = 0, k3 = 0, …
@@ -574,45 +512,34 @@ test "the whole screen, at 24 rows" {
     """
 }
 
-fn app_with(script: Str, initial: Str) -> App {
-  App.new(analysis.analyze(example_of(script, initial: initial)))
-}
-
-fn deposit_app() -> App { app_with(samples.lost_deposit, "balance=100") }
-
-// The screen is wide enough for every column.
-fn screen_of(edit app: App, keys: Str) -> Text { type_into(edit app, keys, (200, 40)).text() }
-
-fn cell(app: App, number: Int) -> Text { wording.cell_text(app.analysis.outcome, number - 1) }
-
 // Types the keys, which have to leave the example as it is, and returns the reason that's shown.
 fn refusal_of(edit app: App, keys: Str) -> Text {
   before = copy app.example()
-  screen = screen_of(edit app, keys)
+  screen = type_into(edit app, keys, roomy)
   some(:refused(reason)) = copy app.notice else panic("it wasn't refused")
   if app.example() != before or not screen.contains(reason) { panic("it wasn't refused properly") }
-  _ = screen_of(edit app, escape)
+  _ = type_into(edit app, escape, roomy)
   reason
 }
 
 test "formulas can be typed in, and Enter offers one for editing" {
   var app = app_for("")
   reads = "ibalance=100\rrbalance\rlrbalance\r"
-  screen = screen_of(edit app, "{reads}hwbalance=balance+10\rclwbalance = balance + 20\rc")
+  screen = type_into(edit app, "{reads}hwbalance=balance+10\rclwbalance = balance + 20\rc", roomy)
   expect app.example() == deposit_app().example()
   expect screen.contains("write balance = balance + 10 → 110")
   expect screen.contains("write balance = balance + 20 → 120")
   expect screen.contains("Not serializable") and screen.contains("cycle is T1 → T2 → T1:")
   expect screen.contains("row 3 writes balance = 110, and row 5 replaces it with 120")
 
-  _ = screen_of(edit app, "gjj\r")
+  _ = type_into(edit app, "gjj\r", roomy)
   expect app.typed == "write balance = balance + 10"
-  expect screen_of(edit app, "0\r").contains("write balance = balance + 100 → 200")
+  expect type_into(edit app, "0\r", roomy).contains("write balance = balance + 100 → 200")
 }
 
 test "results follow a step that's moved, the initial values and undo" {
   var app = deposit_app()
-  screen = screen_of(edit app, "gjJJ")
+  screen = type_into(edit app, "gjJJ", roomy)
   expect cell(app, 4) == "read balance → 110" and cell(app, 5).ends_with("→ 130")
   expect screen.lines().any(line => line.trim() == "Final     balance = 130")
   expect screen.contains("Serializable, in the order T1, T2.")
@@ -622,28 +549,28 @@ test "results follow a step that's moved, the initial values and undo" {
     == "The write in row 5 would use balance before T2 has read or written it."
   expect (app.row, app.column) == (3, 1)
 
-  _ = screen_of(edit app, "i{erase_line}balance=7\r")
+  _ = type_into(edit app, "i{erase_line}balance=7\r", roomy)
   expect cell(app, 2).ends_with("→ 17") and cell(app, 5).ends_with("→ 37")
-  _ = screen_of(edit app, "u")
+  _ = type_into(edit app, "u", roomy)
   expect cell(app, 2).ends_with("→ 110") and cell(app, 5).ends_with("→ 130")
 
   // The refused edit left nothing to undo.
-  _ = screen_of(edit app, "uu")
+  _ = type_into(edit app, "uu", roomy)
   expect app.example() == deposit_app().example()
 }
 
 test "a name sees nothing newer than its transaction's last read or write" {
   var app = app_for(samples.stale_read)
-  screen = screen_of(edit app, "")
+  screen = type_into(edit app, "", roomy)
   expect cell(app, 4) == "write y = x + 1 → 1" and cell(app, 6) == "write z = x + y → 6"
   expect screen.contains("Not serializable") and screen.contains("Final     x = 5, y = 1, z = 6")
-  expect screen_of(edit app, "m").contains("Serializable, in the order T1, T2.")
+  expect type_into(edit app, "m", roomy).contains("Serializable, in the order T1, T2.")
   expect cell(app, 6) == "write z = x + y → 1"
 }
 
 test "formulas are worked out in an open transaction, and bad ones are refused" {
-  var app = app_with("1 read x", "x=7, z=1")
-  _ = screen_of(edit app, "wy=2+x*3\rwy=(y-x)*-2\rwy=x-2-1\rwy=-x\rwy=-5\r")
+  var app = app_for("1 read x", initial: "x=7, z=1")
+  _ = type_into(edit app, "wy=2+x*3\rwy=(y-x)*-2\rwy=x-2-1\rwy=-x\rwy=-5\r", roomy)
   expect [2, 3, 4, 5, 6].map(number => cell(app, number)) == [
     "write y = 2 + x * 3 → 23",
     "write y = (y - x) * -2 → -32",
@@ -662,14 +589,14 @@ test "a formula with a misspelled name can be corrected" {
 }
 
 test "initial values that would make a write overflow are refused" {
-  var app = app_with(samples.near_overflow, samples.just_below_half)
+  var app = app_for(samples.near_overflow, initial: samples.just_below_half)
   expect refusal_of(edit app, "i{erase_line}x=4611686018427387904\r")
     == "The write in row 3 would overflow 64 bits."
 }
 
 test "any edit that makes another write overflow is refused, naming that write's row as shown" {
   script = "1 read y; 2 write x=0; 2 commit; 1 read x; 1 write y=x+1; 1 abort"
-  var app = app_with(script, "x={Int.max_value()}")
+  var app = app_for(script, initial: "x={Int.max_value()}")
   keys = each("m", "gjd", "gjjla", "gjjJ", "gjjjK", "gjjlwx={Int.max_value()}\r")
   expect refusal_of(edit app, keys) == "The write in row 5 would overflow 64 bits."
 }
@@ -679,11 +606,8 @@ test "a write can't be moved above its read, or away from it" {
   expect refusal_of(edit app, each("kK", "kH", "kL")).starts_with("The write in row 2 would use x")
 }
 
-const formula_keys = "h j j k k l g G H J K L c a d m u U rx\r ry\r wx=x+y\r wy=x*x\r wx=-x\r "
-  + "wy=3\r \r-x\r \r*4294967296\r \r\x15commit\r i\x15x=4294967296\r i\x15y=2\r"
-
 test "after any edit, each write has what its formula gives in a plain database" (seed: u64) {
-  var rng = random.new(seed), app = App.new(analysis.analyze(model.formula_example(seed)))
+  var rng = random.new(seed), app = app_of(model.formula_example(seed))
   groups = formula_keys.split(' ').list()
   for _ in 0..30 {
     (before, keys) = (copy app.example(), groups[rng.below(groups.size)])
@@ -707,19 +631,19 @@ test "after any edit, each write has what its formula gives in a plain database"
 }
 
 // The lines of the one-at-a-time list that are on the screen.
-fn listed_runs(screen: Str) -> List<Text> {
-  without_scrollbar = screen.replace("┃", "")
+fn listed_runs(screen: Screen) -> List<Text> {
+  without_scrollbar = screen.text().replace("┃", "")
   parts = without_scrollbar.split_text("│").map(part => "{part.trim()}")
   parts.filter(part => part.starts_with("T") and part.contains(": x = "))
 }
 
 test "o lists what each order would give, and follows each edit" {
   var app = deposit_app()
-  screen = screen_of(edit app, "o")
+  screen = type_into(edit app, "o", roomy)
   expect screen.contains("T1, T2: balance = 130; row 2 would read 110, not 100")
   expect screen.contains("T2, T1: balance = 130; row 1 would read 120, not 100")
   expect not screen.contains("more than four")
-  expect screen_of(edit app, "{escape}gjJJo").contains("T1, T2: balance = 130; matches")
+  expect type_into(edit app, "{escape}gjJJo", roomy).contains("T1, T2: balance = 130; matches")
 }
 
 test "o's list closes as Tab's does, takes no other keys, and is mentioned by ?" {
@@ -742,7 +666,7 @@ test "all 24 orders of four can be reached in a short terminal" {
   (script, key) = (samples.five_counters("abort"), each("\x1b[B", "\x1b[6~"))
   var seen = List<Text>()
   for presses in 0..24 {
-    screen = frame_after(script, "o" + key.repeat(presses), (80, 12)).text()
+    screen = screen_after(script, "o" + key.repeat(presses), (80, 12))
     for line in listed_runs(screen) { seen.push_unique(line) }
   }
 
@@ -752,8 +676,8 @@ test "all 24 orders of four can be reached in a short terminal" {
 
 test "the end of a line that's taller than the list can be reached" {
   script = List.filled_by(100, at => "1 write item{at}=1").join("; ") + "; 1 commit"
-  expect not frame_after(script, "o", (80, 12)).text().contains("matches")
-  expect frame_after(script, "o" + "\x1b[B".repeat(30), (80, 12)).text().contains("matches")
+  expect not screen_after(script, "o", (80, 12)).contains("matches")
+  expect screen_after(script, "o" + "\x1b[B".repeat(30), (80, 12)).contains("matches")
 }
 
 test "the Final line also has the value that every order agrees on, if that's another" {
@@ -766,22 +690,12 @@ test "the Final line also has the value that every order agrees on, if that's an
     (samples.five_counters("abort"), "", "x = 1 (4 one at a time)"),
   )
 
-  var app = app_with(script, initial)
-  expect screen_of(edit app, "").lines().any(line => line.trim() == "Final     {shown}")
-}
-
-// The grid's lines, from its titles down to its last row, in a terminal that's 40 rows tall.
-fn grid_lines(edit app: App, keys: Str, width: Int = 80) -> List<Text> {
-  lines = type_into(edit app, keys, (width, 40)).text().lines().map(line => "{line.trim_end()}")
-  lines.filter(line => line.first_bytes(15).contains("│") or line.contains("─┼"))
+  var app = app_for(script, initial: initial)
+  expect type_into(edit app, "", roomy).lines().any(line => line.trim() == "Final     {shown}")
 }
 
 fn grid_text(edit app: App, keys: Str, width: Int = 80) -> Text {
-  grid_lines(edit app, keys, width).join("\n")
-}
-
-fn highlighted_lines(frame: Frame) -> List<Text> {
-  ui.highlighted_text(frame).lines().map(line => "{line.trim()}")
+  type_into(edit app, keys, (width, 40)).grid_lines().join("\n")
 }
 
 test "the lost deposit is wrapped to fit 80 columns, wherever the cursor is" {
@@ -800,7 +714,7 @@ test "the lost deposit is wrapped to fit 80 columns, wherever the cursor is" {
       7 │                              │                              │    │
     """
 
-  titles = grid_lines(edit app, "")[..2].join("\n")
+  titles = type_into(edit app, "", (80, 40)).grid_lines()[..2].join("\n")
   for row in 0..7 {
     expect grid_text(edit app, "g" + "j".repeat(row)).starts_with(titles)
   }
@@ -809,7 +723,7 @@ test "the lost deposit is wrapped to fit 80 columns, wherever the cursor is" {
 // The lines of each step's cell, for a grid that isn't scrolled.
 fn drawn_cells(edit app: App, width: Int = 80) -> List<List<Text>> {
   var cells = List<List<Text>>()
-  for line in grid_lines(edit app, "G", width)[2..] {
+  for line in type_into(edit app, "G", (width, 40)).row_lines() {
     parts = line.split_text("│").map(part => "{part}")
     if not parts[0].is_blank() { cells.push([]) }
     step = app.example().steps.get(cells.size - 1) else return cells[..cells.size - 1]
@@ -849,28 +763,22 @@ test "the widths follow the terminal's, and an example that fits isn't wrapped" 
 }
 
 test "a wrapped cell is one row to the cursor, and its export isn't wrapped" {
-  io.save("a.md", samples.shipped_text("lost-deposit.md"))
-  var (file, opened) = document.open("a.md", "a.md")
-  var app = App.new(opened)
+  var (app, file) = open_text(samples.shipped_text("lost-deposit.md"))
   both: List<Text> = ["write balance = balance + 10", "→ 110"]
-  expect highlighted_lines(type_with(edit app, edit file, "gjj", (80, 40))) == both
-  expect highlighted_lines(type_with(edit app, edit file, "j", (80, 40))) == ["commit"]
-  expect highlighted_lines(type_with(edit app, edit file, "k", (80, 40))) == both
+  expect type_with(edit app, edit file, "gjj", (80, 40)).highlighted_lines() == both
+  expect type_with(edit app, edit file, "j", (80, 40)).highlighted_lines() == ["commit"]
+  expect type_with(edit app, edit file, "k", (80, 40)).highlighted_lines() == both
   _ = type_with(edit app, edit file, "\r", (80, 40))
   expect app.typed == "write balance = balance + 10"
-  expect type_with(edit app, edit file, "{escape}e", (80, 40)).text().contains("Exported to a.md")
+  expect type_with(edit app, edit file, "{escape}e", (80, 40)).contains("Exported to a.md")
   expect io.read_text("a.md") == samples.shipped_text("lost-deposit.md")
-}
-
-fn snapshot_app(script: Str, initial: Str) -> App {
-  App.new(analysis.analyze(example_of(script, :snapshot, initial)))
 }
 
 test "a write skew is wrapped before its minus, and other arrows run past a wrapped row" {
   reads = "1 read checking; 1 read savings; 2 read checking; 2 read savings"
   writes = "1 write checking=checking-150; 2 write savings=savings-150"
-  var app = snapshot_app("{reads}; {writes}; 1 commit; 2 commit", "checking=100, savings=100")
-  expect grid_lines(edit app, "")[3..11].join("\n") == """
+  var app = app_for("{reads}; {writes}; 1 commit; 2 commit", :snapshot, "checking=100, savings=100")
+  expect type_into(edit app, "", (80, 40)).grid_lines()[3..11].join("\n") == """
       2 │ read savings → 100 ────────────────────────────────────────────────────rw╮
       3 │                              │ read checking → 100 ────────────────rw╮   │
       4 │                              │ read savings → 100           │    │   │   │
@@ -882,19 +790,15 @@ test "a write skew is wrapped before its minus, and other arrows run past a wrap
     """
 }
 
-const read_only_anomaly = "2 read checking; 2 read savings; 1 read savings; "
-  + "1 write savings=savings+20; 1 commit; 3 read checking; 3 read savings; 3 commit; "
-  + "2 write checking=checking-11; 2 commit"
-
 test "three transactions with formulas fit 80 columns" {
-  var app = snapshot_app(read_only_anomaly, "")
+  var app = app_for(read_only_anomaly, :snapshot)
   expect wrapped_rows(edit app)
     == ["4: write savings/  = savings + 20/  → 20", "9: write checking/  = checking - 11/  → -11"]
   expect not grid_text(edit app, "").contains("more ▶")
 }
 
 fn long_sum(terms: Int) -> App {
-  app_with("1 read x; 1 write y=x{"+x".repeat(terms - 1)}", "x=1")
+  app_for("1 read x; 1 write y=x{"+x".repeat(terms - 1)}", initial: "x=1")
 }
 
 test "a long formula takes all the room that there is" {
@@ -903,10 +807,10 @@ test "a long formula takes all the room that there is" {
 }
 
 test "a number is never broken, and is whole while the cursor is on it" {
-  var app = app_with("1 read x; 2 read x; 3 read x", "x={Int.max_value()}")
+  var app = app_for("1 read x; 2 read x; 3 read x", initial: "x={Int.max_value()}")
   expect grid_text(edit app, "").contains("more ▶")
   for keys in ["g", "jl", "jl"] {
-    expect highlighted_lines(type_into(edit app, keys, (80, 40)))
+    expect type_into(edit app, keys, (80, 40)).highlighted_lines()
       == ["read x", "→ 9223372036854775807"]
   }
 
@@ -930,7 +834,7 @@ fn plain_grid(edit app: App, width: Int) -> List<PlainLine> {
   widths = model.column_widths(columns, width - 5 - 3 * columns.size - lanes_size)
   lanes_left = model.column_widths(columns, 9999).sum() + 3 * columns.size
   var lines = List<PlainLine>()
-  for row, wide in grid_rows(edit app, 5 + lanes_left + lanes_size) {
+  for row, wide in row_chars(edit app, steps.size, (5 + lanes_left + lanes_size, 60)) {
     (column, lanes) = (steps[row].transaction, copy wide[lanes_left..])
     wrapped = model.wrap(cell(app, row + 1), widths[column])
     for at, text in wrapped {
@@ -959,22 +863,19 @@ fn plain_grid(edit app: App, width: Int) -> List<PlainLine> {
 
 // Whether the screen has those lines, at some distance from their left, with "…" at each cut.
 fn shows_plain_grid(edit app: App, lines: [PlainLine], width: Int) -> Bool {
-  screen = type_into(edit app, "", (width, lines.size + 20))
-    .text()
-    .lines()[4..4 + lines.size]
-    .map(line => copy line.pad_end(width).char_list()[5..])
+  shown = row_chars(edit app, lines.size, (width, lines.size + 20))
   total = lines.first()?.chars.size else return true
   size = min(total, width - 5)
   List.filled_by(total - size + 1, left => left).any(left => {
     List.filled_by(lines.size, at => at).all(at => {
-      screen[at][..size] == cut_line(lines[at].chars, lines[at].text, left, left + size)
+      shown[at][..size] == cut_line(lines[at].chars, lines[at].text, left, left + size)
     })
   })
 }
 
 test "at any width, each line of a cell is whole, out of view, or has … where it's cut" {
   script = List.filled_by(6, at => "{at + 1} read balance").join("; ")
-  var app = app_with(script, "balance=1000000")
+  var app = app_for(script, initial: "balance=1000000")
   width = each(40..=80)
   lines = plain_grid(edit app, width)
   expect lines.map(line => line.text).join("/")
@@ -988,7 +889,7 @@ test "at any width, each line of a cell is whole, out of view, or has … where 
 }
 
 test "any grid is drawn as the plain model wraps it, at any width" (seed: u64) {
-  var rng = random.new(seed), app = App.new(analysis.analyze(model.formula_example(seed)))
+  var rng = random.new(seed), app = app_of(model.formula_example(seed))
   (before, width) = (markdown.write(app.analysis), 20 + rng.below(130))
   lines = plain_grid(edit app, width)
   for _ in 0..app.column_count() + 2 {
@@ -1000,35 +901,35 @@ test "any grid is drawn as the plain model wraps it, at any width" (seed: u64) {
 }
 
 test "a short terminal has all of the cursor's wrapped row, and three whole rows from 14 up" {
-  var app = each(deposit_app(), snapshot_app(read_only_anomaly, ""))
+  var app = each(deposit_app(), app_for(read_only_anomaly, :snapshot))
   (height, cells) = (each(12..=20), drawn_cells(edit app))
   for row, step in copy app.example().steps {
     app.move_to(row, step.transaction)
-    frame = type_into(edit app, "", (80, height))
-    expect highlighted_lines(frame) == cells[row].map(line => "{line.trim()}")
-    expect shown_rows(frame).has(row + 1)
-      and shown_rows(frame).size >= if height < 14 { 1 } else { 3 }
-    expect frame.text().contains("Not serializable") and frame.text().contains("q quit")
+    screen = type_into(edit app, "", (80, height))
+    expect screen.highlighted_lines() == cells[row].map(line => "{line.trim()}")
+    expect screen.row_numbers().has(row + 1)
+      and screen.row_numbers().size >= if height < 14 { 1 } else { 3 }
+    expect screen.contains("Not serializable") and screen.contains("q quit")
     if height >= 14 {
-      lines = frame.text().lines().filter(line => line.first_bytes(7).ends_with("│"))
-      expect lines.size - 1 == shown_rows(frame).sum(number => cells.get(number - 1)?.size else 1)
+      expect screen.row_lines().size
+        == screen.row_numbers().sum(number => cells.get(number - 1)?.size else 1)
     }
   }
 }
 
 test "whatever is typed among wrapped rows, the cursor's row is in view and whole" (seed: u64) {
-  var rng = random.new(seed), app = App.new(analysis.analyze(model.formula_example(seed)))
+  var rng = random.new(seed), app = app_of(model.formula_example(seed))
   groups = formula_keys.split(' ').list()
   for _ in 0..20 {
     _ = type_into(edit app, groups[rng.below(groups.size)] + escape)
     (width, height) = (40 + rng.below(60), 12 + rng.below(10))
-    whole = highlighted_lines(type_into(edit app, "", (width, 80)))
-    frame = type_into(edit app, "", (width, height))
-    expect shown_rows(frame).has(app.row + 1) and frame.text().contains(" r read")
+    whole = type_into(edit app, "", (width, 80)).highlighted_lines()
+    screen = type_into(edit app, "", (width, height))
+    expect screen.row_numbers().has(app.row + 1) and screen.contains(" r read")
     if whole.size <= 4 {
-      expect highlighted_lines(frame) == whole
+      expect screen.highlighted_lines() == whole
       if height >= 14 {
-        expect shown_rows(frame).size >= min(3, app.example().steps.size + 1)
+        expect screen.row_numbers().size >= min(3, app.example().steps.size + 1)
       }
     }
   }
@@ -1036,21 +937,21 @@ test "whatever is typed among wrapped rows, the cursor's row is in view and whol
 
 test "a cell that's taller than the screen shows its first lines, … and its result" {
   var app = long_sum(1000)
-  lines = highlighted_lines(type_into(edit app, "k", (80, each(12, 24))))
+  lines = type_into(edit app, "k", (80, each(12, 24))).highlighted_lines()
   expect lines[0].starts_with("write y = x + x") and lines[lines.size - 1].ends_with("+ x → 1000")
   expect lines[lines.size - 2].ends_with("+ x…") and lines.count(line => line.contains("…")) == 1
 
   // Beside the cursor, it doesn't crowd out the rest of the screen.
-  frame = type_into(edit app, each("k", "j"))
-  expect shown_rows(frame) == [1, 2, 3]
-  expect ["Reads see", "Final", "+ x…", "→ 1000"].all(text => frame.text().contains(text))
+  screen = type_into(edit app, each("k", "j"))
+  expect screen.row_numbers() == [1, 2, 3]
+  expect ["Reads see", "Final", "+ x…", "→ 1000"].all(text => screen.contains(text))
 }
 
 // T1 to T5 each read the balance, and then each in turn adds 10 and commits.
 fn five_deposits() -> App {
   reads = List.filled_by(5, at => "{at + 1} read balance")
   writes = List.filled_by(5, at => "{at + 1} write balance=balance+10; {at + 1} commit")
-  app_with((reads + writes).join("; "), "balance=1000")
+  app_for((reads + writes).join("; "), initial: "balance=1000")
 }
 
 test "after scrolling to the arrows, Enter shows the cell that it edits" {
@@ -1067,7 +968,7 @@ test "after scrolling to the arrows, Enter shows the cell that it edits" {
 test "the cell that Enter edits isn't cut, in a terminal that has room for it" {
   var app = shipped_app("lost-deposit.md")
   for keys in ["gllll\r", "\r"] {
-    screen = type_into(edit app, keys, (50, 24)).text()
+    screen = type_into(edit app, keys, (50, 24))
     expect screen.contains("  1 │ read balance ") and screen.contains("│   → 100 ")
   }
 
@@ -1077,19 +978,19 @@ test "the cell that Enter edits isn't cut, in a terminal that has room for it" {
 test "whatever is typed, however far the view has scrolled, the cursor's step is in view" {
   seed = u64(each(0..40))
   var rng = random.new(seed)
-  var app = App.new(analysis.analyze(model.formula_example(seed)))
+  var app = app_of(model.formula_example(seed))
   groups = "{formula_keys} {viewing_keys}".split(' ').map(keys => "{keys}")
   for _ in 0..30 {
     scrolling = if rng.below(2) == 0 { "{escape}{escape}" + "l".repeat(20) } else { "" }
     keys = scrolling + groups[rng.below(groups.size)]
     (width, height) = (45 + rng.below(40), 12 + rng.below(10))
-    lines = highlighted_lines(type_into(edit app, keys, (width, height)))
+    lines = type_into(edit app, keys, (width, height)).highlighted_lines()
     if app.dialog is not none or app.example().steps.get(app.row)?.transaction != app.column {
       continue
     }
 
     // Each of these screens is wide enough for any piece, and tall enough for four lines.
-    whole = highlighted_lines(type_into(edit app, "", (width, 80)))
+    whole = type_into(edit app, "", (width, 80)).highlighted_lines()
     expect whole.join(" ") == cell(app, app.row + 1)
     expect if whole.size <= 4 { lines == whole } else { lines[0] == whole[0] }
   }
