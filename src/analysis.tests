@@ -1,6 +1,7 @@
 import random
 import ./example { Isolation }
 import ./model
+import ./random_examples { crowded_example, formula_example, random_example }
 import ./samples { example_of, lost_update }
 
 fn verdict_for(script: Str, isolation: Isolation = :latest_committed) -> Verdict {
@@ -16,7 +17,7 @@ fn offending_cycle(script: Str, isolation: Isolation) -> Text {
 test "an order is offered exactly when trying every order finds one" {
   var kinds = Map<Text, Int>()
   for seed in 0..5000 {
-    example = model.random_example(u64(seed))
+    example = random_example(u64(seed))
     orders = model.matching_orders(example)
     expect model.has_matching_order(example) == not orders.is_empty()
     analysis = analyze(example)
@@ -49,7 +50,7 @@ test "the verdict is exact for six, seven and eight linked transactions" {
   count = each(6, 7, 8)
   var searched = Map<Bool, Int>()
   for seed in 0..2000 {
-    example = model.crowded_example(u64(seed), count)
+    example = crowded_example(u64(seed), count)
     verdict = analyze(example).verdict
     has_order = model.has_matching_order(example)
     expect verdict is not :undecided(_)
@@ -70,11 +71,7 @@ fn edges_of(links: [Link]) -> List<(Transaction, Transaction)> {
 test "a cycle is blamed only if its group has no order, and is a shortest one if those will do" {
   set_time_limit(120s)
   for seed in 0..2000 {
-    example = if seed % 2 == 0 {
-      model.random_example(u64(seed))
-    } else {
-      model.crowded_example(u64(seed), 6)
-    }
+    example = if seed % 2 == 0 { random_example(u64(seed)) } else { crowded_example(u64(seed), 6) }
 
     verdict = analyze(example).verdict
     cycle = verdict.cycle() else {
@@ -98,11 +95,7 @@ test "each read and item of an offending cycle is one that a nearest order gets 
   set_time_limit(120s)
   var blamed = 0
   for seed in 0..2000 {
-    example = if seed % 2 == 0 {
-      model.random_example(u64(seed))
-    } else {
-      model.crowded_example(u64(seed), 5)
-    }
+    example = if seed % 2 == 0 { random_example(u64(seed)) } else { crowded_example(u64(seed), 5) }
 
     :not_serializable(cycle) = analyze(example).verdict else continue
     misses = model.near_misses(example).flat_map(set => set.keys())
@@ -235,7 +228,7 @@ test "a search that gives up claims neither answer, unless another group settles
 
 test "with formulas, the links and the verdict are those of their results typed as numbers" {
   for seed in 0..2000 {
-    example = model.formula_example(u64(seed))
+    example = formula_example(u64(seed))
     (analysis, typed) = (analyze(example), analyze(model.with_results(example)))
     expect analysis.links == typed.links and analysis.verdict == typed.verdict
 

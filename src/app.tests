@@ -2,6 +2,7 @@
 import random
 import system { FakeDisk }
 import ./model
+import ./random_examples { formula_example }
 import ./samples { example_of, lost_update }
 import ./screen {
   app_for, app_of, cell, deposit_app, erase_line, escape, example_after, formula_keys, roomy,
@@ -201,7 +202,7 @@ test "whatever is typed, on any size of screen, the verdict is that of the grid"
 }
 
 test "after any edit, each write has what its formula gives in a plain database" (seed: u64) {
-  var rng = random.new(seed), app = app_of(model.formula_example(seed))
+  var rng = random.new(seed), app = app_of(formula_example(seed))
   groups = formula_keys.split(' ').list()
   for _ in 0..30 {
     (before, keys) = (copy app.example(), groups[rng.below(groups.size)])

@@ -1,7 +1,7 @@
-import ./model
+import ./random_examples { random_example }
 
 test "every link has an arrow, and no two in a lane share a row" (seed: u64) {
-  analysis = analysis.analyze(model.random_example(seed))
+  analysis = analysis.analyze(random_example(seed))
   arrows = lay_out(analysis)
   expect arrows.size == analysis.links.size
   expect Set.of(arrows.map(arrow => arrow.link)) == Set.of(analysis.links)
@@ -17,7 +17,7 @@ test "every link has an arrow, and no two in a lane share a row" (seed: u64) {
 }
 
 test "an arrow is drawn from its label to its head, whether it points up or down" (seed: u64) {
-  analysis = analysis.analyze(model.random_example(seed))
+  analysis = analysis.analyze(random_example(seed))
   arrows = lay_out(analysis)
   for arrow in arrows {
     label_at = 1 + arrow.lane * lane_width

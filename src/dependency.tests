@@ -1,5 +1,6 @@
 import ./example { Isolation }
 import ./model
+import ./random_examples { random_example }
 import ./samples { example_of, lost_update }
 
 // Lists each link with its rows counted from 1, as in "1 rw 4".
@@ -32,7 +33,7 @@ test "reading one's own write makes no link" {
 
 test "a write that replaces a value is the next one of its item to be committed" {
   for seed in 0..3000 {
-    example = model.random_example(u64(seed))
+    example = random_example(u64(seed))
     outcome = outcome.run(example)
     for link in find_links(outcome).filter(link => link.kind is not :write_read) {
       replaced: Row? = if link.kind is :read_write {
@@ -54,7 +55,7 @@ test "a write that replaces a value is the next one of its item to be committed"
 
 test "the links are those of the model, each once, in the order of their rows" {
   for seed in 0..3000 {
-    example = model.random_example(u64(seed))
+    example = random_example(u64(seed))
     expect find_links(outcome.run(example))
       == model.links(example).sorted_by(link => (link.from.row, link.to.row))
   }

@@ -1,6 +1,7 @@
 import random
 import ./model
 import ./notation
+import ./random_examples { random_formula, random_number }
 
 fn parsed(text: Str) -> Formula { parse(text) else panic("it isn't a formula") }
 
@@ -60,8 +61,8 @@ test "no formula is too long or too deep" {
 test "a formula comes to what the model says, and reads back as it's shown" (seed: u64) {
   var rng = random.new(seed)
   for _ in 0..50 {
-    known: Map<Item, Int> = Map.of(["x", "y"], item => (item, model.random_number(edit rng, 9)))
-    text = model.random_formula(edit rng, known.keys(), 9, depth: 4)
+    known: Map<Item, Int> = Map.of(["x", "y"], item => (item, random_number(edit rng, 9)))
+    text = random_formula(edit rng, known.keys(), 9, depth: 4)
     expect parsed(text).work_out(known) == model.work_out(text, known)
     expect parsed(text).text.replace(" ", "") == text
     expect parsed(parsed(text).text) == parsed(text)

@@ -2,7 +2,7 @@
 import io
 import random
 import system { FakeDisk }
-import ./model
+import ./random_examples { crowded_example, formula_example }
 import ./samples { lost_update, read_only_anomaly }
 import ./screen {
   app_for, app_of, cell, deposit_app, escape, formula_keys, open_text, screen_after, shipped_app,
@@ -212,7 +212,7 @@ test "a cell that's taller than the screen shows its first lines, … and its re
 }
 
 test "whatever is typed among wrapped rows, the cursor's row is in view and whole" (seed: u64) {
-  var rng = random.new(seed), app = app_of(model.formula_example(seed))
+  var rng = random.new(seed), app = app_of(formula_example(seed))
   groups = formula_keys.split(' ').list()
   for _ in 0..20 {
     _ = type_into(edit app, groups[rng.below(groups.size)] + escape)
@@ -238,7 +238,7 @@ test "the cursor stays in view in a tall, wide grid" {
 }
 
 test "a grid that's scrolled down shows the same rows as a tall screen" {
-  var app = app_of(model.crowded_example(u64(each(0..10)), 8))
+  var app = app_of(crowded_example(u64(each(0..10)), 8))
   keys = "k".repeat(each(0, 8))
   part = type_into(edit app, keys, (400, 20)).row_lines()
   whole = type_into(edit app, "", (400, 60)).row_lines()
@@ -278,7 +278,7 @@ test "the cell that Enter edits isn't cut, in a terminal that has room for it" {
 test "whatever is typed, however far the view has scrolled, the cursor's step is in view" {
   seed = u64(each(0..40))
   var rng = random.new(seed)
-  var app = app_of(model.formula_example(seed))
+  var app = app_of(formula_example(seed))
   groups = "{formula_keys} {viewing_keys}".split(' ').map(keys => "{keys}")
   for _ in 0..30 {
     scrolling = if rng.below(2) == 0 { "{escape}{escape}" + "l".repeat(20) } else { "" }

@@ -3,8 +3,8 @@ import random
 import system { FakeDisk }
 import ./document
 import ./example { Example }
-import ./model
 import ./notation
+import ./random_examples { crowded_example, random_example }
 import ./samples { example_of, lost_update, ring }
 import ./screen { app_for, app_of, escape, shipped_app, type_into, type_with, viewing_keys }
 import ./wording
@@ -78,8 +78,8 @@ test "from 12 rows up, all that an edit needs is in view, whatever is typed" {
   var rng = random.new(seed)
   var app = app_of(match kind {
     0 => Example.new()
-    1 => model.random_example(seed)
-    2 => model.crowded_example(seed, 6)
+    1 => random_example(seed)
+    2 => crowded_example(seed, 6)
     else => example_of(ring(kind - 1))
   })
 

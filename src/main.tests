@@ -6,7 +6,7 @@ import system { FakeDisk, FakeEnv, FakeLog, FakeStdin, FakeStdout }
 import tasks
 import unix { FakeTerminal }
 import ./analysis
-import ./model
+import ./random_examples { random_example }
 import ./samples { shipped_text }
 
 with Env = FakeEnv.new(),
@@ -154,7 +154,7 @@ fn random_typing(edit rng: random.Rng) -> Text {
 
 test "what's typed after r, w or i is only text, wherever the cursor is" {
   seed = u64(each(0..100))
-  var rng = random.new(seed), example = model.random_example(seed)
+  var rng = random.new(seed), example = random_example(seed)
   io.save("interleaving.md", markdown.write(analysis.analyze(example)))
   moves = "k".repeat(rng.below(8)) + "l".repeat(rng.below(4))
   typing = ["r", "w", "i"][rng.below(3)] + random_typing(edit rng)

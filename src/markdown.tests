@@ -1,6 +1,7 @@
 import random
 import ./example { Action }
 import ./model
+import ./random_examples { formula_example, random_example }
 import ./samples { example_of, lost_update }
 
 test "an export with an offending cycle" {
@@ -77,7 +78,7 @@ test "the exported list says so if nothing has committed, or more than four have
 fn example_in(text: Str) -> Example { parse(text).outcome.example }
 
 test "an export reads back as the same example" (seed: u64) {
-  example = each(model.random_example(seed), model.formula_example(seed))
+  example = each(random_example(seed), formula_example(seed))
   expect example_in(export_of(example)) == example
 }
 
@@ -88,7 +89,7 @@ test "so do empty columns, extreme values and names that are keywords" {
 }
 
 test "an export shows the reads and final values of a plain database" (seed: u64) {
-  example = model.random_example(seed)
+  example = random_example(seed)
   expected = model.run_interleaved(example)
   lines = export_of(example).lines().map(line => "{line}")
   for row, value in expected.reads {
@@ -237,7 +238,7 @@ fn HandTable.edit_harmlessly(edit self, edit rng: random.Rng) {
 }
 
 test "a grid that's edited only where that's allowed opens with the same steps" (seed: u64) {
-  var rng = random.new(seed), hand = HandTable.of(model.random_example(seed))
+  var rng = random.new(seed), hand = HandTable.of(random_example(seed))
   hand.edit_harmlessly(edit rng)
   expect steps_in(example_in(hand.file())) == hand.steps()
 }
@@ -279,7 +280,7 @@ fn HandTable.make(edit self, slip: Slip, edit rng: random.Rng) {
 test "a grid opens with every step that it holds, under its own title, or is refused" {
   slip = each(Slip.all)
   for seed in 0..300 {
-    var rng = random.new(u64(seed)), hand = HandTable.of(model.random_example(u64(seed)))
+    var rng = random.new(u64(seed)), hand = HandTable.of(random_example(u64(seed)))
     hand.make(slip, edit rng)
     if seed % 3 == 0 { hand.make(Slip.all[rng.below(Slip.all.size)], edit rng) }
     opened = example_in(hand.file()) catch Unreadable(problem) {
@@ -331,7 +332,7 @@ const notes = [
 
 // A note, a row or a whole draft, below some text or in a comment or a code block.
 fn hand_block(edit rng: random.Rng) -> List<HandLine> {
-  steps = copy model.random_example(u64(rng.below(1000))).steps.first_items(rng.below(3))
+  steps = copy random_example(u64(rng.below(1000))).steps.first_items(rng.below(3))
   content = match rng.below(4) {
     0 => hand_grid(steps, edit rng)
     1 => steps.map(step => hand_row(step, edit rng))
@@ -345,7 +346,7 @@ fn hand_block(edit rng: random.Rng) -> List<HandLine> {
 
 test "a file opens with every step that's written as a row, or names the topmost that's left out" {
   seed = u64(each(0..500))
-  var rng = random.new(seed), example = model.formula_example(seed)
+  var rng = random.new(seed), example = formula_example(seed)
   var lines = plain_lines(export_of(example).cut_text("\n| Row").0)
   lines.append(hand_grid(example.steps, edit rng))
 
@@ -377,12 +378,12 @@ test "a file opens with every step that's written as a row, or names the topmost
 
 test "a file opens with the only mode and initial values that it gives, or names the second" {
   seed = u64(each(0..200))
-  var rng = random.new(seed), example = model.random_example(seed)
+  var rng = random.new(seed), example = random_example(seed)
   var lines = plain_lines(export_of(example))
 
   // The line is another example's, or else the same again. It goes beside any blank line.
   label = each("- Reads see:", "- Initial values:")
-  other = export_of(model.random_example(seed + u64(rng.below(2))))
+  other = export_of(random_example(seed + u64(rng.below(2))))
   setting = other.lines().first_where(line => line.starts_with(label)) else panic("it has none")
   added = pick(edit rng, [
     setting,

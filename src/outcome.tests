@@ -1,6 +1,7 @@
 import ./example { Isolation }
 import ./model
 import ./notation
+import ./random_examples { random_example, wild_example }
 import ./samples { example_of }
 
 fn values_read(script: Str, isolation: Isolation) -> List<Int> {
@@ -31,7 +32,7 @@ test "the last commit wins, whoever wrote last" {
 }
 
 test "reads and final values agree with a plain database" (seed: u64) {
-  example = model.random_example(seed)
+  example = random_example(seed)
   expected = model.run_interleaved(example)
   outcome = run(example)
   expect Map.of_pairs(outcome.reads.map((row, seen) => (row, seen.value))) == expected.reads
@@ -42,7 +43,7 @@ test "reads and final values agree with a plain database" (seed: u64) {
 test "formulas give what they do in a plain database, or fail at the same write" {
   var kinds = Map<Text, Int>()
   for seed in 0..3000 {
-    example = model.wild_example(u64(seed))
+    example = wild_example(u64(seed))
     expected = model.run_interleaved(example) catch model.NoValue(bad) {
       _ = run(example) catch write {
         expect write.row == bad.row and write.transaction == example.steps[bad.row].transaction

@@ -4,7 +4,8 @@ import system { FakeDisk }
 import ./app { App }
 import ./arrows
 import ./markdown
-import ./model
+import ./plain_wrapping
+import ./random_examples { crowded_example, formula_example }
 import ./screen { app_for, app_of, cell, type_into }
 
 with Fs, Disk = FakeDisk.new()
@@ -45,12 +46,12 @@ fn plain_grid(edit app: App, width: Int) -> List<PlainLine> {
   }
 
   lanes_size = arrows.width(app.arrows)
-  widths = model.column_widths(columns, width - 5 - 3 * columns.size - lanes_size)
-  lanes_left = model.column_widths(columns, 9999).sum() + 3 * columns.size
+  widths = plain_wrapping.column_widths(columns, width - 5 - 3 * columns.size - lanes_size)
+  lanes_left = plain_wrapping.column_widths(columns, 9999).sum() + 3 * columns.size
   var lines = List<PlainLine>()
   for row, wide in row_chars(edit app, steps.size, (5 + lanes_left + lanes_size, 60)) {
     (column, lanes) = (steps[row].transaction, copy wide[lanes_left..])
-    wrapped = model.wrap(cell(app, row + 1), widths[column])
+    wrapped = plain_wrapping.wrap(cell(app, row + 1), widths[column])
     for at, text in wrapped {
       cells = List.filled_by(widths.size, other => if other == column { text } else { "" })
       var chars = List
@@ -90,7 +91,7 @@ fn shows_plain_grid(edit app: App, lines: [PlainLine], width: Int) -> Bool {
 test "→ brings into view all of the grid and the arrows that a wide screen shows" {
   seed = each(0..30)
   width = 30 + 2 * seed
-  var app = app_of(model.crowded_example(u64(seed), 8))
+  var app = app_of(crowded_example(u64(seed), 8))
   whole = row_chars(edit app, app.example().steps.size, (400, 60))
   var is_seen = List.filled(whole[0].size, false)
   for _ in 0..app.column_count() + app.arrows.size {
@@ -127,7 +128,7 @@ test "at any width, each line of a cell is whole, out of view, or has … where 
 }
 
 test "any grid is drawn as the plain model wraps it, at any width" (seed: u64) {
-  var rng = random.new(seed), app = app_of(model.formula_example(seed))
+  var rng = random.new(seed), app = app_of(formula_example(seed))
   (before, width) = (markdown.write(app.analysis), 20 + rng.below(130))
   lines = plain_grid(edit app, width)
   for _ in 0..app.column_count() + 2 {

@@ -1,6 +1,7 @@
 import ./analysis
 import ./example { Example }
 import ./model
+import ./random_examples { formula_example }
 import ./samples { example_of }
 import ./wording
 
@@ -48,7 +49,7 @@ test "the lines are those of the model" {
   kinds = ["would read", "values differ", "matches", "would overflow"]
   var counts = Map<Text, Int>()
   for seed in 0..3000 {
-    example = model.formula_example(u64(seed))
+    example = formula_example(u64(seed))
     lines = lines_of(example)
     expect lines == model.one_at_a_time(example)
     for kind in kinds {
@@ -63,7 +64,7 @@ test "the Final line is that of the model" {
   set_time_limit(120s)
   var with_both = 0
   for seed in 0..3000 {
-    example = model.formula_example(u64(seed))
+    example = formula_example(u64(seed))
     line = wording.final_values_text(analysis.analyze(example))
     expect line == model.final_line(example)
     if line.contains("one at a time") { with_both += 1 }

@@ -1,4 +1,5 @@
 import ./model
+import ./random_examples { random_example }
 import ./samples { example_of, lost_update }
 
 fn finding_for(script: Str) -> Finding {
@@ -13,7 +14,7 @@ fn one_after_another(count: Int, action: fn(Int) -> Text) -> Text {
 
 test "it finds an order exactly when trying every order does" {
   for seed in 0..3000 {
-    example = model.random_example(u64(seed))
+    example = random_example(u64(seed))
     orders = model.matching_orders(example)
     match find_order(outcome.run(example), example.committed()) {
       :found(order) => expect orders.has(order)

@@ -1,9 +1,10 @@
 import ./model
 import ./notation
+import ./random_examples { formula_example, random_example }
 import ./samples { example_of }
 
 test "the check accepts just the orders that the model does" (seed: u64) {
-  example = each(model.random_example(seed), model.formula_example(seed))
+  example = each(random_example(seed), formula_example(seed))
   matching = model.matching_orders(example)
   for order in model.permutations(example.committed()) {
     expect reproduces(outcome.run(example), order) == matching.has(order)

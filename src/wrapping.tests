@@ -1,5 +1,6 @@
 import ./analysis
-import ./model
+import ./plain_wrapping
+import ./random_examples { formula_example }
 import ./wording
 
 test "each line takes as much as fits, counting its indent" {
@@ -17,13 +18,13 @@ test "a sign stays with what follows it" {
 }
 
 test "any cell is wrapped as the plain model wraps it" (seed: u64) {
-  outcome = analysis.analyze(model.formula_example(seed)).outcome
+  outcome = analysis.analyze(formula_example(seed)).outcome
   for row in 0..outcome.example.steps.size {
     text = wording.cell_text(outcome, row)
     for width in 0..=text.size {
       wrapped = lines(text, width)
       expect wrapped.join(" ") == text
-      expect wrapped.join("\n  ") == model.wrap(text, width).join("\n")
+      expect wrapped.join("\n  ") == plain_wrapping.wrap(text, width).join("\n")
     }
   }
 }
