@@ -15,7 +15,7 @@ const key_groups =
   "h j k l g G H J K L c a d m n ny u U ? \t o rx\r ry\r wx=1\r wy=2\r i \r \r7\r é \x1b"
 
 // Types the keys, which have to leave the example as it is, and returns the reason that's shown.
-fn refusal_of(edit app: App, keys: Str) -> Text {
+fn refusal_after(edit app: App, keys: Str) -> Text {
   before = copy app.example()
   screen = type_into(edit app, keys, roomy)
   some(:refused(reason)) = copy app.notice else panic("it wasn't refused")
@@ -97,7 +97,7 @@ test "results follow a step that's moved, the initial values and undo" {
   expect screen.contains("Serializable, in the order T1, T2.")
 
   keys = each("J", "d", "L", "\r{erase_line}read other\r")
-  expect refusal_of(edit app, keys)
+  expect refusal_after(edit app, keys)
     == "The write in row 5 would use balance before T2 has read or written it."
   expect (app.row, app.column) == (3, 1)
 
@@ -131,9 +131,9 @@ test "formulas are worked out in an open transaction, and bad ones are refused" 
     "write y = -5",
   ]
 
-  expect refusal_of(edit app, "wy={each("x+", "x/2", "(x", "2x")}\r").contains("or a formula")
-  expect refusal_of(edit app, "wy=z+1\r").contains("row 7 would use z before T1 has read")
-  expect refusal_of(edit app, "lwy=x\r").contains("row 7 would use x before T2 has read")
+  expect refusal_after(edit app, "wy={each("x+", "x/2", "(x", "2x")}\r").contains("or a formula")
+  expect refusal_after(edit app, "wy=z+1\r").contains("row 7 would use z before T1 has read")
+  expect refusal_after(edit app, "lwy=x\r").contains("row 7 would use x before T2 has read")
 }
 
 test "a formula with a misspelled name can be corrected" {
@@ -157,12 +157,13 @@ test "a step can't be moved off the grid, or past its transaction's end" {
 
 test "a write can't be moved above its read, or away from it" {
   var app = app_for("2 read x; 2 write y=x")
-  expect refusal_of(edit app, each("kK", "kH", "kL")).starts_with("The write in row 2 would use x")
+  expect refusal_after(edit app, each("kK", "kH", "kL"))
+    .starts_with("The write in row 2 would use x")
 }
 
 test "initial values that would make a write overflow are refused" {
   var app = app_for(samples.near_overflow, initial: samples.just_below_half)
-  expect refusal_of(edit app, "i{erase_line}x=4611686018427387904\r")
+  expect refusal_after(edit app, "i{erase_line}x=4611686018427387904\r")
     == "The write in row 3 would overflow 64 bits."
 }
 
@@ -170,7 +171,7 @@ test "any edit that makes another write overflow is refused, naming that write's
   script = "1 read y; 2 write x=0; 2 commit; 1 read x; 1 write y=x+1; 1 abort"
   var app = app_for(script, initial: "x={Int.max_value()}")
   keys = each("m", "gjd", "gjjla", "gjjJ", "gjjjK", "gjjlwx={Int.max_value()}\r")
-  expect refusal_of(edit app, keys) == "The write in row 5 would overflow 64 bits."
+  expect refusal_after(edit app, keys) == "The write in row 5 would overflow 64 bits."
 }
 
 // Undo.

@@ -17,6 +17,77 @@ with Env = FakeEnv.new(),
   Stdout, Console = FakeStdout.new(),
   Terminal = FakeTerminal.new()
 
+// Backspace, Delete, Left, Up, Tab, Ctrl-W, and Alt with Backspace, B, D and F.
+const editing_keys = "\x7f \x1b[3~ \x1b[D \x1b[A \t \x17 \x1b\x7f \x1bb \x1bd \x1bf"
+
+const first_deposit = "write balance = balance + 10 → 110"
+
+const snapshot_line = "- Reads see: a snapshot from the transaction's start"
+
+const table_of_notes = """
+
+  ## Notes
+
+  | Row | Note |
+  |-|-|
+  | 5 | write skew begins here |
+  | 8 | commit comes too late |
+  | Level | read committed |
+
+  """
+
+// Runs main, and types each group of keys a second after the one before.
+fn run_typing(groups: [Str]) -> u8 {
+  run_as_written()
+  for at, keys in groups { Stdin.after(1s * (at + 1), keys) }
+  main()
+}
+
+fn exported() -> Text { io.read_text("interleaving.md") }
+
+// Opens a file that has to be refused and left alone, and returns what the program says.
+fn refusal_of(text: Str) -> Text {
+  io.save("interleaving.md", text)
+  if run_typing(["e", "y", "q"]) != 1 or exported() != text { panic("it wasn't refused") }
+  Log.lines.join("\n")
+}
+
+// Opens a file, and returns the export that replaces it.
+fn export_over(text: Str) -> Text {
+  io.save("interleaving.md", text)
+  if run_typing(["e", "y", "q"]) != 0 { panic("it didn't open") }
+  exported()
+}
+
+// Exports the lost deposit, and returns the file's text. T1's write is on line 11.
+fn export_deposit() -> Text {
+  keys = "ibalance=100\rrbalance\rlrbalance\rhwbalance=balance+10\rclwbalance=balance+20\rceq"
+  if run_typing([keys]) != 0 { panic("it didn't quit") }
+  exported()
+}
+
+// A file in examples/ with these lines, counted from 1, in place of its own.
+fn shipped_with(name: Str, changes: [(Int, Str)]) -> Text {
+  var lines = shipped_text(name).lines().map(line => "{line}")
+  for (number, line) in changes { lines[number - 1] = line }
+  lines.join("\n") + "\n"
+}
+
+// A file in examples/ with more lines above the one that has this number.
+fn shipped_adding(name: Str, number: Int, added: Str) -> Text {
+  shipped_with(name, [(number, "{added}\n{shipped_text(name).lines()[number - 1]}")])
+}
+
+// Any keys that a user might press while typing a name and a value.
+fn random_typing(edit rng: random.Rng) -> Text {
+  edits = editing_keys.split(' ').map(keys => "{keys}")
+  printable = List.filled_by(95, at => "{Char(u8(' ') + u8(at))}")
+  keys = edits + printable
+  List.filled_by(12, _ => keys[rng.below(keys.size)]).join("")
+}
+
+// Starting and stopping.
+
 test "q quits, and the terminal is put back" {
   // If the q were lost, the program would rightly keep running.
   run_as_written()
@@ -43,14 +114,7 @@ test "it says so if there's no terminal" {
   expect main() == 1 and Log.lines.any(line => line.contains("can't use the terminal"))
 }
 
-// Runs main, and types each group of keys a second after the one before.
-fn run_typing(groups: [Str]) -> u8 {
-  run_as_written()
-  for at, keys in groups { Stdin.after(1s * (at + 1), keys) }
-  main()
-}
-
-fn exported() -> Text { io.read_text("interleaving.md") }
+// Exporting.
 
 test "e exports, again and again, and then q doesn't ask" {
   expect run_typing(["wx=5\re", "ce", "q"]) == 0
@@ -86,12 +150,6 @@ test "what somebody else saves meanwhile is replaced only after y" {
   expect if is_replaced { exported().contains("order T1, T2.") } else { exported() == "my notes" }
 }
 
-test "an export is opened again, and can be carried on" {
-  expect run_typing(["mwx=5\req"]) == 0
-  expect run_typing(["ceq"]) == 0
-  expect exported().contains("snapshot") and exported().contains("Final values: x = 5")
-}
-
 test "notes that were added to an export aren't lost without a question" {
   expect run_typing(["wx=5\req"]) == 0
   annotated = exported() + "\nMy notes.\n"
@@ -99,20 +157,9 @@ test "notes that were added to an export aren't lost without a question" {
   expect run_typing(["ce", "n", "qy"]) == 0 and exported() == annotated
 }
 
-test "a file that isn't an example is refused, and left alone" {
-  io.save("interleaving.md", "# Shopping\n")
-  expect main() == 1 and exported() == "# Shopping\n"
-  expect Log.lines.any(line => line.contains("can't open that example. It has no line"))
-}
-
 test "exporting on the way out asks about other work too, and doesn't quit" {
   expect run_typing(["rx\req"]) == 0
   expect run_typing(["nry\rq", "e", "n", "\x03"]) == 130 and exported().contains("read x")
-}
-
-test "a file that can't be read isn't taken for an empty example" {
-  io.save("interleaving.md", [0xff, 0xfe])
-  expect main() == 1 and io.read("interleaving.md") == [0xff, 0xfe]
 }
 
 test "a new example replaces the exported one only after y" {
@@ -133,23 +180,14 @@ test "once n is undone, the example's own export is replaced with no question" {
   expect run_typing(["rx\re", "nu", "ry\re", "q"]) == 0 and exported().contains("read y")
 }
 
+// Typing at a prompt.
+
 test "a name that's typed below a commit doesn't replace the file or quit" {
   name = each("money", "qty")
   expect run_typing(["rx\rceq"]) == 0
   annotated = exported() + "\nMy notes.\n"
   io.save("interleaving.md", annotated)
   expect run_typing(["mw{name}=5\r", "\x03"]) == 130 and exported() == annotated
-}
-
-// Backspace, Delete, Left, Up, Tab, Ctrl-W, and Alt with Backspace, B, D and F.
-const editing_keys = "\x7f \x1b[3~ \x1b[D \x1b[A \t \x17 \x1b\x7f \x1bb \x1bd \x1bf"
-
-// Any keys that a user might press while typing a name and a value.
-fn random_typing(edit rng: random.Rng) -> Text {
-  edits = editing_keys.split(' ').map(keys => "{keys}")
-  printable = List.filled_by(95, at => "{Char(u8(' ') + u8(at))}")
-  keys = edits + printable
-  List.filled_by(12, _ => keys[rng.below(keys.size)]).join("")
 }
 
 test "what's typed after r, w or i is only text, wherever the cursor is" {
@@ -169,52 +207,13 @@ test "Alt-Backspace at a prompt doesn't turn the rest of the name into commands"
   expect run_typing(["rx\r", "wcount", "\x1b\x7f", "qty=5\r", "\x03"]) == 130
 }
 
-// A file in examples/ with these lines, counted from 1, in place of its own.
-fn shipped_with(name: Str, changes: [(Int, Str)]) -> Text {
-  var lines = shipped_text(name).lines().map(line => "{line}")
-  for (number, line) in changes { lines[number - 1] = line }
-  lines.join("\n") + "\n"
+// Opening a file.
+
+test "an export is opened again, and can be carried on" {
+  expect run_typing(["mwx=5\req"]) == 0
+  expect run_typing(["ceq"]) == 0
+  expect exported().contains("snapshot") and exported().contains("Final values: x = 5")
 }
-
-test "a table that would open as a different example is refused, with its line and what to mend" {
-  (number, line, message) = each(
-    (12, "| 4 | commit | |\n", "Line 14: Remove the blank"),
-    (12, "| 4 | commit | |\n\n\n", "Line 16: Remove the blank"),
-    (9, "| 1 | read balance → 100, write balance = 5 | |", "Line 9: Only a whole number"),
-    (11, "| 3 | write balance = 110 → 130 | |", "Line 11: Only a read"),
-    (7, "| Row | T2 | T1 |", "Line 7: The column titled T2 is T1"),
-    (7, "| Row | T1 | T21 |", "Line 7: The column titled T21 is T2"),
-  )
-
-  edited = shipped_with("lost-update.md", [(number, line)])
-  io.save("interleaving.md", edited)
-  expect run_typing(["q"]) == 1 and exported() == edited
-  expect Log.lines.any(logged => logged.contains(message))
-}
-
-test "other titles, wrong numbers and a table of notes don't change the example" {
-  edited = shipped_with("lost-update.md", [
-    (7, "| Row | Teller | T2 (open) |"),
-    (9, "| 1 | read balance → -7 | |"),
-    (10, "| 1 | | read balance → |"),
-    (11, "| 1 | write balance = 110 | |"),
-    (12, "| 1 | commit | |"),
-    (13, "| 1 | | write balance = 120 |"),
-    (14, "| 1 | | commit |"),
-  ])
-
-  io.save("interleaving.md", edited + "\n| Row | Note |\n|-|-|\n| 4 | commit early |\n")
-  expect run_typing(["e", "y", "q"]) == 0 and exported() == shipped_text("lost-update.md")
-}
-
-// Exports the lost deposit, and returns the file's text. T1's write is on line 11.
-fn export_deposit() -> Text {
-  keys = "ibalance=100\rrbalance\rlrbalance\rhwbalance=balance+10\rclwbalance=balance+20\rceq"
-  if run_typing([keys]) != 0 { panic("it didn't quit") }
-  exported()
-}
-
-const first_deposit = "write balance = balance + 10 → 110"
 
 test "an export keeps its formulas, and is exported again unchanged, with no question" {
   text = export_deposit()
@@ -222,28 +221,6 @@ test "an export keeps its formulas, and is exported again unchanged, with no que
   expect markdown.parse(text).outcome.example
     == samples.example_of(samples.lost_deposit, initial: "balance=100")
   expect run_typing(["e", "q"]) == 0 and exported() == text
-}
-
-test "the number after a formula's → is worked out again, and may be left out" {
-  cell = each("write balance = balance+50 → 1", "write balance = balance + 50")
-  io.save("interleaving.md", export_deposit().replace(first_deposit, cell))
-  expect run_typing(["e", "y", "q"]) == 0
-  expect exported().contains("write balance = balance + 50 → 150")
-}
-
-test "a file with a write that no edit could leave is refused, at that write's line" {
-  text = export_deposit()
-  (before, after, message) = each(
-    (first_deposit, "write balance = 110 → 110", "Line 11: Only a read or a formula"),
-    (first_deposit, "write balance = - 5 → -5", "Line 11: Only a read or a formula"),
-    (first_deposit, "write balance = balance → 1, commit", "Line 11: Only a whole number"),
-    (first_deposit, "write balance = balance commit", "Line 11: Write a whole number"),
-    ("{text.lines()[8]}\n", "", "Line 10: This write would use balance before T1 has read"),
-    ("balance + 20", "balance * {Int.max_value()}", "Line 13: This write would overflow"),
-  )
-
-  io.save("interleaving.md", text.replace(before, after))
-  expect run_typing(["q"]) == 1 and Log.lines.any(logged => logged.contains(message))
 }
 
 test "each example that ships opens, and is exported unchanged with no question" {
@@ -260,24 +237,66 @@ test "each example that ships opens, and is exported unchanged with no question"
   expect exported() == shipped_text("{name}.md")
 }
 
-// A file in examples/ with more lines above the one that has this number.
-fn shipped_adding(name: Str, number: Int, added: Str) -> Text {
-  shipped_with(name, [(number, "{added}\n{shipped_text(name).lines()[number - 1]}")])
+test "a file that isn't an example is refused, and left alone" {
+  expect refusal_of("# Shopping\n").contains("can't open that example. It has no line")
 }
 
-// Opens a file that has to be refused and left alone, and returns what the program says.
-fn refusal_of(text: Str) -> Text {
-  io.save("interleaving.md", text)
-  if run_typing(["e", "y", "q"]) != 1 or exported() != text { panic("it wasn't refused") }
-  Log.lines.join("\n")
+test "a file that can't be read isn't taken for an empty example" {
+  io.save("interleaving.md", [0xff, 0xfe])
+  expect main() == 1 and io.read("interleaving.md") == [0xff, 0xfe]
 }
 
-// Opens a file, and returns the export that replaces it.
-fn export_over(text: Str) -> Text {
-  io.save("interleaving.md", text)
-  if run_typing(["e", "y", "q"]) != 0 { panic("it didn't open") }
-  exported()
+// A grid that was edited by hand.
+
+test "a table that would open as a different example is refused, with its line and what to mend" {
+  (number, line, message) = each(
+    (12, "| 4 | commit | |\n", "Line 14: Remove the blank"),
+    (12, "| 4 | commit | |\n\n\n", "Line 16: Remove the blank"),
+    (9, "| 1 | read balance → 100, write balance = 5 | |", "Line 9: Only a whole number"),
+    (11, "| 3 | write balance = 110 → 130 | |", "Line 11: Only a read"),
+    (7, "| Row | T2 | T1 |", "Line 7: The column titled T2 is T1"),
+    (7, "| Row | T1 | T21 |", "Line 7: The column titled T21 is T2"),
+  )
+
+  expect refusal_of(shipped_with("lost-update.md", [(number, line)])).contains(message)
 }
+
+test "other titles, wrong numbers and a table of notes don't change the example" {
+  edited = shipped_with("lost-update.md", [
+    (7, "| Row | Teller | T2 (open) |"),
+    (9, "| 1 | read balance → -7 | |"),
+    (10, "| 1 | | read balance → |"),
+    (11, "| 1 | write balance = 110 | |"),
+    (12, "| 1 | commit | |"),
+    (13, "| 1 | | write balance = 120 |"),
+    (14, "| 1 | | commit |"),
+  ])
+
+  expect export_over(edited + "\n| Row | Note |\n|-|-|\n| 4 | commit early |\n")
+    == shipped_text("lost-update.md")
+}
+
+test "the number after a formula's → is worked out again, and may be left out" {
+  cell = each("write balance = balance+50 → 1", "write balance = balance + 50")
+  expect export_over(export_deposit().replace(first_deposit, cell))
+    .contains("write balance = balance + 50 → 150")
+}
+
+test "a file with a write that no edit could leave is refused, at that write's line" {
+  text = export_deposit()
+  (before, after, message) = each(
+    (first_deposit, "write balance = 110 → 110", "Line 11: Only a read or a formula"),
+    (first_deposit, "write balance = - 5 → -5", "Line 11: Only a read or a formula"),
+    (first_deposit, "write balance = balance → 1, commit", "Line 11: Only a whole number"),
+    (first_deposit, "write balance = balance commit", "Line 11: Write a whole number"),
+    ("{text.lines()[8]}\n", "", "Line 10: This write would use balance before T1 has read"),
+    ("balance + 20", "balance * {Int.max_value()}", "Line 13: This write would overflow"),
+  )
+
+  expect refusal_of(text.replace(before, after)).contains(message)
+}
+
+// Notes and drafts around the grid.
 
 test "a draft in a comment is refused, above the grid or below it" {
   draft = "<!-- First draft:\n\n| Row | T1 |\n|-|-|\n| 1 | read alice |\n| 2 | commit |\n\n-->\n"
@@ -298,18 +317,6 @@ test "a note between two rows is refused, at the row below it" {
   expect message.contains("Line 19: This looks like a row") and message.contains("lines 7 to 15")
 }
 
-const table_of_notes = """
-
-  ## Notes
-
-  | Row | Note |
-  |-|-|
-  | 5 | write skew begins here |
-  | 8 | commit comes too late |
-  | Level | read committed |
-
-  """
-
 test "a table of notes may mention steps" {
   expect export_over(shipped_text("write-skew.md") + table_of_notes)
     == shipped_text("write-skew.md")
@@ -320,7 +327,7 @@ test "a table of notes is refused if it has a row's number and a whole step" {
     .contains("Line 43: This looks like a row")
 }
 
-const snapshot_line = "- Reads see: a snapshot from the transaction's start"
+// Settings that were edited by hand.
 
 test "a second line for the mode is refused, even if it agrees or is in a comment" {
   name = each("read-skew.md", "write-skew.md")

@@ -2,7 +2,7 @@ import random
 import ./example { Action }
 import ./model
 import ./random_examples { formula_example, random_example }
-import ./samples { example_of, lost_update }
+import ./samples { example_of, lost_update, shipped_names, shipped_text }
 
 test "an export with an offending cycle" {
   example = example_of("{lost_update}; 3 read x; 3 commit", :snapshot, initial: "x=10")
@@ -435,12 +435,9 @@ test "a file opens with all its initial values, however they're wrapped, or is r
   expect not is_damaged and opened == example
 }
 
-const shipped = embed "../examples/"
-
 test "each file in examples/ is just what exporting it would write" {
-  expect shipped.size > 0
-  for (_, bytes) in shipped {
-    text = bytes.utf8() else panic("it isn't text")
-    expect export_of(example_in(text)) == text
+  expect not shipped_names().is_empty()
+  for name in shipped_names() {
+    expect export_of(example_in(shipped_text(name))) == shipped_text(name)
   }
 }

@@ -23,6 +23,8 @@ pub const read_only_anomaly = "2 read checking; 2 read savings; 1 read savings; 
 
 const shipped = embed "../examples/"
 
+pub fn shipped_names() -> List<Text> { shipped.map(file => "{file.0}") }
+
 // The text of a file in examples/.
 pub fn shipped_text(name: Str) -> Text {
   (_, bytes) = shipped.first_where(file => file.0 == name) else panic("there's no such example")
