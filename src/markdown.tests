@@ -1,5 +1,8 @@
 import random
 import ./example { Action }
+import ./hand_files {
+  HandGrid, Slip, file_of, pick, plain_lines, random_block, steps_written, table_of_notes,
+}
 import ./model
 import ./random_examples { formula_example, random_example }
 import ./samples { example_of, lost_update, shipped_names, shipped_text }
@@ -150,137 +153,21 @@ test "damage to a file never causes a panic" (at: u16, size: u8, text: Text) {
   _ = export_of(example_in(damaged) catch Unreadable(_) { return })
 }
 
-// A grid as a person reads it. Column 0 has the rows' numbers, and the others keep the transaction
-// that their title names, wherever they're moved.
-data HandCell { text: Text, actions: List<Action> }
-data HandRow { above: Text = "", edge: Text = "|", cells: List<HandCell> }
-data HandTable { titles: List<Text>, owners: List<Int>, rows: List<HandRow>, below: Text = "" }
-
-fn HandTable.of(example: Example) -> HandTable {
-  owners = List.filled_by(example.transaction_count() + 1, column => column - 1)
-  titles: List<Text> = owners.map(owner => if owner < 0 { "Row" } else { "T{owner + 1}" })
-  var hand = HandTable { titles, owners, rows: [] }
-  for row, step in example.steps {
-    var cells = List.filled(owners.size, HandCell { text: "", actions: [] })
-    cells[0].text = "{row + 1}"
-    cells[step.transaction + 1].add(step.action, "")
-    hand.rows.push(HandRow { cells })
-  }
-
-  hand
-}
-
-fn HandCell.add(edit self, action: Action, separator: Str) {
-  if @actions.is_empty() { @text.clear() } else { @text.add(separator) }
-  @text.add(notation.action_text(action) + if action is :read(_) { " → 0" } else { "" })
-  @actions.push(action)
-}
-
-fn HandTable.file(self) -> Text {
-  var text = "- Reads see: the latest committed values\n- Initial values:\n\n"
-  text.add("| {@titles.join(" | ")} |\n|-|\n")
-  for row in @rows {
-    text.add("{row.above}{row.edge} {row.cells.map(cell => cell.text).join(" | ")} |\n")
-  }
-
-  text + @below
-}
-
-// Every step that's written anywhere in the grid, with the transaction that it's written under.
-fn HandTable.steps(self) -> List<(Int, Action)> {
-  var steps = List<(Int, Action)>()
-  for row in @rows {
-    for column, cell in row.cells {
-      for action in cell.actions { steps.push((@owners[column], action)) }
-    }
-  }
-
-  steps
-}
-
 fn steps_in(example: Example) -> List<(Int, Action)> {
   example.steps.map(step => (Int(step.transaction), step.action))
 }
 
-fn pick(edit rng: random.Rng, choices: [Str]) -> Text { choices[rng.below(choices.size)] }
-
-// Changes only what README.md says is ignored.
-fn HandTable.edit_harmlessly(edit self, edit rng: random.Rng) {
-  for edit row in @rows {
-    row.edge = pick(edit rng, ["|", "  |", "\t|", ""])
-    row.cells[0].text = "{rng.below(20)}"
-    for edit cell in row.cells {
-      value = pick(edit rng, ["→", "→-7", "→ +3", "→  007", "→ 99999999999999999999"])
-      cell.text = cell.text.replace("→ 0", value)
-    }
-  }
-
-  for column in 1..@titles.size {
-    @titles[column] = pick(edit rng, [
-      "",
-      "T",
-      "Teller 9",
-      "a → b",
-      "T0{column}",
-      "T{column} (aborted)",
-      "T{column}: Ann",
-    ])
-  }
-
-  heading = pick(edit rng, [
-    "## Notes\n",
-    "Some notes.\n\n",
-    "Mode | read committed\n",
-    "Step | Note\n",
-    "1 | 2\n",
-  ])
-  @below = "\n{heading}| Row | T2 |\n|-|-|\n| 1 | commit first |\n"
-}
-
 test "a grid that's edited only where that's allowed opens with the same steps" (seed: u64) {
-  var rng = random.new(seed), hand = HandTable.of(random_example(seed))
+  var rng = random.new(seed), hand = HandGrid.tidy(random_example(seed))
   hand.edit_harmlessly(edit rng)
-  expect steps_in(example_in(hand.file())) == hand.steps()
-}
-
-type Slip = blank_lines | another_step | joined_rows | swapped_columns | removed_column
-
-fn HandTable.make(edit self, slip: Slip, edit rng: random.Rng) {
-  if @rows.is_empty() or @titles.size < 2 { return }
-  row = rng.below(@rows.size)
-  (column, other) = (1 + rng.below(@titles.size - 1), 1 + rng.below(@titles.size - 1))
-  separator = pick(edit rng, [" ", ", ", "; ", "<br>", " → "])
-  match slip {
-    :blank_lines => {
-      @rows[row].above = pick(edit rng, ["\n", "\n\n\n", " \t\n", "\r\n", "\u{a0}\n"])
-      @rows[row].edge = pick(edit rng, ["|", "  |", "\u{a0}|", ""])
-    }
-    :another_step => {
-      actions: List<Action> = [:read("x"), model.plain_write("y", 5), :commit, :abort]
-      @rows[row].cells[rng.below(@titles.size)].add(actions[rng.below(4)], separator)
-    }
-    :joined_rows => if row > 0 {
-      for at, cell in @rows.remove(row).cells {
-        for action in cell.actions { @rows[row - 1].cells[at].add(action, separator) }
-      }
-    }
-    :swapped_columns => {
-      @titles.swap(column, other)
-      @owners.swap(column, other)
-      for edit line in @rows { line.cells.swap(column, other) }
-    }
-    :removed_column => {
-      _ = (@titles.remove(column), @owners.remove(column))
-      @rows.retain(line => line.cells[column].actions.is_empty())
-      for edit line in @rows { _ = line.cells.remove(column) }
-    }
-  }
+  expect steps_in(example_in(hand.file(below: table_of_notes(edit rng))))
+    == steps_written(hand.lines())
 }
 
 test "a grid opens with every step that it holds, under its own title, or is refused" {
   slip = each(Slip.all)
   for seed in 0..300 {
-    var rng = random.new(u64(seed)), hand = HandTable.of(random_example(u64(seed)))
+    var rng = random.new(u64(seed)), hand = HandGrid.tidy(random_example(u64(seed)))
     hand.make(slip, edit rng)
     if seed % 3 == 0 { hand.make(Slip.all[rng.below(Slip.all.size)], edit rng) }
     opened = example_in(hand.file()) catch Unreadable(problem) {
@@ -288,83 +175,29 @@ test "a grid opens with every step that it holds, under its own title, or is ref
       continue
     }
 
-    expect steps_in(opened) == hand.steps()
+    expect steps_in(opened) == steps_written(hand.lines())
   }
-}
-
-// A line of a file that a person has added to, and what it is to them.
-type Meaning = titles | row(Int, Action) | other
-data HandLine { text: Text, meaning: Meaning = :other }
-
-fn plain_lines(text: Str) -> List<HandLine> {
-  text.split('\n').map(line => HandLine { text: line })
-}
-
-fn file_of(lines: [HandLine]) -> Text { lines.map(line => line.text).join("\n") }
-
-// A step as a row, in any of the ways that Markdown and README.md allow.
-fn hand_row(step: Step, edit rng: random.Rng) -> HandLine {
-  start = pick(edit rng, ["| 8 |", "|12|", "    | 007 |", "\t| -1 |", "3 |", "| |", "||"])
-  has_result = step.action is :read(_) or step.action.has_formula()
-  result = if has_result { pick(edit rng, ["", " →", " → 5", "→-7"]) } else { "" }
-  end = pick(edit rng, ["", "|", " | |  "])
-  cells = "{" |".repeat(step.transaction)} {notation.action_text(step.action)}{result}"
-  HandLine { text: start + cells + end, meaning: :row(step.transaction, step.action) }
-}
-
-fn hand_grid(steps: [Step], edit rng: random.Rng) -> List<HandLine> {
-  var lines: List<HandLine> = [HandLine { text: "| Row | T1 |", meaning: :titles }]
-  lines.append(plain_lines("|-|-|"))
-  for step in steps { lines.push(hand_row(step, edit rng)) }
-  lines
-}
-
-const notes = [
-  "Bob commits too.",
-  "commit",
-  "| commit |",
-  "| 5 | write skew begins here |",
-  "| 8 | commit → too late |",
-  "| | read x, then abort |",
-  "| Level | read committed |",
-  "1 | 2",
-]
-
-// A note, a row or a whole draft, below some text or in a comment or a code block.
-fn hand_block(edit rng: random.Rng) -> List<HandLine> {
-  steps = copy random_example(u64(rng.below(1000))).steps.first_items(rng.below(3))
-  content = match rng.below(4) {
-    0 => hand_grid(steps, edit rng)
-    1 => steps.map(step => hand_row(step, edit rng))
-    else => plain_lines(notes[rng.below(notes.size)])
-  }
-
-  frames = [("<!--", "-->"), ("```", "```"), ("## Notes", ""), ("Before:\n", "")]
-  (opening, closing) = frames[rng.below(frames.size)]
-  plain_lines("\n{opening}") + content + plain_lines("\n{closing}\n")
 }
 
 test "a file opens with every step that's written as a row, or names the topmost that's left out" {
   seed = u64(each(0..500))
   var rng = random.new(seed), example = formula_example(seed)
   var lines = plain_lines(export_of(example).cut_text("\n| Row").0)
-  lines.append(hand_grid(example.steps, edit rng))
+  lines.append(HandGrid.untidy(example.steps, edit rng).lines())
 
   // From the bottom up, so that no block lands in another. Titles and their dashes stay together.
   for at in reverse 0..=lines.size {
-    if rng.below(10) == 0 and lines.get(at - 1)?.meaning is not some(:titles) {
-      lines = lines[..at] + hand_block(edit rng) + lines[at..]
+    if rng.below(10) == 0 and lines.get(at - 1)?.is_titles != true {
+      lines = lines[..at] + random_block(edit rng) + lines[at..]
     }
   }
 
   // The grid is the first table titled Row, and ends at a blank line.
-  first = lines.find_where(line => line.meaning is :titles) else panic("it has no grid")
-  size = lines[first..].find_where(line => line.text.is_empty()) else (lines.size - first)
-  var written = List<(Int, Action)>(), left_out = List<Int>()
+  first = lines.find_where(line => line.is_titles) else panic("it has no grid")
+  size = lines[first..].find_where(line => line.text().is_empty()) else (lines.size - first)
+  var left_out = List<Int>()
   for at, line in lines {
-    :row(transaction, action) = line.meaning else continue
-    written.push((transaction, action))
-    if not first <= at < first + size { left_out.push(at + 1) }
+    if not line.steps().is_empty() and not first <= at < first + size { left_out.push(at + 1) }
   }
 
   opened = example_in(file_of(lines)) catch Unreadable(problem) {
@@ -373,7 +206,7 @@ test "a file opens with every step that's written as a row, or names the topmost
     return
   }
 
-  expect steps_in(opened) == written
+  expect steps_in(opened) == steps_written(lines)
 }
 
 test "a file opens with the only mode and initial values that it gives, or names the second" {
@@ -394,12 +227,12 @@ test "a file opens with the only mode and initial values that it gives, or names
     "> {setting}",
   ])
 
-  gaps = List.filled_by(lines.size, at => at).filter(at => lines[at].text.is_empty())
+  gaps = List.filled_by(lines.size, at => at).filter(at => lines[at].text().is_empty())
   gap = gaps[rng.below(gaps.size)]
   lines = lines[..gap] + plain_lines("\n{added}") + lines[gap..]
   given = List
     .filled_by(lines.size, at => at + 1)
-    .filter(number => { lines[number - 1].text.starts_with(label) })
+    .filter(number => { lines[number - 1].text().starts_with(label) })
 
   opened = example_in(file_of(lines)) catch Unreadable(problem) {
     expect given.size == 2 and problem.line_number == given[1]
