@@ -5,8 +5,9 @@ import ./model
 import ./random_examples { formula_example }
 import ./samples { example_of, lost_update }
 import ./screen {
-  app_for, app_of, cell, deposit_app, erase_line, escape, example_after, formula_keys, roomy,
-  screen_after, type_into,
+  app_for, app_of, cell, delete_key, deposit_app, end_key, erase_line, escape, example_after,
+  formula_keys, home_key, left_key, open_text, page_down_key, page_up_key, right_key, roomy,
+  screen_after, type_into, type_with, up_key,
 }
 
 with Fs, Disk = FakeDisk.new()
@@ -22,6 +23,31 @@ fn refusal_after(edit app: App, keys: Str) -> Text {
   if app.example() != before or not screen.contains(reason) { panic("it wasn't refused properly") }
   _ = type_into(edit app, escape, roomy)
   reason
+}
+
+// Moving the cursor.
+
+test "Home and End go to the ends of the grid, and the page keys move by ten rows" {
+  var app = app_for("")
+  expect type_into(edit app, "rx\r".repeat(25) + home_key).contains("Row 1 sees the initial value.")
+  for (key, numbers) in [(page_down_key, [11, 21, 26]), (page_up_key, [16, 6, 1])] {
+    for number in numbers {
+      _ = type_into(edit app, key)
+      expect app.row + 1 == number
+    }
+  }
+
+  _ = type_into(edit app, end_key + up_key + delete_key)
+  expect app.example().steps.size == 24 and app.row == 24
+}
+
+test "the arrow keys move from one transaction to another" {
+  var app = app_for("")
+  keys = "rx\r{right_key}rx\r{left_key}wx=1\r{right_key}wx=2\r{left_key}c{right_key}c"
+  screen = type_into(edit app, keys)
+  expect app.example() == example_of(lost_update)
+  expect screen.contains("Not serializable") and screen.contains("cycle is T1 → T2 → T1:")
+  expect screen.lines().has(" Final     x = 2")
 }
 
 // Placing and changing steps.
@@ -43,6 +69,15 @@ test "a mistake at a prompt can be corrected or canceled" {
   expect screen_after("", "wx\r").contains("Give a name and a value")
   expect example_after("", "wx\r=3\r") == example_of("1 write x=3")
   expect example_after("", "wq{escape}ry\r") == example_of("1 read y")
+}
+
+test "a value may have a leading plus, but then one that's too large is taken for a bad formula" {
+  var app = app_for("")
+  expect type_into(edit app, "wx=+5\r").contains("│ write x = 5 ")
+  expect refusal_after(edit app, "wx=99999999999999999999\r")
+    == "A value is a whole number that fits in 64 bits."
+  expect refusal_after(edit app, "wx=+99999999999999999999\r")
+    == "Write a whole number, or a formula of numbers, names, +, -, * and ( )."
 }
 
 test "Enter changes the step in the cursor's row" {
@@ -174,7 +209,32 @@ test "any edit that makes another write overflow is refused, naming that write's
   expect refusal_after(edit app, keys) == "The write in row 5 would overflow 64 bits."
 }
 
+test "a refused edit leaves its prompt open, unless it would put a step below an end" {
+  var app = app_for("1 read x; 1 commit")
+  (keys, stays_open) = each(
+    ("kwx=y\r", true),
+    ("kwx\r", true),
+    ("rx\r", false),
+    ("wx=y\r", false),
+    ("g\r{erase_line}commit\r", false),
+  )
+
+  _ = type_into(edit app, keys)
+  expect app.notice is some(:refused(_)) and (app.prompt is not none) == stays_open
+}
+
 // Undo.
+
+test "undo brings back a deleted step and the cursor, and the file's name loses its *" {
+  var (app, file) = open_text(samples.shipped_text("write-skew.md"))
+  opened = copy app.example()
+  expect type_with(edit app, edit file, "u").contains("There's nothing to undo.")
+  expect type_with(edit app, edit file, "gjjjd").lines()[0].ends_with(" a.md*")
+
+  screen = type_with(edit app, edit file, "Gu")
+  expect app.example() == opened and screen.lines()[0].ends_with(" a.md")
+  expect screen.contains("Row 4 sees the initial value.")
+}
 
 test "every kind of edit can be undone and redone" {
   keys = each("gd", "gJ", "gL", "m", "ny", "i5\r", "g\ry\r", "llc", "gwy=1\r")

@@ -73,6 +73,14 @@ test "e writes what's on the screen, and only y lets it replace notes or another
   }
 }
 
+test "a blank file opens as an empty example, and e asks unless it has no bytes" {
+  (text, asks) = each(("  \n\n \r\n", true), ("", false))
+  var (app, file) = open_text(text)
+  expect app.example() == Example.new()
+  expect type_with(edit app, edit file, "rx\re").contains("Replace the file?") == asks
+  expect io.read_text("a.md") == if asks { text } else { markdown.write(app.analysis) }
+}
+
 // Starting a new example, and quitting.
 
 test "n asks about an example that hasn't been exported, and can be undone" {
@@ -94,10 +102,12 @@ test "n and e export the example, and then start a new one" {
   expect not type_with(edit app, edit file, "n").contains(unexported)
 }
 
-test "n doesn't ask about an example that has just been opened" {
+test "n doesn't ask about an example that has just been opened, and keeps its mode" {
   var (app, file) = open_text(samples.shipped_text("write-skew.md"))
-  expect not type_with(edit app, edit file, "n").contains(unexported)
-  expect app.example().steps.is_empty()
+  screen = type_with(edit app, edit file, "n")
+  expect not screen.contains(unexported) and app.example().steps.is_empty()
+  expect screen.row_numbers() == [1] and screen.lines()[1] == " Initial"
+  expect screen.contains("Reads see a snapshot from the transaction's start")
 }
 
 test "n asks about initial values with no steps, but not about the mode alone" {

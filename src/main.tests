@@ -374,3 +374,40 @@ test "the grid's titles may follow the initial values at once" {
   text = shipped_text("write-skew.md").replace("- Final values: alice = 0, bob = 0\n\n", "")
   expect text.lines()[4].starts_with("| Row") and export_over(text) == shipped_text("write-skew.md")
 }
+
+// Which mistake is named.
+
+test "a bad step is named before a row outside the grid, and a formula with no value after it" {
+  stray_row = "\n## Notes\n\n| 9 | commit |\n"
+  (step, added, message) = each(
+    (
+      "write bob = carol",
+      "",
+      "Line 14: This write would use carol before T2 has read or written it.",
+    ),
+    ("write bob = carol", stray_row, "Line 38: This looks like a row"),
+    ("erase bob", stray_row, "Line 14: A cell holds read, write, commit or abort."),
+  )
+
+  expect refusal_of(shipped_with("write-skew.md", [(14, "| 6 | | {step} |")]) + added)
+    .contains(message)
+}
+
+test "a grid with no line of dashes is refused, at its titles" {
+  lines = shipped_text("write-skew.md").lines().map(line => "{line}\n")
+  expect refusal_of((lines[..7] + lines[8..]).join(""))
+    .contains("Line 7: A line of dashes has to follow the table's titles.")
+}
+
+test "a missing grid is named, with no line's number, before a mistake in the initial values" {
+  values = each("- Initial values: alice = 1, bob = 1", "- Initial values: alice")
+  lines = shipped_with("write-skew.md", [(4, values)]).lines().map(line => "{line}\n")
+  expect refusal_of(lines[..6].join(""))
+    .ends_with("can't open that example. It has no table that begins with Row.")
+}
+
+test "a mode that isn't known is refused, with the two that are" {
+  expect refusal_of(shipped_with("write-skew.md", [(3, "- Reads see: dirty values")])).contains(
+    "Line 3: Reads see the latest committed values or a snapshot from the transaction's start."
+  )
+}

@@ -14,6 +14,15 @@ import ./wording
 
 pub const escape = "\x1b"
 pub const erase_line = "\x15"
+pub const up_key = "\x1b[A"
+pub const down_key = "\x1b[B"
+pub const right_key = "\x1b[C"
+pub const left_key = "\x1b[D"
+pub const page_up_key = "\x1b[5~"
+pub const page_down_key = "\x1b[6~"
+pub const home_key = "\x1b[H"
+pub const end_key = "\x1b[F"
+pub const delete_key = "\x1b[3~"
 
 // Keys for a test to choose from at random, in groups that are split by spaces.
 pub const formula_keys = "h j j k k l g G H J K L c a d m u U rx\r ry\r wx=x+y\r wy=x*x\r wx=-x\r "

@@ -4,7 +4,8 @@
 import system { FakeDisk }
 import ./samples { example_of, ring }
 import ./screen {
-  Screen, app_for, deposit_app, escape, example_after, roomy, screen_after, type_into, type_with,
+  Screen, app_for, deposit_app, down_key, escape, example_after, page_down_key, roomy, screen_after,
+  type_into, type_with,
 }
 
 with Fs, Disk = FakeDisk.new()
@@ -113,7 +114,7 @@ test "with more than four committed transactions, o lists only the order of comm
 }
 
 test "all 24 orders of four can be reached in a short terminal" {
-  (script, key) = (samples.five_counters("abort"), each("\x1b[B", "\x1b[6~"))
+  (script, key) = (samples.five_counters("abort"), each(down_key, page_down_key))
   var seen = List<Text>()
   for presses in 0..24 {
     screen = screen_after(script, "o" + key.repeat(presses), (80, 12))
@@ -127,7 +128,7 @@ test "all 24 orders of four can be reached in a short terminal" {
 test "the end of a line that's taller than the list can be reached" {
   script = List.filled_by(100, at => "1 write item{at}=1").join("; ") + "; 1 commit"
   expect not screen_after(script, "o", (80, 12)).contains("matches")
-  expect screen_after(script, "o" + "\x1b[B".repeat(30), (80, 12)).contains("matches")
+  expect screen_after(script, "o" + down_key.repeat(30), (80, 12)).contains("matches")
 }
 
 // The list of keys.
