@@ -3,6 +3,7 @@ import io
 import ./analysis { Analysis }
 import ./example { Example }
 import ./markdown
+import ./markdown_reader
 
 pub type Document {
   path: Path,
@@ -24,7 +25,7 @@ pub fn open(path: Path, name: Str) -> (Document, Analysis) {
   analysis = if held.is_blank() {
     analysis.analyze(Example.new()) catch _ { panic("an empty example has no write") }
   } else {
-    markdown.parse(held)
+    markdown_reader.parse(held)
   }
 
   example = analysis.outcome.example

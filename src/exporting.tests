@@ -6,6 +6,7 @@ import ./analysis
 import ./document
 import ./example { Example }
 import ./markdown
+import ./markdown_reader
 import ./samples
 import ./screen { app_for, escape, open_text, screen_after, type_with }
 
@@ -28,7 +29,7 @@ table Move      | keys: Str {
 
 fn example_in_file() -> Example {
   held = io.read_text("a.md") catch io.Error { reason: :missing, .. } { return Example.new() }
-  markdown.parse(held).outcome.example
+  markdown_reader.parse(held).outcome.example
 }
 
 // Exporting.

@@ -10,7 +10,7 @@ import extra/term_ui as ui
 import ./app { App }
 import ./document { Document }
 import ./example { Example, Item }
-import ./markdown { Unreadable }
+import ./markdown_reader { Unreadable }
 import ./view
 
 // Shows what each read sees when database transactions interleave.

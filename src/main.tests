@@ -6,6 +6,7 @@ import system { FakeDisk, FakeEnv, FakeLog, FakeStdin, FakeStdout }
 import tasks
 import unix { FakeTerminal }
 import ./analysis
+import ./markdown
 import ./random_examples { random_example }
 import ./samples { shipped_text }
 
@@ -218,7 +219,7 @@ test "an export is opened again, and can be carried on" {
 test "an export keeps its formulas, and is exported again unchanged, with no question" {
   text = export_deposit()
   expect text.contains(first_deposit) and text == shipped_text("lost-deposit.md")
-  expect markdown.parse(text).outcome.example
+  expect markdown_reader.parse(text).outcome.example
     == samples.example_of(samples.lost_deposit, initial: "balance=100")
   expect run_typing(["e", "q"]) == 0 and exported() == text
 }

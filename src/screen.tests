@@ -7,7 +7,7 @@ import ./analysis
 import ./app { App }
 import ./document { Document }
 import ./example { Example, Isolation }
-import ./markdown
+import ./markdown_reader
 import ./samples { example_of, shipped_text }
 import ./view
 import ./wording
@@ -44,7 +44,7 @@ pub fn app_for(script: Str, isolation: Isolation = :latest_committed, initial: S
 
 pub fn deposit_app() -> App { app_for(samples.lost_deposit, initial: "balance=100") }
 
-pub fn shipped_app(name: Str) -> App { App.new(markdown.parse(shipped_text(name))) }
+pub fn shipped_app(name: Str) -> App { App.new(markdown_reader.parse(shipped_text(name))) }
 
 // Saves the text as a.md, and opens that.
 pub fn open_text(text: Str) -> (App, Document) {
