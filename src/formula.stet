@@ -1,9 +1,9 @@
 // What a write stores: a lone number, or a formula such as `balance + 10`.
 import scan
 import ./example { Item }
+import ./numerals { is_whole_number }
 
 const word_chars = ascii_set_where(byte => byte.is_letter() or byte.is_digit() or byte == '_')
-const digits = ascii_set("0123456789")
 
 table Operator | symbol: Str | binding: Int {
   plus         | "+"         | 1
@@ -160,14 +160,11 @@ pub fn parse(text: Str) -> Formula? {
   if not parser.pending.is_empty() { return none }
 
   // "- 5" is shown as "-5", so it has to be the same plain write.
-  if is_number(parser.text) { return Formula.of(try parser.text.to_int()) }
-  Formula { text: parser.text, nodes: parser.nodes }
-}
+  if is_whole_number(parser.text, may_have_plus: false) {
+    return Formula.of(try parser.text.to_int())
+  }
 
-// Whether it's a lone number, of any size.
-pub fn is_number(text: Str) -> Bool {
-  unsigned = text.trim_prefix("-")
-  not unsigned.is_empty() and unsigned.trim_chars(digits).is_empty()
+  Formula { text: parser.text, nodes: parser.nodes }
 }
 
 // Reads a number or a name, with any "-" and "(" before it and any ")" after it.
@@ -190,7 +187,7 @@ fn Parser.read_term(edit self, edit input: scan.Scanner) -> Bool {
 
   word = sign + input.eat_word(word_chars)
   @text.add(word)
-  if is_number(word) {
+  if is_whole_number(word, may_have_plus: false) {
     @nodes.push(if word.to_int() is some(number) { :number(number) } else { :too_large })
   } else {
     @nodes.push(:name(Item.of(word) else return false))

@@ -3,10 +3,10 @@ import ./analysis { Analysis }
 import ./example { Example, Isolation, Item, Step }
 import ./markdown { initial_label, isolation_label }
 import ./notation { begins_with_action, transaction_name }
+import ./numerals { is_whole_number, leading_digits }
 import ./wording
 
 const rule_chars = ascii_set("|-: \t")
-const digits = ascii_set("0123456789")
 
 pub data Unreadable { line_number: Int?, reason: Text }
 
@@ -95,7 +95,7 @@ fn cells_of(line: Str) -> List<Str> {
 fn check_titles(line: Str, at: Size) {
   for transaction, title in cells_of(line)[1..] {
     rest = title.strip_prefix("T") else continue
-    number = rest[..rest.bytes.skip(0, digits)]
+    number = leading_digits(rest)
     if not number.is_empty() and number.to_int() != transaction + 1 {
       name = transaction_name(transaction)
       fail mistake(at, "The column titled T{number} is {name}. Title it {name}, or move it.")
@@ -122,7 +122,8 @@ fn check_notes(lines: [Str], start: Size, end: Size) {
 // Whether it's a row wherever it stands. A note may mention a step, so only a whole one counts.
 fn is_row_with_step(line: Str) -> Bool {
   cells = cells_of(line)
-  (cells[0].is_blank() or is_whole_number(cells[0])) and cells[1..].any(is_whole_step)
+  (cells[0].is_blank() or is_whole_number(cells[0], may_have_plus: true))
+    and cells[1..].any(is_whole_step)
 }
 
 fn is_whole_step(cell: Str) -> Bool {
@@ -131,20 +132,17 @@ fn is_whole_step(cell: Str) -> Bool {
   may_follow_arrow(result else "")
 }
 
-fn may_follow_arrow(text: Str) -> Bool { text.is_blank() or is_whole_number(text.trim()) }
+fn may_follow_arrow(text: Str) -> Bool {
+  text.is_blank() or is_whole_number(text.trim(), may_have_plus: true)
+}
 
 // Markdown lets a row leave out its first |. Then it's told from a note by what its cells hold.
 fn could_continue_grid(line: Str) -> Bool {
   (before, some(_)) = line.cut('|') else return false
   if before.is_blank() { return true }
   cells = cells_of(line)
-  (is_whole_number(cells[0]) or begins_with_action(cells[0])) and cells[1..].any(begins_with_action)
-}
-
-// It may have any size, since it's never used.
-fn is_whole_number(text: Str) -> Bool {
-  unsigned = text.strip_prefix("-") else text.trim_prefix("+")
-  not unsigned.is_empty() and unsigned.trim_chars(digits).is_empty()
+  (is_whole_number(cells[0], may_have_plus: true) or begins_with_action(cells[0]))
+    and cells[1..].any(begins_with_action)
 }
 
 fn parse_step(line: Str, at: Size) -> Step {

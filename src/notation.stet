@@ -1,6 +1,7 @@
 // How steps and values are written, on the screen, at a prompt and in a file.
 import ./example { Action, Item, Row, Transaction }
 import ./formula
+import ./numerals { is_whole_number }
 
 const word_ends = ascii_set_where(byte => not byte.is_letter())
 
@@ -43,7 +44,7 @@ pub fn parse_write(text: Str) -> Action {
   (name, some(rest)) = text.cut('=') else fail NotationError.no_value
   item = parse_item(name)
   written = formula.parse(rest) else {
-    fail if formula.is_number(rest.trim()) {
+    fail if is_whole_number(rest.trim(), may_have_plus: false) {
       NotationError.bad_value
     } else {
       NotationError.bad_formula
