@@ -1,6 +1,7 @@
-// Reads an example from an export, which may have been edited by hand.
+// Reads an example from an export, which may have been edited by hand. Lines are counted from 0
+// here, until a message names one.
 import ./analysis { Analysis }
-import ./example { Example, Isolation, Item, Step }
+import ./example { Action, Example, Isolation, Item, Row, Step }
 import ./markdown { initial_label, isolation_label }
 import ./notation { begins_with_action, transaction_name }
 import ./numerals { is_whole_number, leading_digits }
@@ -10,74 +11,76 @@ const rule_chars = ascii_set("|-: \t")
 
 pub data Unreadable { line_number: Int?, reason: Text }
 
-// Reads the settings and the grid of an export. All else in it, including the values that were
-// read and the formulas' results, is worked out again, so a file that was edited by hand can't show
-// a wrong answer. One that would open with a step missing, or under another's title, is refused.
+// Reads the settings and the grid. All else, including the values that were read and the formulas'
+// results, is worked out again, so a file that was edited by hand can't show a wrong answer. One
+// that would open with a step missing, or under another's title, is refused.
+//
+// Only the first mistake that's found is named, so a user can notice the order of these steps.
 pub fn parse(text: Str) -> Analysis {
   lines = text.lines()
   var example = Example.new()
-  (isolation_at, title) = find_setting(lines, isolation_label)
-  example.isolation = Isolation.all.first_where(isolation => isolation.title == title) else {
-    choices = Isolation.all.map(isolation => isolation.title).join(" or ")
-    fail mistake(isolation_at, "Reads see {choices}.")
+  example.isolation = parse_isolation(find_setting(lines, isolation_label))
+  initial = find_setting(lines, initial_label)
+  grid = find_grid(lines)
+  example.set_initial_values(parse_initial_values(lines, initial, grid))
+  check_dashes(lines, grid)
+  check_titles(lines, grid)
+  steps = parse_rows(lines, grid)
+  example.set_steps(steps) catch e {
+    fail mistake(grid.line_of(e.row), wording.refusal(e.transaction))
   }
 
-  (initial_at, first_values) = find_setting(lines, initial_label)
-  header_at = lines.find_where(line => cells_of(line).first() == "Row")
-    else fail Unreadable { line_number: none, reason: "It has no table that begins with Row." }
-
-  example.set_initial_values(parse_initial_values(lines, initial_at, first_values, header_at))
-  if not (lines.get(header_at + 1) is some(rule)
-      and rule.contains("-")
-      and rule.trim_chars(rule_chars).is_empty()) {
-    fail mistake(header_at, "A line of dashes has to follow the table's titles.")
-  }
-
-  check_titles(lines[header_at], header_at)
-  var steps = List<Step>()
-  for at in header_at + 2..lines.size {
-    if lines[at].is_blank() { break }
-    steps.push(parse_step(lines[at], at))
-  }
-
-  example.set_steps(steps) catch refusal {
-    fail mistake(header_at + 2 + refusal.row, wording.refusal(refusal.transaction))
-  }
-
-  check_notes(lines, header_at, header_at + 2 + steps.size)
+  check_notes(lines, grid)
   analysis.analyze(example) catch write {
-    fail mistake(header_at + 2 + write.row, "This write {wording.write_problem(write)}")
+    fail mistake(grid.line_of(write.row), "This write {wording.write_problem(write)}")
   }
 }
 
-// Returns the index of the only line that begins with `label`, and the rest of that line.
-fn find_setting(lines: [Str], label: Str) -> (Size, Text) {
+fn mistake(at: Size, reason: Str) -> Unreadable { Unreadable { line_number: at + 1, reason } }
+
+// The settings.
+
+// A setting's line, and the text that follows its label there.
+data SettingLine { at: Size, text: Text }
+
+// There has to be just one line that begins with `label`.
+fn find_setting(lines: [Str], label: Str) -> SettingLine {
   at = lines.find_where(line => line.starts_with(label))
     else fail Unreadable { line_number: none, reason: "It has no line that begins \"{label}\"." }
 
-  if lines[at + 1..].find_where(line => line.starts_with(label)) is some(gap) {
+  if find_from(lines, at + 1, line => line.starts_with(label)) is some(second) {
     fail mistake(
-      at + 1 + gap,
+      second,
       "Line {at + 1} begins \"{label}\" too. A file holds one example, so reword or remove one of them.",
     )
   }
 
-  (at, lines[at].trim_prefix(label).trim())
+  SettingLine { at, text: lines[at].trim_prefix(label).trim() }
 }
 
-// They begin with `first`, on the line `start`, and may go on below it, as a list's item does in
-// Markdown.
-fn parse_initial_values(lines: [Str], start: Size, first: Str, header_at: Size) -> Map<Item, Int> {
-  var text = "{first}", end = start + 1
-  while end != header_at and lines.get(end) is some(line) and not ends_item(line) {
+fn find_from(lines: [Str], start: Size, is_wanted: fn(Str) -> Bool) -> Size? {
+  start + try lines[start..].find_where(is_wanted)
+}
+
+fn parse_isolation(setting: SettingLine) -> Isolation {
+  Isolation.all.first_where(isolation => isolation.title == setting.text) else {
+    choices = Isolation.all.map(isolation => isolation.title).join(" or ")
+    fail mistake(setting.at, "Reads see {choices}.")
+  }
+}
+
+// They may go on below their first line, as a list's item does in Markdown.
+fn parse_initial_values(lines: [Str], setting: SettingLine, grid: GridPlace) -> Map<Item, Int> {
+  var text = copy setting.text, end = setting.at + 1
+  while end != grid.titles_at and lines.get(end) is some(line) and not ends_item(line) {
     text.add(" {line}")
     end += 1
   }
 
   notation.parse_values(text) catch e {
-    if end == start + 1 { fail mistake(start, e.message) }
+    if end == setting.at + 1 { fail mistake(setting.at, e.message) }
     fail mistake(
-      start,
+      setting.at,
       "{e.message} The initial values go on to line {end}, so put commas between them, and a blank line above any note.",
     )
   }
@@ -87,88 +90,153 @@ fn ends_item(line: Str) -> Bool {
   line.is_blank() or line.starts_with("- ") or line.starts_with("#")
 }
 
-fn cells_of(line: Str) -> List<Str> {
-  line.trim().trim_prefix("|").trim_suffix("|").split('|').map(cell => cell.trim())
+// The grid.
+
+// The grid has a line of titles, a line of dashes, and then its rows.
+data GridPlace { titles_at: Size, row_count: Size }
+
+fn GridPlace.dashes_at(self) -> Size { @titles_at + 1 }
+fn GridPlace.line_of(self, row: Row) -> Size { @dashes_at() + 1 + row }
+fn GridPlace.end(self) -> Size { @line_of(@row_count) }
+
+// It's the first table titled Row, and it ends at a blank line.
+fn find_grid(lines: [Str]) -> GridPlace {
+  titles_at = lines.find_where(line => cells_of(line).first == "Row")
+    else fail Unreadable { line_number: none, reason: "It has no table that begins with Row." }
+
+  var grid = GridPlace { titles_at, row_count: 0 }
+  while lines.get(grid.end()) is some(line) and not line.is_blank() { grid.row_count += 1 }
+  grid
+}
+
+fn check_dashes(lines: [Str], grid: GridPlace) {
+  if not (lines.get(grid.dashes_at()) is some(rule)
+      and rule.contains("-")
+      and rule.trim_chars(rule_chars).is_empty()) {
+    fail mistake(grid.titles_at, "A line of dashes has to follow the table's titles.")
+  }
 }
 
 // Columns count by position, so a title mustn't name another transaction.
-fn check_titles(line: Str, at: Size) {
-  for transaction, title in cells_of(line)[1..] {
-    rest = title.strip_prefix("T") else continue
-    number = leading_digits(rest)
+fn check_titles(lines: [Str], grid: GridPlace) {
+  for transaction, title in cells_of(lines[grid.titles_at]).columns {
+    number = leading_digits(title.strip_prefix("T") else continue)
     if not number.is_empty() and number.to_int() != transaction + 1 {
       name = transaction_name(transaction)
-      fail mistake(at, "The column titled T{number} is {name}. Title it {name}, or move it.")
+      fail mistake(
+        grid.titles_at,
+        "The column titled T{number} is {name}. Title it {name}, or move it.",
+      )
     }
   }
 }
 
-// The grid is the lines from `start` to `end`. Any other that's meant as a row would be lost.
-fn check_notes(lines: [Str], start: Size, end: Size) {
-  next = lines[end..].find_where(line => not line.is_blank()).map(gap => end + gap)
-  above = lines[..start].find_where(is_row_with_step)
-  below = lines[end..].find_where(is_row_with_step).map(gap => end + gap)
-  split = if next is some(at) and could_continue_grid(lines[at]) { next } else { none }
-  stray = above else below else split else return
-  advice = if stray == next {
+fn parse_rows(lines: [Str], grid: GridPlace) -> List<Step> {
+  var steps = List<Step>()
+  for at in grid.line_of(0)..grid.end() { steps.push(parse_row(lines[at], at)) }
+  steps
+}
+
+// Refuses a line outside the grid that's meant as a row, since its step would be lost.
+//
+// A line that's surely a row is named first, the topmost of them. The line after the grid's blank
+// lines may only be the titles of a table, and if that has a step further down, the heading that's
+// advised for the titles wouldn't mend the file.
+fn check_notes(lines: [Str], grid: GridPlace) {
+  after_gap = find_from(lines, grid.end(), line => not line.is_blank())
+  if find_row_outside(lines, grid) is some(at) {
+    fail stray_row(grid, at, is_after_gap: at == after_gap)
+  }
+
+  if after_gap is some(at) and may_be_row(lines[at]) {
+    fail stray_row(grid, at, is_after_gap: true)
+  }
+}
+
+fn find_row_outside(lines: [Str], grid: GridPlace) -> Size? {
+  lines[..grid.titles_at].find_where(is_surely_row) else find_from(lines, grid.end(), is_surely_row)
+}
+
+fn stray_row(grid: GridPlace, at: Size, is_after_gap: Bool) -> Unreadable {
+  advice = if is_after_gap {
     "Remove the blank lines above this row or, if it begins a table of notes, put a heading there."
   } else {
     "This looks like a row, but it's outside the grid. Join it to the grid, or reword or remove it."
   }
 
-  fail mistake(stray, "{advice} The grid was found on lines {start + 1} to {end}.")
+  mistake(at, "{advice} The grid was found on lines {grid.titles_at + 1} to {grid.end()}.")
 }
 
-// Whether it's a row wherever it stands. A note may mention a step, so only a whole one counts.
-fn is_row_with_step(line: Str) -> Bool {
-  cells = cells_of(line)
-  (cells[0].is_blank() or is_whole_number(cells[0], may_have_plus: true))
-    and cells[1..].any(is_whole_step)
+// Rows. A row has its number in its first cell, and a step in another. The farther a line is from
+// the grid, the likelier it is to be a note, so the more it takes to count as a row:
+// - In the grid every line is one, and `parse_row` says what's wrong with it.
+// - After the blank lines that end the grid, it's enough to look like one: `may_be_row`.
+// - Anywhere else it needs a whole step, since a note may mention one: `is_surely_row`.
+
+// A line of a table: its first cell, and then one for each transaction.
+data Cells { first: Str, columns: List<Str> }
+
+// A cell's step, and what follows its →, if it has one.
+data WrittenStep { action: Action, result: Str? }
+
+fn cells_of(line: Str) -> Cells {
+  (first, rest) = line.trim().trim_prefix("|").trim_suffix("|").cut('|')
+  columns = if rest is some(cells) { cells.split('|').map(cell => cell.trim()) } else { [] }
+  Cells { first: first.trim(), columns }
 }
 
-fn is_whole_step(cell: Str) -> Bool {
+fn Cells.is_numbered(self) -> Bool { is_whole_number(@first, may_have_plus: true) }
+
+fn parse_cell(cell: Str) -> WrittenStep {
   (text, result) = cell.cut_text("→")
-  _ = notation.parse_action(text) catch _ { return false }
-  may_follow_arrow(result else "")
+  WrittenStep { action: notation.parse_action(text), result }
 }
 
-fn may_follow_arrow(text: Str) -> Bool {
-  text.is_blank() or is_whole_number(text.trim(), may_have_plus: true)
+// Whether anything but a number follows the →. The number is never used, so it may have any size.
+fn WrittenStep.has_extra_text(self) -> Bool {
+  @result is some(text)
+    and not text.is_blank()
+    and not is_whole_number(text.trim(), may_have_plus: true)
 }
 
-// Markdown lets a row leave out its first |. Then it's told from a note by what its cells hold.
-fn could_continue_grid(line: Str) -> Bool {
-  (before, some(_)) = line.cut('|') else return false
-  if before.is_blank() { return true }
+fn parse_row(line: Str, at: Size) -> Step {
   cells = cells_of(line)
-  (is_whole_number(cells[0], may_have_plus: true) or begins_with_action(cells[0]))
-    and cells[1..].any(begins_with_action)
-}
-
-fn parse_step(line: Str, at: Size) -> Step {
-  cells = cells_of(line)
-  if begins_with_action(cells[0]) {
+  if begins_with_action(cells.first) {
     fail mistake(at, "A row begins with its number, and not with a step.")
   }
 
-  if cells[1..].count(cell => not cell.is_empty()) != 1 {
+  if cells.columns.count(cell => not cell.is_empty()) != 1 {
     fail mistake(at, "A row holds exactly one step.")
   }
 
-  transaction = cells[1..].find_where(cell => not cell.is_empty()) else panic("one cell is filled")
-  (text, seen) = cells[transaction + 1].cut_text("→")
-  action = notation.parse_action(text) catch e { fail mistake(at, e.message) }
-  if seen is some(value) {
-    if action is not :read(_) and not action.has_formula() {
-      fail mistake(at, "Only a read or a formula has a →. Remove it, and what follows it.")
-    }
-
-    if not may_follow_arrow(value) {
-      fail mistake(at, "Only a whole number may follow →. Give each step a row of its own.")
-    }
+  transaction =
+    cells.columns.find_where(cell => not cell.is_empty()) else panic("one cell is filled")
+  step = parse_cell(cells.columns[transaction]) catch e { fail mistake(at, e.message) }
+  if step.result is not none and step.action is not :read(_) and not step.action.has_formula() {
+    fail mistake(at, "Only a read or a formula has a →. Remove it, and what follows it.")
   }
 
-  Step { transaction, action }
+  if step.has_extra_text() {
+    fail mistake(at, "Only a whole number may follow →. Give each step a row of its own.")
+  }
+
+  Step { transaction, action: step.action }
 }
 
-fn mistake(at: Size, reason: Str) -> Unreadable { Unreadable { line_number: at + 1, reason } }
+// Markdown lets a row leave out its first |. Then it's told from a note by what its cells hold.
+fn may_be_row(line: Str) -> Bool {
+  (before, some(_)) = line.cut('|') else return false
+  if before.is_blank() { return true }
+  cells = cells_of(line)
+  (cells.is_numbered() or begins_with_action(cells.first)) and cells.columns.any(begins_with_action)
+}
+
+fn is_surely_row(line: Str) -> Bool {
+  cells = cells_of(line)
+  (cells.first.is_blank() or cells.is_numbered()) and cells.columns.any(is_whole_step)
+}
+
+fn is_whole_step(cell: Str) -> Bool {
+  step = parse_cell(cell) catch _ { return false }
+  not step.has_extra_text()
+}
