@@ -4,6 +4,7 @@ import ./arrows { Arrow }
 import ./example { Action, Example, Row, Step, Transaction }
 import ./notation { NotationError }
 import ./outcome { BadWrite, Outcome }
+import ./step_edit { StepEdit }
 import ./wording
 import ./wrapping { Extent }
 
@@ -12,6 +13,9 @@ pub type Prompt = read | write | change_step | initial_values
 
 pub type Dialog = help | dependencies | runs | confirm_replace | confirm_new | confirm_quit
 pub type Notice = done(Text) | refused(Text)
+
+// Why an edit wasn't made. A write has the row that it has on the screen, since nothing has moved.
+type Refusal = step_after_end(Transaction) | bad_write(BadWrite)
 
 // An example, and where the cursor was in it.
 data Version { example: Example, example_number: Int, row: Row, column: Transaction }
@@ -85,24 +89,27 @@ pub fn App.toggle_isolation(edit self) {
     :snapshot => :latest_committed
   }
 
-  @change_to(changed) catch write { @refuse_write(write, write.row) }
+  @change_to(changed) catch refusal { @refuse(refusal.reason()) }
 }
 
 // Places a commit or an abort. If the cursor is on one, it's replaced.
 pub fn App.end_transaction(edit self, action: Action) {
-  var steps = copy @example().steps
-  if steps.get(@row) is some(step) and step.transaction == @column and step.action.is_end() {
-    _ = steps.remove(@row)
-  }
+  is_on_end = @example().steps.get(@row) is some(step)
+    and step.transaction == @column
+    and step.action.is_end()
+  change = if is_on_end { StepEdit.replace(@row, action) } else { @insertion(action) }
+  @change_steps(change, @row + 1, @column) catch refusal { @refuse(refusal.reason()) }
+}
 
-  @insert_into(steps, action) catch write { @refuse_write(write, write.row) }
+fn App.insertion(self, action: Action) -> StepEdit {
+  :insert(@row, Step { transaction: @column, action })
 }
 
 // Asks for the rest of a read or a write, and warns if there can't be one here. It asks even then,
 // or the name that the user goes on to type would be taken for commands.
 pub fn App.begin_step(edit self, prompt: Prompt) {
   if @example().steps[..@row].any(step => step.transaction == @column and step.action.is_end()) {
-    @refuse(wording.refusal(@column))
+    @refuse(wording.step_after_end(@column))
   }
 
   @ask(prompt, "")
@@ -125,28 +132,28 @@ fn App.ask(edit self, prompt: Prompt, text: Str) {
 
 pub fn App.cancel_prompt(edit self) { @prompt = none }
 
-// After a mistake the prompt stays open, so that it can be corrected.
+// After a mistake the prompt stays open, so that it can be corrected. It closes if a step would be
+// left below its transaction's end, since that's a matter of where the cursor is.
 pub fn App.submit_prompt(edit self) {
   prompt = @prompt else return
   @act_on(prompt, @typed) catch e {
-    return match e {
-      NotationError(problem) => @refuse(problem.message)
-      BadWrite(write) => @refuse_write(write, write.row)
+    match e {
+      NotationError(problem) => return @refuse(problem.message)
+      Refusal(refusal) => {
+        @refuse(refusal.reason())
+        if refusal is :bad_write(_) { return }
+      }
     }
   }
 
   @prompt = none
 }
 
-fn App.act_on(edit self, prompt: Prompt, text: Str) fails NotationError | BadWrite {
+fn App.act_on(edit self, prompt: Prompt, text: Str) fails NotationError | Refusal {
   match prompt {
-    :read => @insert_into(@example().steps, :read(notation.parse_item(text)))
-    :write => @insert_into(@example().steps, notation.parse_write(text))
-    :change_step => {
-      var steps = copy @example().steps
-      steps[@row].action = notation.parse_action(text)
-      @change_steps(steps, @row, @column)
-    }
+    :read => @change_steps(@insertion(:read(notation.parse_item(text))), @row + 1, @column)
+    :write => @change_steps(@insertion(notation.parse_write(text)), @row + 1, @column)
+    :change_step => @change_steps(:replace(@row, notation.parse_action(text)), @row, @column)
     :initial_values => {
       var changed = copy @example()
       changed.set_initial_values(notation.parse_values(text))
@@ -156,30 +163,18 @@ fn App.act_on(edit self, prompt: Prompt, text: Str) fails NotationError | BadWri
 }
 
 pub fn App.delete_step(edit self) {
-  var steps = copy @example().steps
-  if @row >= steps.size { return }
-  _ = steps.remove(@row)
-  @change_steps(steps, @row, @column) catch write {
-    @refuse_write(write, if write.row >= @row { write.row + 1 } else { write.row })
-  }
+  if @row >= @example().steps.size { return }
+  @change_steps(:delete(@row), @row, @column) catch refusal { @refuse(refusal.reason()) }
 }
 
 // Swaps the cursor's step with the one `down` rows away, and moves it `right` columns.
 pub fn App.shift_step(edit self, down: Int, right: Int) {
-  var steps = copy @example().steps
-  if @row >= steps.size { return }
+  step = @example().steps.get(@row) else return
   row = Row.of(@row + down) else return
-  column = Transaction.of(steps[@row].transaction + right) else return
-  if row >= steps.size { return }
+  column = Transaction.of(step.transaction + right) else return
+  if row >= @example().steps.size { return }
 
-  steps[@row].transaction = column
-  steps.swap(@row, row)
-  @change_steps(steps, row, column) catch write {
-    @refuse_write(
-      write,
-      if write.row == row { @row } else if write.row == @row { row } else { write.row },
-    )
-  }
+  @change_steps(:move(@row, row, column), row, column) catch refusal { @refuse(refusal.reason()) }
 }
 
 pub fn App.clear(edit self) {
@@ -203,39 +198,36 @@ pub fn App.redo(edit self) {
   @restore(version)
 }
 
-// Puts a step at the cursor, pushing the rows from there down, and moves below it. A BadWrite has
-// the row that's on the screen.
-fn App.insert_into(edit self, take steps: List<Step>, action: Action) {
-  steps.insert(@row, Step { transaction: @column, action })
-  has_grown = steps.size > @example().steps.size
-  @change_steps(steps, @row + 1, @column) catch write {
-    is_pushed_down = has_grown and write.row > @row
-    fail BadWrite { ..write, row: if is_pushed_down { write.row - 1 } else { write.row } }
+fn App.refuse(edit self, reason: Str) { @notice = :refused(reason) }
+
+fn Refusal.reason(self) -> Text {
+  match self {
+    :step_after_end(transaction) => wording.step_after_end(transaction)
+    :bad_write(write) =>
+      "The write in {notation.row_name(write.row)} {wording.write_problem(write)}"
   }
 }
 
-// Changes the steps and then moves the cursor, or else says why it can't, or fails as `change_to`
-// does.
-fn App.change_steps(edit self, take steps: List<Step>, row: Row, column: Transaction) {
+// Changes the steps, and then moves the cursor to this cell.
+fn App.change_steps(edit self, change: StepEdit, row: Row, column: Transaction) fails Refusal {
   var changed = copy @example()
-  changed.set_steps(steps) catch e { return @refuse(wording.refusal(e.transaction)) }
-  @change_to(changed)
+  changed.set_steps(change.applied_to(@example().steps)) catch e {
+    fail Refusal.step_after_end(e.transaction)
+  }
+
+  @change_to(changed) catch :bad_write(write) {
+    fail Refusal.bad_write(BadWrite { ..write, row: change.row_before(write.row) })
+  }
+
   @move_to(row, column)
 }
 
-fn App.refuse(edit self, reason: Str) { @notice = :refused(reason) }
-
-// A refused edit moves nothing, so the write is named by the row that it has on the screen.
-fn App.refuse_write(edit self, write: BadWrite, shown_row: Row) {
-  @refuse("The write in {notation.row_name(shown_row)} {wording.write_problem(write)}")
-}
-
-// Every edit comes through here, so that it can be undone. It fails if a write would have no value.
-fn App.change_to(edit self, example: Example) fails BadWrite {
+// Every edit comes through here, so that it can be undone.
+fn App.change_to(edit self, example: Example) fails Refusal {
   claim if fails { identical(self, old self) }
 
   if example == @example() { return }
-  changed = analysis.analyze(example)
+  changed = analysis.analyze(example) catch write { fail Refusal.bad_write(write) }
   @undoable.push(@version())
   @redoable.clear()
   @display(changed)

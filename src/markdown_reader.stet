@@ -27,7 +27,7 @@ pub fn parse(text: Str) -> Analysis {
   check_titles(lines, grid)
   steps = parse_rows(lines, grid)
   example.set_steps(steps) catch e {
-    fail mistake(grid.line_of(e.row), wording.refusal(e.transaction))
+    fail mistake(grid.line_of(e.row), wording.step_after_end(e.transaction))
   }
 
   check_notes(lines, grid)

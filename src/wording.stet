@@ -120,7 +120,7 @@ pub fn initial_values_text(example: Example) -> Text {
   notation.values_text(Map.of(example.items(), item => (item, example.initial_value(item))))
 }
 
-pub fn refusal(transaction: Transaction) -> Text {
+pub fn step_after_end(transaction: Transaction) -> Text {
   "{transaction_name(transaction)} can't have a step below its commit or abort."
 }
 
