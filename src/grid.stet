@@ -9,7 +9,6 @@ import ./wrapping
 
 // The row of titles, and the rule below it.
 pub const header_rows = 2
-const neighbor_lines = 3
 const rule_style = Style { dim: true }
 
 // Where a column's cells begin, and how wide they are. A rule follows each column.
@@ -42,15 +41,15 @@ pub fn draw(edit frame: Frame, app: App) {
   draw_margin(edit frame, app, margin, rows)
 }
 
-// The lines that wrapping adds to the `count` rows at the cursor. Only the cursor's row has to be
-// whole, so a huge cell beside it doesn't take over the screen.
-pub fn wrapped_lines(app: App, screen_width: Size, count: Size) -> Size {
+// The lines that the rows at the cursor want, on top of one each.
+pub fn wrapped_lines(app: App, screen_width: Size, screen_height: Size) -> Size {
   columns = lay_out(app, screen_width)
-  top = first_shown(app.row, count, row_count(app))
+  count = scrolling.context_size(screen_height)
+  (top, end) = scrolling.context_rows(app.row, count, row_count(app))
   var added = 0
-  for row in top..min(top + count, row_count(app)) {
+  for row in top..end {
     size = cell_lines(app, columns, row).size
-    added += (if row == app.row { size } else { min(size, neighbor_lines) }) - 1
+    added += scrolling.lines_wanted(size, is_cursor: row == app.row) - 1
   }
 
   added

@@ -1,5 +1,6 @@
 // Shares out the screen's rows, so that a short terminal keeps all that an edit needs.
 import ./grid
+import ./scrolling
 
 // The lines that a short screen can do without, in the order in which they give way.
 pub type Extra = lower_rule | upper_rule | final_values | initial_values | explanation | isolation
@@ -19,13 +20,8 @@ spec fn Layout.total_rows(self) -> Int {
   fixed_rows + @grid_rows + @link_rows + @status_rows + extra_count - @extras_left_out
 }
 
-// How many of the example's rows are kept in view.
-pub fn least_grid_rows(height: Size) -> Size {
-  if height >= 14 { 3 } else { 1 }
-}
-
 // `cycle_size` counts links, and `notice_size` is the rows that the whole notice would take, if
-// any. `wrapped_lines` is what the least grid needs on top of a line for each row.
+// any. `wrapped_lines` is what the rows at the cursor need on top of a line each.
 pub fn share_out(height: Size, cycle_size: Size, notice_size: Size, wrapped_lines: Size) -> Layout {
   claim if height >= 12 { result.total_rows() == height }
   claim result.grid_rows >= if height >= 14 { 3 } else { 1 }
@@ -51,14 +47,15 @@ pub fn share_out(height: Size, cycle_size: Size, notice_size: Size, wrapped_line
   }
 
   // Each part takes what it needs of the rows that are left, and the grid also gets the last ones.
+  least_grid_rows = scrolling.context_size(height)
   least_link_rows = min(cycle_size, 1)
-  var left: Size = max(height - fixed_rows - least_grid_rows(height) - least_link_rows, 0)
+  var left: Size = max(height - fixed_rows - least_grid_rows - least_link_rows, 0)
   status_rows = take_rows(edit left, max(notice_size, 1))
   more_grid_rows = take_rows(edit left, wrapped_lines)
   extras = take_rows(edit left, extra_count)
   more_link_rows = take_rows(edit left, min(cycle_size, max_link_rows) - least_link_rows)
   Layout {
-    grid_rows: least_grid_rows(height) + more_grid_rows + left,
+    grid_rows: least_grid_rows + more_grid_rows + left,
     link_rows: least_link_rows + more_link_rows,
     status_rows,
     extras_left_out: extra_count - extras,

@@ -1,4 +1,31 @@
-// Decides which part of the grid is in view.
+// Decides which part of the grid is in view. The cursor's row comes first, then two rows beside it,
+// which are shown even if that cuts them short, and then any others that fit whole.
+
+// The rows at the cursor: its own and, usually, one on each side.
+const full_context = 3
+
+// A shorter terminal only makes room for the cursor's row.
+const least_height_for_context = 14
+
+// Room is made for no more lines of a row beside the cursor's, so a huge cell there doesn't take
+// over the screen.
+const max_neighbor_lines = 3
+
+// How many rows at the cursor a terminal of this height makes room for.
+pub fn context_size(height: Size) -> Size {
+  if height >= least_height_for_context { full_context } else { 1 }
+}
+
+// The first of the `count` rows at the cursor, and the row after the last. There may be fewer.
+pub fn context_rows(cursor: Size, count: Size, total: Size) -> (Int, Int) {
+  top = first_shown(cursor, count, total)
+  (top, min(top + count, total))
+}
+
+// How many lines room is made for, if a row at the cursor would take `size`.
+pub fn lines_wanted(size: Size, is_cursor: Bool) -> Size {
+  if is_cursor { size } else { min(size, max_neighbor_lines) }
+}
 
 // Keeps `focus` in the middle, without scrolling past either end.
 pub fn first_shown(focus: Int, shown: Int, total: Int) -> Int {
@@ -15,10 +42,11 @@ pub fn share_lines(sizes: [Size], cursor: Size, room: Size) -> List<Size> {
   given[cursor] = min(sizes[cursor], room)
   var left = room - given[cursor]
 
-  // Three rows are shown if they can be, even if that cuts them short.
-  count = if left >= 2 { min(3, sizes.size) } else { 1 }
-  var top = first_shown(cursor, count, sizes.size), end = top + count
-  for _ in 0..room {
+  // The other rows at the cursor are shown if there's a line for each. They take a line at a time
+  // in turn, so that a tall one doesn't crowd out the other.
+  count = if left >= full_context - 1 { full_context } else { 1 }
+  var (top, end) = context_rows(cursor, count, sizes.size)
+  while left > 0 and given[top..end] != sizes[top..end] {
     invariant given[cursor] == min(sizes[cursor], room) and (left == 0 or sizes[cursor] <= room)
 
     for row in top..end {

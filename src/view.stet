@@ -63,7 +63,7 @@ fn main_screen(app: App, document: Document, width: Size, height: Size) {
   status = status_line(app)
   notice_size = if app.notice is none { 0 } else { wrap([status], width).size }
   cycle_size = app.analysis.verdict.cycle()?.size else 0
-  wrapped_lines = grid.wrapped_lines(app, width, layout.least_grid_rows(height))
+  wrapped_lines = grid.wrapped_lines(app, width, height)
   room = layout.share_out(height, cycle_size, notice_size, wrapped_lines)
   if room.shows(:isolation) {
     ui.row(gap: 2, () => {
