@@ -45,7 +45,7 @@ pub type App {
 
 pub fn App.new(analysis: Analysis) -> App {
   App {
-    arrows: Frozen.of(arrows.lay_out(analysis)),
+    arrows: Frozen.of(arrows.assign_lanes(analysis)),
     extents: Frozen.of(measure_columns(analysis.outcome)),
     analysis: Frozen.of(analysis),
     row: analysis.outcome.example.steps.size,
@@ -250,7 +250,7 @@ fn App.restore(edit self, version: Version) {
 
 fn App.display(edit self, take analysis: Analysis) {
   @analysis = Frozen.of(analysis)
-  @arrows = Frozen.of(arrows.lay_out(@analysis))
+  @arrows = Frozen.of(arrows.assign_lanes(@analysis))
   @extents = Frozen.of(measure_columns(@analysis.outcome))
   @pan = 0
 }

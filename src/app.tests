@@ -257,7 +257,7 @@ test "whatever is typed, on any size of screen, the verdict is that of the grid"
     _ = type_into(edit app, groups[choice % groups.size], (width, height % 40))
     expect app.row <= app.example().steps.size and app.column < app.column_count()
     expect app.analysis.verdict == analysis.analyze(app.example()).verdict
-    expect app.arrows.value == arrows.lay_out(app.analysis)
+    expect app.arrows.value == arrows.assign_lanes(app.analysis)
     expect app.extents.value == App.new(app.analysis).extents.value
   }
 }

@@ -15,7 +15,7 @@ pub const lane_width = 4
 
 // Gives each link a lane in which it meets no other. The cycle's links choose first, so that
 // they're the last to be cut off on a narrow screen, and then the shortest, which cross least.
-pub fn lay_out(analysis: Analysis) -> List<Arrow> {
+pub fn assign_lanes(analysis: Analysis) -> List<Arrow> {
   cycle = Set.of(analysis.verdict.cycle() else [])
   var arrows = List<Arrow>(), lanes = List<List<(Row, Row)>>()
   for link in analysis.links.sorted_by(link => (not cycle.has(link), length(link))) {

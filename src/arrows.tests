@@ -2,7 +2,7 @@ import ./random_examples { random_example }
 
 test "every link has an arrow, and no two in a lane share a row" (seed: u64) {
   analysis = analysis.analyze(random_example(seed))
-  arrows = lay_out(analysis)
+  arrows = assign_lanes(analysis)
   expect arrows.size == analysis.links.size
   expect Set.of(arrows.map(arrow => arrow.link)) == Set.of(analysis.links)
 
@@ -18,7 +18,7 @@ test "every link has an arrow, and no two in a lane share a row" (seed: u64) {
 
 test "an arrow is drawn from its label to its head, whether it points up or down" (seed: u64) {
   analysis = analysis.analyze(random_example(seed))
-  arrows = lay_out(analysis)
+  arrows = assign_lanes(analysis)
   for arrow in arrows {
     label_at = 1 + arrow.lane * lane_width
     expect drawn_at(arrows, arrow.link.from.row, label_at, 2) == arrow.link.kind.label

@@ -11,23 +11,30 @@ import ./wrapping
 pub const header_rows = 2
 const rule_style = Style { dim: true }
 
-// Where a column's cells begin, and how wide they are. A rule follows each column.
-data Column { left: Int, width: Int }
+// A column has this much space on either side of its text, and then a rule. So does the margin,
+// which has the rows' numbers.
+const padding = 1
+const rule_width = 1
+const around_text = 2 * padding + rule_width
+
+const least_number_width = 2
+
+data Column { left: Int, text_width: Int }
 
 // A row that's in view: the line of the frame on which it begins, and its cell's lines. The spare
 // row has no transaction, and one empty line.
 data ShownRow { row: Row, transaction: Transaction?, top: Int, lines: List<Text> }
 
 pub fn draw(edit frame: Frame, app: App) {
-  margin = margin_width(app)
-  var columns = lay_out(app, frame.columns)
+  margin = margin_column(app)
+  var columns = place_columns(app, frame.columns)
   rows = shown_rows(app, columns, max(frame.rows - header_rows, 0))
 
   // The row numbers stay put while the rest scrolls sideways.
-  var body = Frame.new((max(frame.columns - margin, 0), frame.rows))
+  var body = Frame.new((max(frame.columns - margin.end(), 0), frame.rows))
   scroll_sideways(edit columns, app, body.columns)
   for transaction, column in columns {
-    if column.left < body.columns and column.left + column.width >= 0 {
+    if column.left < body.columns and column.rule_at() >= 0 {
       draw_column(edit body, app, transaction, column, rows)
     }
   }
@@ -37,13 +44,13 @@ pub fn draw(edit frame: Frame, app: App) {
     draw_cursor(edit body, app, columns[app.column], shown)
   }
 
-  frame.put_frame(margin, 0, body)
+  frame.put_frame(margin.end(), 0, body)
   draw_margin(edit frame, app, margin, rows)
 }
 
 // The lines that the rows at the cursor want, on top of one each.
 pub fn wrapped_lines(app: App, screen_width: Size, screen_height: Size) -> Size {
-  columns = lay_out(app, screen_width)
+  columns = place_columns(app, screen_width)
   count = scrolling.context_size(screen_height)
   (top, end) = scrolling.context_rows(app.row, count, row_count(app))
   var added = 0
@@ -57,24 +64,38 @@ pub fn wrapped_lines(app: App, screen_width: Size, screen_height: Size) -> Size 
 
 fn row_count(app: App) -> Size { app.example().steps.size + 1 }
 
-fn margin_width(app: App) -> Size { max("{row_count(app)}".size, 2) + 3 }
+fn margin_column(app: App) -> Column {
+  Column { left: 0, text_width: max("{row_count(app)}".size, least_number_width) }
+}
 
-fn lay_out(app: App, screen_width: Size) -> List<Column> {
-  // Each column has a space on either side of its text, and a rule.
-  room = screen_width - margin_width(app) - 3 * app.extents.size - arrows.width(app.arrows)
+fn place_columns(app: App, screen_width: Size) -> List<Column> {
+  taken = margin_column(app).end() + around_text * app.extents.size + arrows.width(app.arrows)
   var columns = List<Column>(), left = 0
-  for width in wrapping.widths(app.extents, room) {
-    columns.push(Column { left, width: width + 2 })
-    left += width + 3
+  for text_width in wrapping.widths(app.extents, screen_width - taken) {
+    column = Column { left, text_width }
+    columns.push(column)
+    left = column.end()
   }
 
   columns
 }
 
+// This includes the padding, but not the rule.
+fn Column.width(self) -> Int { @text_width + 2 * padding }
+
+fn Column.rule_at(self) -> Int { @left + @width() }
+fn Column.end(self) -> Int { @rule_at() + rule_width }
+
+fn Column.text_left(self, line: Size) -> Int {
+  @left + padding + if line == 0 { 0 } else { wrapping.indent }
+}
+
+fn right_edge(columns: [Column]) -> Int { columns[columns.size - 1].end() }
+
 fn cell_lines(app: App, columns: [Column], row: Row) -> List<Text> {
   step = app.example().steps.get(row) else return [""]
   text = wording.cell_text(app.analysis.outcome, row)
-  wrapping.lines(text, columns[step.transaction].width - 2).map(line => "{line}")
+  wrapping.lines(text, columns[step.transaction].text_width).map(line => "{line}")
 }
 
 fn shown_rows(app: App, columns: [Column], room: Size) -> List<ShownRow> {
@@ -101,19 +122,10 @@ fn cut_short(lines: [Text], size: Size) -> List<Text> {
   kept
 }
 
-fn Column.text_left(self, line: Size) -> Int {
-  @left + 1 + if line == 0 { 0 } else { wrapping.indent }
-}
-
-fn right_edge(columns: [Column]) -> Int {
-  last = columns[columns.size - 1]
-  last.left + last.width + 1
-}
-
 fn scroll_sideways(edit columns: List<Column>, app: App, shown: Int) {
   focus = columns[app.column]
   total = right_edge(columns) + arrows.width(app.arrows)
-  at_cursor = min(first_shown(focus.left + focus.width / 2, shown, total), focus.left)
+  at_cursor = min(first_shown(focus.left + focus.width() / 2, shown, total), focus.left)
   scroll = min(at_cursor + app.pan, max(total - shown, 0))
   for edit column in columns { column.left -= scroll }
 }
@@ -127,20 +139,24 @@ fn draw_column(
 ) {
   status = app.example().status(transaction)
   title_style = Style { bold: status is not none, dim: status is none }
-  frame.put(column.left + 1, 0, wording.column_title(transaction, status), title_style)
-  frame.put(column.left + column.width, 0, "│", rule_style)
-  frame.put(column.left, 1, "─".repeat(column.width) + "┼", rule_style)
+  frame.put(column.text_left(0), 0, wording.column_title(transaction, status), title_style)
+  draw_header_rules(edit frame, column)
 
   for shown in rows {
-    draw_rule(edit frame, column.left + column.width, shown)
+    draw_rule(edit frame, column, shown)
     if shown.transaction == transaction {
       draw_cell(edit frame, column, shown, Style { dim: status is some(:aborted) })
     }
   }
 }
 
-fn draw_rule(edit frame: Frame, left: Int, shown: ShownRow) {
-  for at in 0..shown.lines.size { frame.put(left, shown.top + at, "│", rule_style) }
+fn draw_header_rules(edit frame: Frame, column: Column) {
+  frame.put(column.rule_at(), 0, "│", rule_style)
+  frame.put(column.left, 1, "─".repeat(column.width()) + "┼", rule_style)
+}
+
+fn draw_rule(edit frame: Frame, column: Column, shown: ShownRow) {
+  for at in 0..shown.lines.size { frame.put(column.rule_at(), shown.top + at, "│", rule_style) }
 }
 
 fn draw_cell(edit frame: Frame, column: Column, shown: ShownRow, style: Style) {
@@ -178,18 +194,17 @@ fn draw_arrows(edit frame: Frame, app: App, columns: [Column], rows: [ShownRow])
 fn draw_cursor(edit frame: Frame, app: App, column: Column, shown: ShownRow) {
   style = Style { reverse: true }
   for at in 0..shown.lines.size {
-    frame.put(column.left, shown.top + at, " ".repeat(column.width), style)
+    frame.put(column.left, shown.top + at, " ".repeat(column.width()), style)
   }
 
   if shown.transaction == app.column { draw_cell(edit frame, column, shown, style) }
 }
 
-fn draw_margin(edit frame: Frame, app: App, margin: Int, rows: [ShownRow]) {
-  frame.put(margin - 1, 0, "│", rule_style)
-  frame.put(0, 1, "─".repeat(margin - 1) + "┼", rule_style)
+fn draw_margin(edit frame: Frame, app: App, margin: Column, rows: [ShownRow]) {
+  draw_header_rules(edit frame, margin)
   for shown in rows {
     style = Style { bold: shown.row == app.row, dim: shown.row != app.row }
-    frame.put(0, shown.top, "{shown.row + 1}".pad_start(margin - 2), style)
-    draw_rule(edit frame, margin - 1, shown)
+    frame.put(0, shown.top, "{shown.row + 1}".pad_start(padding + margin.text_width), style)
+    draw_rule(edit frame, margin, shown)
   }
 }
