@@ -122,7 +122,7 @@ pub fn App.begin_change(edit self) {
 }
 
 pub fn App.begin_initial_values(edit self) {
-  @ask(:initial_values, wording.initial_values_text(@example()))
+  @ask(:initial_values, notation.values_text(@analysis.outcome.initial_values))
 }
 
 fn App.ask(edit self, prompt: Prompt, text: Str) {

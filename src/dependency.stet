@@ -31,7 +31,7 @@ pub spec fn is_actual(outcome: Outcome, link: Link) -> Bool {
 // Whether row `to` is a read of the item that saw the write in row `from`.
 spec fn is_write_read(outcome: Outcome, item: Item, from: Int, to: Int) -> Bool {
   steps = outcome.example.steps
-  is_write(steps, from, item) and is_read(steps, to, item) and outcome.reads.get(to)?.source == from
+  is_write(steps, from, item) and is_read(steps, to, item) and outcome.sources.get(to) == from
 }
 
 // Whether row `from` is a version of the item, and row `to` is the next.
@@ -45,7 +45,7 @@ spec fn is_write_write(steps: [Step], item: Item, from: Int, to: Int) -> Bool {
 // A read of its transaction's own write is the same in any order, so it has no link.
 spec fn is_read_write(outcome: Outcome, item: Item, from: Int, to: Int) -> Bool {
   steps = outcome.example.steps
-  is_read(steps, from, item) and outcome.reads.get(from) is some(seen) and match seen.source {
+  is_read(steps, from, item) and match outcome.sources.get(from) {
     none => is_first_version(steps, to, item, 0)
     some(source) =>
       not is_own_write(steps, source, item, from) and is_write_write(steps, item, source, to)
@@ -159,7 +159,7 @@ fn write_read_link(outcome: Outcome, row: Row) -> Link? {
   }
 
   :read(item) = outcome.example.steps[row].action else return none
-  source = try outcome.reads[row].source
+  source = try outcome.sources.get(row)
   link_between(outcome, :write_read, item, source, row)
 }
 
@@ -174,7 +174,7 @@ fn read_write_link(outcome: Outcome, row: Row) -> Link? {
 
   :read(item) = outcome.example.steps[row].action else return none
   var replaced_from = 0
-  if outcome.reads[row].source is some(source) {
+  if outcome.sources.get(row) is some(source) {
     // A transaction's read of its own write is the same in any order.
     writer = outcome.example.steps[source].transaction
     if writer == outcome.example.steps[row].transaction { return none }

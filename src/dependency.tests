@@ -37,7 +37,7 @@ test "a write that replaces a value is the next one of its item to be committed"
     outcome = outcome.run(example)
     for link in find_links(outcome).filter(link => link.kind is not :write_read) {
       replaced: Row? = if link.kind is :read_write {
-        outcome.reads[link.from.row].source
+        outcome.sources.get(link.from.row)
       } else {
         link.from.row
       }

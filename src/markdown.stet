@@ -12,7 +12,7 @@ pub fn write(analysis: Analysis) -> Text {
   outcome = analysis.outcome
   settings = [
     "{isolation_label} {outcome.example.isolation.title}",
-    "{initial_label} {wording.initial_values_text(outcome.example)}",
+    "{initial_label} {notation.values_text(outcome.initial_values)}",
     "- Final values: {notation.values_text(outcome.final_values)}",
   ]
 

@@ -2,9 +2,6 @@
 import ./example { Example, Item, Row, Step, Transaction }
 import ./formula { ignores_order }
 
-// `source` is the row of the write that was seen, or none for the initial value.
-pub data Seen { value: Int, source: Row? }
-
 pub data CommittedWrite { item: Item, row: Row, commit_row: Row }
 
 // The write in this row has no value. Its formula has a name that the transaction hasn't read or
@@ -15,8 +12,9 @@ pub type Outcome {
   pub readonly example: Example,
   // What each row read or wrote. A commit or an abort has 0.
   pub readonly values: List<Int>,
-  // What each read saw, by its row.
-  pub readonly reads: Map<Row, Seen>,
+  // The row of the write that each read saw, by the read's row. A read of the initial value has
+  // none.
+  pub readonly sources: Map<Row, Row>,
   // In the order in which they took effect, which is by commit and then by row.
   pub readonly writes: List<CommittedWrite>,
   pub readonly initial_values: Map<Item, Int>,
@@ -24,18 +22,18 @@ pub type Outcome {
 }
   claim @values.size == @example.steps.size
   // Each step has the value that it should. `has_right_value` says what that is.
-  claim every row in 0..@example.steps.size { has_right_value(@example, @values, @reads, row) }
+  claim every row in 0..@example.steps.size { has_right_value(@example, @values, @sources, row) }
 
   // The harm: no read sees what another transaction hasn't committed by then.
   claim every row, step in @example.steps {
-    if step.action is :read(item) and @reads.get(row)?.source is some(source) {
+    if step.action is :read(item) and @sources.get(row) is some(source) {
       is_own_write(@example.steps, source, item, row)
         or any commit in 0..row { is_committed_write(@example.steps, source, item, commit) }
     }
   }
 
-  // Nothing but a read is shown with a value.
-  claim every row, _ in @reads {
+  // Nothing but a read has a source.
+  claim every row, _ in @sources {
     row < @example.steps.size and @example.steps[row].action is :read(_)
   }
 
@@ -55,11 +53,11 @@ pub fn run(example: Example) -> Outcome {
   claim if fails BadWrite(write) { is_bad_write(example, write.row) }
 
   writes = committed_writes(example.steps)
-  var values = List<Int>(), reads = Map<Row, Seen>()
+  var values = List<Int>(), sources = Map<Row, Row>()
   var known_to = Map<Transaction, Map<Item, Int>>()
   for row, step in example.steps {
-    invariant values.size == row
-    invariant every above in 0..row { has_right_value(example, values, reads, above) }
+    invariant values.size == row and every above, _ in sources { above < row }
+    invariant every above in 0..row { has_right_value(example, values, sources, above) }
     invariant every transaction: Transaction {
       every item: Item {
         known_to.get(transaction)?.get(item)
@@ -71,9 +69,9 @@ pub fn run(example: Example) -> Outcome {
     value = match step.action {
       :read(item) => {
         source = source_of(example, writes, row, item)
-        seen = Seen { value: value_from(example, values, item, source), source }
-        reads[row] = seen
-        seen.value
+        if source is some(write) { sources[row] = write }
+        prove sources.get(row) == source
+        value_from(example, values, item, source)
       }
       :write(_, formula) => {
         proof ignores_order(
@@ -97,7 +95,7 @@ pub fn run(example: Example) -> Outcome {
   Outcome {
     example,
     values,
-    reads,
+    sources,
     writes,
     initial_values: Map.of(example.items(), item => (item, example.initial_value(item))),
     final_values: final_values_of(example, values, writes),
@@ -172,12 +170,10 @@ fn latest_committed(example: Example, writes: [CommittedWrite], item: Item, hori
 
 // A read sees its transaction's own latest write or, failing that, the right committed value. A
 // write has its formula, worked out from what its own transaction last read or wrote.
-spec fn has_right_value(example: Example, values: [Int], reads: Map<Row, Seen>, row: Int) -> Bool {
+spec fn has_right_value(example: Example, values: [Int], sources: Map<Row, Row>, row: Int) -> Bool {
   0 <= row < min(example.steps.size, values.size) and match example.steps[row].action {
-    :read(item) => reads.get(row) is some(seen)
-      and is_right_source(example, row, item, seen.source)
-      and is_value_from(example, values, item, seen.source, seen.value)
-      and values[row] == seen.value
+    :read(item) => is_right_source(example, row, item, sources.get(row))
+      and is_value_from(example, values, item, sources.get(row), values[row])
     :write(_, formula) => {
       known = last_known(example.steps[..row], values[..row], example.steps[row].transaction)
       formula.comes_to(known) == values[row]
@@ -189,9 +185,9 @@ spec fn has_right_value(example: Example, values: [Int], reads: Map<Row, Seen>, 
 // Whether the row's formula has no value, once every row above it has the right one.
 spec fn is_bad_write(example: Example, row: Int) -> Bool {
   any values: List<Int> {
-    any reads: Map<Row, Seen> {
+    any sources: Map<Row, Row> {
       values.size == row
-        and (every above in 0..row { has_right_value(example, values, reads, above) })
+        and (every above in 0..row { has_right_value(example, values, sources, above) })
         and example.steps.get(row) is some(step)
         and step.action is :write(_, formula)
         and formula.comes_to(last_known(example.steps[..row], values, step.transaction)) is none

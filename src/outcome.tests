@@ -4,8 +4,18 @@ import ./notation
 import ./random_examples { random_example, wild_example }
 import ./samples { example_of }
 
+// What each read saw, by its row.
+fn reads_of(outcome: Outcome) -> Map<Row, Int> {
+  var reads = Map<Row, Int>()
+  for row, step in outcome.example.steps {
+    if step.action is :read(_) { reads[row] = outcome.values[row] }
+  }
+
+  reads
+}
+
 fn values_read(script: Str, isolation: Isolation) -> List<Int> {
-  run(example_of(script, isolation, initial: "x=10")).reads.map((_, seen) => seen.value)
+  reads_of(run(example_of(script, isolation, initial: "x=10"))).values()
 }
 
 test "a transaction sees its own latest write, even after another has committed one" {
@@ -27,7 +37,7 @@ test "a commit is seen at once, or only by the snapshots that start after it" {
 test "the last commit wins, whoever wrote last" {
   script = "1 write x=1; 2 write x=2; 2 commit; 1 commit; 3 read x; 3 write x=3; 3 write y=3"
   outcome = run(example_of(script, each(Isolation.all)))
-  expect outcome.reads[4] == Seen { value: 1, source: 0 }
+  expect outcome.values[4] == 1 and outcome.sources[4] == 0
   expect notation.values_text(outcome.final_values) == "x = 1, y = 0"
 }
 
@@ -35,8 +45,8 @@ test "reads and final values agree with a plain database" (seed: u64) {
   example = random_example(seed)
   expected = model.run_interleaved(example)
   outcome = run(example)
-  expect Map.of_pairs(outcome.reads.map((row, seen) => (row, seen.value))) == expected.reads
-  expect expected.reads.all((row, value) => outcome.values[row] == value)
+  expect reads_of(outcome) == expected.reads
+  expect outcome.sources.all((row, _) => expected.reads.has(row))
   expect expected.values.all((item, value) => (outcome.final_values.get(item) else 0) == value)
 }
 

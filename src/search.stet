@@ -142,7 +142,7 @@ fn Footprint.new(
     if step.action is :write(_, _) {
       written[number] = outcome.values[row]
     } else if not written.has(number) and not ignored.reads.has(row) {
-      needs.push((number, outcome.reads[row].value))
+      needs.push((number, outcome.values[row]))
     }
   }
 

@@ -73,7 +73,10 @@ fn main_screen(app: App, document: Document, width: Size, height: Size) {
     })
   }
 
-  if room.shows(:initial_values) { field("Initial", wording.initial_values_text(app.example())) }
+  if room.shows(:initial_values) {
+    field("Initial", notation.values_text(app.analysis.outcome.initial_values))
+  }
+
   ui.canvas(
     height: :fixed(grid.header_rows + room.grid_rows),
     (edit frame) => grid.draw(edit frame, app),

@@ -30,6 +30,7 @@ test "a read says where its value came from" {
   expect screen_after(script, "g").contains("Row 1 sees the initial value.")
   expect screen_after(script, "gjj").contains("Row 3 sees its transaction's own write in row 2.")
   expect screen_after(script, "k").contains("Row 5 sees T2's committed write in row 2.")
+  expect not screen_after(script, each("", "gj", "gjjj")).contains(" sees ")
 }
 
 test "the Final line also has the value that every order agrees on, if that's another" {

@@ -1,7 +1,7 @@
 // The words that the screen and the export share.
 import ./analysis { Analysis, Cycle, Verdict }
 import ./dependency { Link }
-import ./example { Example, Row, Status, Transaction }
+import ./example { Row, Status, Transaction }
 import ./notation { row_name, transaction_name }
 import ./outcome { BadWrite, Outcome }
 import ./runs { Run }
@@ -25,10 +25,11 @@ pub fn cell_text(outcome: Outcome, row: Row) -> Text {
 
 // Says where the value of a read came from. Returns none for any other row.
 pub fn origin(outcome: Outcome, row: Row) -> Text? {
-  seen = try outcome.reads.get(row)
-  source = seen.source else return "Row {row + 1} sees the initial value."
+  reader = try outcome.example.steps.get(row)
+  if reader.action is not :read(_) { return none }
+  source = outcome.sources.get(row) else return "Row {row + 1} sees the initial value."
   writer = outcome.example.steps[source].transaction
-  is_own = writer == outcome.example.steps[row].transaction
+  is_own = writer == reader.transaction
   owner = if is_own { "its transaction's own" } else { "{transaction_name(writer)}'s committed" }
   "Row {row + 1} sees {owner} write in {row_name(source)}."
 }
@@ -114,10 +115,6 @@ pub fn final_values_text(analysis: Analysis) -> Text {
   })
 
   parts.join(", ")
-}
-
-pub fn initial_values_text(example: Example) -> Text {
-  notation.values_text(Map.of(example.items(), item => (item, example.initial_value(item))))
 }
 
 pub fn step_after_end(transaction: Transaction) -> Text {

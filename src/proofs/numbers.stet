@@ -25,8 +25,7 @@ spec fn has_same_read(
       and step.transaction == transaction
       and step.action is :read(item) {
     found = value_after(outcome, earlier, item)
-    outcome.reads.get(row)?.value
-      == value_left(steps[..row], outcome.values, transaction, item, found)
+    outcome.values.get(row) == value_left(steps[..row], outcome.values, transaction, item, found)
   } else {
     true
   }

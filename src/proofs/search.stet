@@ -206,7 +206,7 @@ spec fn is_first_read(
     step.transaction == transaction
       and step.action is :read(item)
       and item == items[fact.0]
-      and outcome.reads.get(row)?.value == fact.1
+      and outcome.values.get(row) == fact.1
       and last_write(steps[..row], outcome.values, transaction, item) is none
   }
 }
