@@ -1,20 +1,32 @@
 // The search takes each write for the number that it has in the grid. That loses no order, since
 // one that gives every read its value also gives every formula its result.
+//
+// So there are two definitions of a run. The one in serial.stet works formulas out afresh, and the
+// names of the one here end in `as_numbers`. They're kept apart, and it's proved below that an
+// order which matches by the first also matches by the second.
 part of search
 
 // Like is_matching_order, with no formula worked out afresh.
 spec fn matches_as_numbers(outcome: Outcome, order: [Transaction]) -> Bool {
   serial.has_each_commit_once(outcome.example, order)
-    and (every at in 0..order.size { has_same_reads(outcome, order[..at], order[at]) })
-    and every item, value in outcome.final_values { value == value_after(outcome, order, item) }
+    and (every at in 0..order.size { has_same_reads_as_numbers(outcome, order[..at], order[at]) })
+    and every item, value in outcome.final_values {
+      value == value_after_as_numbers(outcome, order, item)
+    }
 }
 
 // Whether the transaction, run alone after those in `earlier`, reads what it read in the grid.
-spec fn has_same_reads(outcome: Outcome, earlier: [Transaction], transaction: Transaction) -> Bool {
-  every row in 0..outcome.example.steps.size { has_same_read(outcome, earlier, transaction, row) }
+spec fn has_same_reads_as_numbers(
+  outcome: Outcome,
+  earlier: [Transaction],
+  transaction: Transaction,
+) -> Bool {
+  every row in 0..outcome.example.steps.size {
+    has_same_read_as_numbers(outcome, earlier, transaction, row)
+  }
 }
 
-spec fn has_same_read(
+spec fn has_same_read_as_numbers(
   outcome: Outcome,
   earlier: [Transaction],
   transaction: Transaction,
@@ -24,22 +36,23 @@ spec fn has_same_read(
   if steps.get(row) is some(step)
       and step.transaction == transaction
       and step.action is :read(item) {
-    found = value_after(outcome, earlier, item)
-    outcome.values.get(row) == value_left(steps[..row], outcome.values, transaction, item, found)
+    found = value_after_as_numbers(outcome, earlier, item)
+    outcome.values.get(row)
+      == value_left_as_numbers(steps[..row], outcome.values, transaction, item, found)
   } else {
     true
   }
 }
 
 // The item's value once these transactions have run from start to end, one after another.
-spec fn value_after(outcome: Outcome, order: [Transaction], item: Item) -> Int {
+spec fn value_after_as_numbers(outcome: Outcome, order: [Transaction], item: Item) -> Int {
   last = order.last() else return outcome.example.initial_values.get(item) else 0
-  found = value_after(outcome, order[..order.size - 1], item)
-  value_left(outcome.example.steps, outcome.values, last, item, found)
+  found = value_after_as_numbers(outcome, order[..order.size - 1], item)
+  value_left_as_numbers(outcome.example.steps, outcome.values, last, item, found)
 }
 
 // The value of the transaction's last write of the item in `steps`, or else the one that it found.
-spec fn value_left(
+spec fn value_left_as_numbers(
   steps: [Step],
   values: [Int],
   transaction: Transaction,
@@ -64,7 +77,7 @@ proof fn formulas_give_the_same_numbers(outcome: Outcome, order: [Transaction]) 
 
   prove every at in 0..order.size {
     every row in 0..outcome.example.steps.size {
-      has_same_read(outcome, order[..at], order[at], row)
+      has_same_read_as_numbers(outcome, order[..at], order[at], row)
     }
   } by {
     // The two runs agree up to this transaction, and then up to this row.
@@ -79,7 +92,9 @@ proof fn formulas_give_the_same_numbers(outcome: Outcome, order: [Transaction]) 
 // Whether the run afresh leaves the values that the grid's numbers do.
 spec fn is_same_after(outcome: Outcome, earlier: [Transaction]) -> Bool {
   serial.values_after(outcome, earlier) is some(values) and every item: Item {
-    if outcome.example.names(item) { values.get(item) == value_after(outcome, earlier, item) }
+    if outcome.example.names(item) {
+      values.get(item) == value_after_as_numbers(outcome, earlier, item)
+    }
   }
 }
 
@@ -122,9 +137,10 @@ spec fn is_same_at(
   0 <= row <= steps.size
     and serial.values_at(outcome, earlier, transaction, row) is some(values)
     and (every item: Item {
-      found = value_after(outcome, earlier, item)
+      found = value_after_as_numbers(outcome, earlier, item)
       if outcome.example.names(item) {
-        values.get(item) == value_left(steps[..row], outcome.values, transaction, item, found)
+        values.get(item)
+          == value_left_as_numbers(steps[..row], outcome.values, transaction, item, found)
       }
     })
     and every item: Item {

@@ -166,7 +166,7 @@ spec fn is_numbering(numbers: Map<Item, Size>) -> Bool {
 spec fn describes(problem: Problem, outcome: Outcome) -> Bool {
   problem.initial_values.size == problem.items.size
     and (every number, item in problem.items {
-      problem.initial_values[number] == value_after(outcome, [], item)
+      problem.initial_values[number] == value_after_as_numbers(outcome, [], item)
     })
     and (if problem.final_values is some(wanted) {
       wanted.size == problem.items.size
@@ -236,7 +236,9 @@ spec fn is_position_after(
     and (every index, footprint in problem.footprints {
       has_run[index] == done.has(footprint.transaction)
     })
-    and every number, item in problem.items { values[number] == value_after(outcome, done, item) }
+    and every number, item in problem.items {
+      values[number] == value_after_as_numbers(outcome, done, item)
+    }
 }
 
 // A matching order of the whole grid, with the other groups left out, finishes this group.
@@ -301,7 +303,7 @@ proof fn member_runs(
 
   prove every number, item in problem.items {
     after(problem.footprints[index].leaves, values)[number]
-      == value_after(outcome, order[..at + 1], item)
+      == value_after_as_numbers(outcome, order[..at + 1], item)
   } by {
     after_one_item(
       problem.footprints[index].leaves,
